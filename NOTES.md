@@ -1,0 +1,24 @@
+# Notes
+
+## Open questions about the spec
+- **What are "grid coordinates"?** Taken as a column and a row, with fractions, at the zoom that is
+  checked. The margin is in the same unit, tile widths.
+- **Is a half-written tile absent?** The spec names only empty files, broken links and the error
+  tile, and gives no image format. So any other readable file is usable, even one that was cut short.
+- **How coarse may a covering tile be?** Any zoom down to 0 counts, though a tablet may not enlarge
+  a tile that far. The report names the zoom that stands in for each tile.
+- **Does the grid wrap from east to west?** Taken as no: a margin stops at all four edges.
+
+## Rules that must always hold
+1. Every tile that my route's margin touches is checked, even if it's only clipped at a corner.
+2. An empty file, a broken link or a copy of the error tile never passes for a tile.
+3. A stretch is sharp only if every tile within its margin is usable, and blurry only if a usable
+   coarser tile covers each one that isn't.
+4. Every part of my route is in exactly one stretch, and no gap is too short to be reported.
+5. I'm told to fetch each absent tile that the margin touches, once, and no others.
+6. Checking a map never changes it.
+
+## Other rules
+- A tile includes its edges and corners, so a route along a border needs the tiles on both sides.
+- The margin is round at the route's ends and bends.
+- Finer tiles never stand in for a coarser one.
