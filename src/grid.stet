@@ -1,0 +1,35 @@
+// The tile grid, and positions on it.
+//
+// Positions and distances are whole numbers of billionths of a tile, so that whether a margin
+// touches a tile is decided exactly.
+
+pub const tile_width = 1_000_000_000
+
+// The width of the grid at this zoom is the largest that leaves room in an Int for a margin.
+pub const max_zoom = 30
+pub const max_tiles_across = 1 << max_zoom
+pub const max_coordinate = max_tiles_across * tile_width
+
+pub type Zoom = Int where 0 <= it <= max_zoom, "has to be from 0 to 30"
+pub type Coordinate = Int where 0 <= it <= max_coordinate
+
+// x grows with the column and y with the row, both from the grid's top left corner.
+pub data Point { x: Coordinate, y: Coordinate }
+
+pub fn tiles_across(zoom: Zoom) -> Int { 1 << zoom }
+
+type TileWidths = Decimal(9)
+
+// Reads a number of tile widths, such as 12.5. Digits past the ninth decimal place are dropped,
+// since programs that convert a GPS track print more than that.
+pub fn parse_coordinate(text: Str) -> Coordinate? {
+  (whole, after_point) = text.cut('.')
+  fraction = after_point else ""
+  if whole.is_empty() and fraction.is_empty() { return none }
+  if not (is_digits(whole) and is_digits(fraction)) { return none }
+
+  widths = try TileWidths.read("{whole}.{fraction.first_bytes(9)}")
+  Coordinate.of(widths.units)
+}
+
+fn is_digits(text: Str) -> Bool { text.bytes.all(byte => byte.is_digit()) }

@@ -1,0 +1,45 @@
+// A route, and the file that it's read from.
+import ./grid { Point, Zoom }
+
+// A straight part of a route.
+pub data Leg { from: Point, to: Point }
+
+pub type Error = no_points | not_a_point(line: Int) | off_grid(line: Int, zoom: Zoom)
+
+pub Error is Shown {
+  fn text(self) -> LogLine {
+    match self {
+      :no_points => "the route has no points"
+      :not_a_point(line) => "line {line}: expected a column and a row, such as 12.5 7.25"
+      :off_grid(line, zoom) =>
+        "line {line}: off the grid, which runs from 0 to {grid.tiles_across(zoom)} at zoom {zoom}"
+    }
+  }
+}
+
+// Reads one point from each line, and returns the legs between them. A route of one point has one
+// leg, of no length.
+pub fn parse(text: Str, zoom: Zoom) -> List<Leg> {
+  edge = grid.tiles_across(zoom) * grid.tile_width
+  var points = List<Point>()
+  for index, line in text.trim_prefix("\u{feff}").lines() {
+    (content, _comment) = line.cut('#')
+    if content.is_blank() { continue }
+
+    point = parse_point(content) else fail Error.not_a_point(index + 1)
+    if point.x > edge or point.y > edge { fail Error.off_grid(index + 1, zoom) }
+    points.push(point)
+  }
+
+  match points {
+    [] => fail Error.no_points
+    [only] => [Leg { from: only, to: only }]
+    else => List.filled_by(points.size - 1, at => Leg { from: points[at], to: points[at + 1] })
+  }
+}
+
+fn parse_point(text: Str) -> Point? {
+  fields = if text.has(',') { text.split(',').list() } else { text.words().list() }
+  [x, y] = fields else return none
+  Point { x: try grid.parse_coordinate(x.trim()), y: try grid.parse_coordinate(y.trim()) }
+}

@@ -1,0 +1,28 @@
+fn point(x: Int, y: Int) -> Point { Point { x: x * grid.tile_width, y: y * grid.tile_width } }
+
+test "each pair of points in a row makes a leg" {
+  expect parse("0 1\n2 3\n4 4", 2)
+    == [Leg { from: point(0, 1), to: point(2, 3) }, Leg { from: point(2, 3), to: point(4, 4) }]
+}
+
+test "a single point is a route" {
+  expect parse("1 2\n", 2) == [Leg { from: point(1, 2), to: point(1, 2) }]
+}
+
+test "commas, comments, blank lines and files from Windows are accepted" {
+  expect parse("\u{feff}# Ridge loop\r\n\r\n0, 1 # car park\r\n\t2\t3\r\n", 2)
+    == [Leg { from: point(0, 1), to: point(2, 3) }]
+}
+
+test "a line that isn't a point is refused, by its number" {
+  line = each("1", "1 2 3", "1,5 2,5", "1,,2", "x y", "-1 2")
+  expect parse("# start\n0 0\n{line}\n", 2) fails Error.not_a_point(3)
+}
+
+test "a point past the grid's edge is refused" {
+  expect parse(each("4.000000001 0", "0 4.000000001"), 2) fails Error.off_grid(1, 2)
+}
+
+test "a route needs a point" {
+  expect parse(each("", "# nothing\n\n"), 2) fails Error.no_points
+}
