@@ -12,11 +12,27 @@ pub const max_coordinate = max_tiles_across * tile_width
 
 pub type Zoom = Int where 0 <= it <= max_zoom, "has to be from 0 to 30"
 pub type Coordinate = Int where 0 <= it <= max_coordinate
+pub type Index = Int where 0 <= it < max_tiles_across
 
 // x grows with the column and y with the row, both from the grid's top left corner.
 pub data Point { x: Coordinate, y: Coordinate }
 
+// An upright rectangle, which includes its edges and corners.
+pub data Area { left: Coordinate, top: Coordinate, right: Coordinate, bottom: Coordinate }
+  where left <= right and top <= bottom
+
+pub data Tile { zoom: Zoom, column: Index, row: Index }
+
 pub fn tiles_across(zoom: Zoom) -> Int { 1 << zoom }
+
+pub fn Tile.area(self) -> Area {
+  Area {
+    left: @column * tile_width,
+    top: @row * tile_width,
+    right: (@column + 1) * tile_width,
+    bottom: (@row + 1) * tile_width,
+  }
+}
 
 type TileWidths = Decimal(9)
 

@@ -1,0 +1,129 @@
+// Finds the tiles in a route's corridor: all that lies within the margin of any point on it.
+import big { Integer }
+import ./grid { Area, Coordinate, Index, Point, Tile, Zoom, max_coordinate, tile_width }
+import ./route { Leg }
+
+type Difference = Int where -max_coordinate <= it <= max_coordinate
+data Offset { x: Difference, y: Difference }
+
+fn Offset.dot(self, other: Offset) -> i128 { i128(@x) * other.x + i128(@y) * other.y }
+
+fn Offset.is_within(self, margin: Coordinate) -> Bool { @dot(self) <= i128(margin) * margin }
+
+fn heading_of(leg: Leg) -> Offset {
+  Offset { x: leg.to.x - leg.from.x, y: leg.to.y - leg.from.y }
+}
+
+// The shortest way from a point to an area.
+fn gap(point: Point, area: Area) -> Offset {
+  Offset {
+    x: point.x.clamp(area.left, area.right) - point.x,
+    y: point.y.clamp(area.top, area.bottom) - point.y,
+  }
+}
+
+// Along a straight line, the distance to an area only falls and then rises. So the leg is nearest
+// at its start if it heads away from the area, and at its end if it's still approaching there.
+// Otherwise it's as near as the endless line through it.
+fn touches(leg: Leg, margin: Coordinate, area: Area) -> Bool {
+  heading = heading_of(leg)
+  at_start = gap(leg.from, area)
+  if at_start.dot(heading) <= 0 { return at_start.is_within(margin) }
+
+  at_end = gap(leg.to, area)
+  if at_end.dot(heading) >= 0 { return at_end.is_within(margin) }
+
+  backward = Offset { x: -heading.x, y: -heading.y }
+  not is_far_right(leg.from, heading, margin, area)
+    and not is_far_right(leg.from, backward, margin, area)
+}
+
+// Whether all of the area is more than the margin to the right of an endless line.
+fn is_far_right(origin: Point, heading: Offset, margin: Coordinate, area: Area) -> Bool {
+  leftmost_corner = Offset {
+    x: (if heading.y >= 0 { area.right } else { area.left }) - origin.x,
+    y: (if heading.x >= 0 { area.top } else { area.bottom }) - origin.y,
+  }
+
+  rightward = Offset { x: -heading.y, y: heading.x }
+  if leftmost_corner.dot(rightward) <= 0 { return false }
+
+  // The dot product is the distance times the heading's length. Squaring both sides of the
+  // comparison avoids a square root, but takes more than 128 bits.
+  scaled_distance = big_dot(leftmost_corner, rightward)
+  scaled_margin_squared = big_dot(heading, heading).mul_int(margin).mul_int(margin)
+  scaled_distance.mul(scaled_distance).compare(scaled_margin_squared) > 0
+}
+
+fn big_dot(a: Offset, b: Offset) -> Integer {
+  Integer.from_int(a.x).mul_int(b.x).add(Integer.from_int(a.y).mul_int(b.y))
+}
+
+// Columns or rows that are next to each other.
+data Run { first: Index, last: Index } where first <= last
+
+fn Run.size(self) -> Int { @last - @first + 1 }
+
+fn Run.halves(self) -> (Run, Run) {
+  require @first < @last
+
+  middle = (@first + @last) / 2
+  (Run { first: @first, last: middle }, Run { first: middle + 1, last: @last })
+}
+
+// The columns or rows of the grid that could be within the margin of anything from a to b.
+fn run_around(a: Coordinate, b: Coordinate, margin: Coordinate, zoom: Zoom) -> Run {
+  grid_last = grid.tiles_across(zoom) - 1
+  Run {
+    first: ((min(a, b) - margin - 1) / tile_width).clamp(0, grid_last),
+    last: min((max(a, b) + margin) / tile_width, grid_last),
+  }
+}
+
+// Returns the tiles that one leg's margin touches, each once.
+pub fn leg_tiles(leg: Leg, margin: Coordinate, zoom: Zoom) -> List<Tile> {
+  columns = run_around(leg.from.x, leg.to.x, margin, zoom)
+  rows = run_around(leg.from.y, leg.to.y, margin, zoom)
+  var found = List<Tile>()
+  search(leg, margin, zoom, columns, rows, edit found)
+  found
+}
+
+// Halves a block of tiles until it's one tile or out of reach, so that a long diagonal leg costs
+// in proportion to its length, and not to the rectangle around it.
+fn search(
+  leg: Leg,
+  margin: Coordinate,
+  zoom: Zoom,
+  columns: Run,
+  rows: Run,
+  edit found: List<Tile>,
+) {
+  block = Area {
+    left: columns.first * tile_width,
+    top: rows.first * tile_width,
+    right: (columns.last + 1) * tile_width,
+    bottom: (rows.last + 1) * tile_width,
+  }
+
+  if not touches(leg, margin, block) { return }
+
+  if columns.size() > rows.size() {
+    (west, east) = columns.halves()
+    search(leg, margin, zoom, west, rows, edit found)
+    search(leg, margin, zoom, east, rows, edit found)
+  } else if rows.size() > 1 {
+    (north, south) = rows.halves()
+    search(leg, margin, zoom, columns, north, edit found)
+    search(leg, margin, zoom, columns, south, edit found)
+  } else {
+    found.push(Tile { zoom, column: columns.first, row: rows.first })
+  }
+}
+
+// Returns the tiles that a whole route's margin touches, each once, by column and then by row.
+pub fn route_tiles(legs: [Leg], margin: Coordinate, zoom: Zoom) -> List<Tile> {
+  var touched = Set<Tile>()
+  for leg in legs { touched.extend(leg_tiles(leg, margin, zoom)) }
+  touched.keys().sorted_by(tile => (tile.column, tile.row))
+}

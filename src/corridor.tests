@@ -1,0 +1,59 @@
+import ./model { Margin, Spot }
+
+// The column and row of each tile that is touched. A semicolon separates the route's points.
+fn touched(points: Str, margin: Str, zoom: Zoom = 3) -> List<(Int, Int)> {
+  legs = route.parse(points.replace(";", "\n"), zoom)
+  width = grid.parse_coordinate(margin) else panic("the test's margin is a number")
+  route_tiles(legs, width, zoom).map(tile => (tile.column, tile.row))
+}
+
+test "a route with no margin touches the tiles that it crosses" {
+  expect touched("0.5 0.5; 2.5 0.5; 2.5 1.5", "0") == [(0, 0), (1, 0), (2, 0), (2, 1)]
+}
+
+test "a route along a border touches both sides" {
+  expect touched("1 0.2; 1 0.8", "0") == [(0, 0), (1, 0)]
+}
+
+test "a route through a corner touches all four tiles" {
+  expect touched("0.5 0.5; 1.5 1.5", "0") == [(0, 0), (0, 1), (1, 0), (1, 1)]
+  expect touched("0.5 0.5; 1.5 1.500000001", "0") == [(0, 0), (0, 1), (1, 1)]
+}
+
+test "the margin is round at an end" {
+  expect touched("0.7 0.6", "0.5").has((1, 1))
+  expect not touched("0.7 0.6", "0.499999999").has((1, 1))
+}
+
+test "a corner that the margin's side only just reaches is touched, even far out on the grid" {
+  // The corner 1000000004, 1000000003 is exactly 0.5 from the middle of this leg.
+  leg = "1000000000.3 1000000006.4; 1000000008.3 1000000000.4"
+  expect touched(leg, "0.5", zoom: 30).has((1_000_000_003, 1_000_000_002))
+  expect not touched(leg, "0.499999999", zoom: 30).has((1_000_000_003, 1_000_000_002))
+}
+
+test "the margin stops at the grid's edges" {
+  expect touched("0 0", "0.5") == [(0, 0)]
+  expect touched("8 8", "0.5") == [(7, 7)]
+  expect touched("0 0; 2 2", "1073741824", zoom: 1) == [(0, 0), (0, 1), (1, 0), (1, 1)]
+}
+
+test "a long diagonal leg doesn't try the whole rectangle around it" {
+  expect touched("0.5 0.5; 20000.5 20000.5", "0", zoom: 20).size == 60_001
+}
+
+test "any leg touches an area that holds one of its ends, without overflow" (
+  leg: Leg,
+  margin: Coordinate,
+  corner: Point,
+) {
+  end = each(leg.from, leg.to)
+  (left, right) = (min(end.x, corner.x), max(end.x, corner.x))
+  (top, bottom) = (min(end.y, corner.y), max(end.y, corner.y))
+  expect touches(leg, margin, Area { left, top, right, bottom })
+}
+
+test "a leg touches the same tiles as in the model" (a: Spot, b: Spot, margin: Margin) {
+  tiles = leg_tiles(model.leg(a, b), margin * model.tenth, model.zoom)
+  expect tiles.sorted_by(tile => (tile.column, tile.row)) == model.touched_tiles(a, b, margin)
+}
