@@ -49,3 +49,9 @@ pub fn parse_coordinate(text: Str) -> Coordinate? {
 }
 
 fn is_digits(text: Str) -> Bool { text.bytes.all(byte => byte.is_digit()) }
+
+// The tile at the next coarser zoom, which splits into this one and three others.
+pub fn Tile.parent(self) -> Tile? {
+  if @zoom == 0 { return none }
+  Tile { zoom: @zoom - 1, column: @column / 2, row: @row / 2 }
+}
