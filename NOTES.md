@@ -22,3 +22,6 @@
 - A tile includes its edges and corners, so a route along a border needs the tiles on both sides.
 - The margin is round at the route's ends and bends.
 - Finer tiles never stand in for a coarser one.
+- A link that works is judged by the file that it leads to, even outside the map folder.
+- A folder, a pipe or a device in a tile's place counts as absent, and so does a file that can't be
+  read.

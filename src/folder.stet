@@ -1,0 +1,72 @@
+// Looks at the files in a map folder. Nothing here writes.
+import cores
+import file_details
+import io
+import ./grid { Tile }
+import ./survey { Finding }
+
+pub type Folder {
+  top: Path,
+  suffix: Text,  // what follows the row in a tile's file name
+  error_tiles: List<List<u8>>,
+}
+
+// Fails unless `top` is a folder, so that a mistyped name isn't reported as a blank map.
+pub fn Folder.open(top: Path, suffix: Str, take error_tiles: List<List<u8>>) -> Folder {
+  stat = io.stat(top) else fail io.error(top, :missing)
+  if stat.kind != :folder { fail io.error(top, :not_folder) }
+  Folder { top, suffix, error_tiles }
+}
+
+// The path of a tile's file from the top of the folder.
+pub fn Folder.name_of(self, tile: Tile) -> Text { "{tile.zoom}/{tile.column}/{tile.row}{@suffix}" }
+
+// Returns a finding for each tile, in order. Several cores look at once, to keep a slow card busy.
+pub fn Folder.examine_all(self, tiles: [Tile]) -> List<Finding> {
+  batches = tiles.chunks(64).map(batch => copy batch)
+  cores.map(batches, batch => batch.map(tile => @examine(tile))).flat_map(findings => findings)
+}
+
+fn Folder.examine(self, tile: Tile) -> Finding {
+  @look_up(tile) catch e {
+    if e.reason is :is_folder | :not_file { :not_a_file } else { :unreadable }
+  }
+}
+
+fn Folder.look_up(self, tile: Tile) -> Finding {
+  zoom_folder = with_links("{@top}/{tile.zoom}")
+  column_folder = with_links("{zoom_folder}/{tile.column}")
+  path = with_links("{column_folder}/{tile.row}{@suffix}")
+  if leads_somewhere(path) { return @examine_file(path) }
+
+  if is_broken_link(path) or is_broken_link(column_folder) or is_broken_link(zoom_folder) {
+    :broken_link
+  } else {
+    :missing
+  }
+}
+
+// Maps share tiles by links, and keep whole zooms on other disks, so a link may lead anywhere.
+fn with_links(path: Path) -> Path { path.any_links() }
+
+// A lookup fails with `invalid` if links form a loop.
+fn leads_somewhere(path: Path) -> Bool {
+  stat = io.stat(path) catch io.Error { reason: :invalid, .. } { none }
+  stat is not none
+}
+
+fn is_broken_link(path: Path) -> Bool {
+  stat = io.stat_no_follow(path) catch io.Error { reason: :invalid | :not_folder, .. } { none }
+  stat?.kind == some(:link) and not leads_somewhere(path)
+}
+
+// Every file is opened, to be sure that it can be, but only one of an error tile's size is read.
+fn Folder.examine_file(self, path: Path) -> Finding {
+  file = file_details.open_regular_file(path)
+  size = file.size()
+  if size == 0 { return :empty }
+  if not @error_tiles.any(known => known.size == size) { return :usable }
+
+  contents = file.read_exact(0, size) else fail file.error(:changed)
+  if @error_tiles.has(contents) { :error_tile } else { :usable }
+}

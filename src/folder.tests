@@ -1,0 +1,80 @@
+import system { FakeDisk }
+
+with Fs, Disk, FileInfo, FileControl = FakeDisk.new()
+
+const tile_path = "map/3/5/2.png"
+
+fn put(path: Str, contents: Str) { Fs.files[path] = copy contents.bytes }
+
+fn finding() -> Finding {
+  io.make_folders("map")
+  folder = Folder.open("map", ".png", [copy "error".bytes, copy "no data".bytes])
+  folder.examine_all([Tile { zoom: 3, column: 5, row: 2 }])[0]
+}
+
+test "a file is usable unless it's empty or is an error tile, byte for byte" {
+  (contents, expected) = each(
+    ("hills", Finding.usable),
+    ("errors", Finding.usable),
+    ("erroR", Finding.usable),
+    ("", Finding.empty),
+    ("error", Finding.error_tile),
+    ("no data", Finding.error_tile),
+  )
+
+  put(tile_path, contents)
+  expect finding() == expected
+}
+
+test "a tile is missing if nothing has its exact name" {
+  put(each("map/3/5/2.png.part", "map/3/5/2.jpg", "map/3/2/5.png", "map/3/5", "map/3"), "hills")
+  expect finding() == :missing
+}
+
+test "a link is judged by what it leads to, even outside the folder" {
+  (contents, expected) =
+    each(("hills", Finding.usable), ("", Finding.empty), ("error", Finding.error_tile))
+
+  put("shared.png", contents)
+  io.make_folders("map/3/5")
+  file_details.make_symlink("../../../shared.png", "map/3/5/2.png")
+  expect finding() == expected
+}
+
+test "a link that leads nowhere, or to itself, is broken" {
+  io.make_folders("map/3/5")
+  target: Path = if each(true, false) { "gone.png" } else { "2.png" }
+  file_details.make_symlink(target, "map/3/5/2.png")
+  expect finding() == :broken_link
+}
+
+test "a broken link in place of a column's folder is named as the cause" {
+  io.make_folders("map/3")
+  target: Path = if each(true, false) { "gone" } else { "5" }
+  file_details.make_symlink(target, "map/3/5")
+  expect finding() == :broken_link
+}
+
+test "a folder isn't a tile" {
+  put("{tile_path}/inside", "hills")
+  expect finding() == :not_a_file
+}
+
+test "a file that can't be opened is unreadable" {
+  put(tile_path, "hills")
+  Fs.denied = [tile_path]
+  expect finding() == :unreadable
+}
+
+test "findings stay in order across batches" {
+  for row in 0..200 by 3 { put("map/8/0/{row}.png", "hills") }
+  tiles = List.filled_by(200, row => Tile { zoom: 8, column: 0, row })
+  expect Folder.open("map", ".png", []).examine_all(tiles)
+    == tiles.map(tile => if tile.row % 3 == 0 { Finding.usable } else { Finding.missing })
+}
+
+test "the map has to be a folder" {
+  put("file", "hills")
+  expect Folder.open("nothing", ".png", []) fails io.Error { reason: :missing, .. }
+  expect Folder.open("file", ".png", []) fails io.Error { reason: :not_folder, .. }
+}
