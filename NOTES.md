@@ -25,3 +25,6 @@
 - A link that works is judged by the file that it leads to, even outside the map folder.
 - A folder, a pipe or a device in a tile's place counts as absent, and so does a file that can't be
   read.
+- The map has to be an existing folder, and an error tile mustn't be empty. Otherwise nothing is
+  checked, and the exit code is 2.
+- Tiles to fetch are listed by column, and then by row.
