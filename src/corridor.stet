@@ -1,7 +1,7 @@
 // Finds the tiles in a route's corridor: all that lies within the margin of any point on it.
 import big { Integer }
 import ./grid { Area, Coordinate, Index, Point, Tile, Zoom, max_coordinate, tile_width }
-import ./route { Leg }
+import ./route { Distance, Leg }
 
 type Difference = Int where -max_coordinate <= it <= max_coordinate
 data Offset { x: Difference, y: Difference }
@@ -126,4 +126,42 @@ pub fn route_tiles(legs: [Leg], margin: Coordinate, zoom: Zoom) -> List<Tile> {
   var touched = Set<Tile>()
   for leg in legs { touched.extend(leg_tiles(leg, margin, zoom)) }
   touched.keys().sorted_by(tile => (tile.column, tile.row))
+}
+
+// Returns the first and last distance along a leg at which its margin is on a tile that it touches.
+// A tile that's only grazed between two whole distances gets the later one, so none is left out.
+pub fn contact(leg: Leg, margin: Coordinate, tile: Tile) -> (Distance, Distance) {
+  length = leg.length()
+  heading = heading_of(leg)
+  area = tile.area()
+
+  first = first_distance(0, length, distance => {
+    to_tile = gap(leg.point_at(distance, length), area)
+    to_tile.is_within(margin) or to_tile.dot(heading) <= 0
+  })
+
+  last = first_distance(first, length, distance => {
+    to_tile = gap(leg.point_at(distance + 1, length), area)
+    not to_tile.is_within(margin) and to_tile.dot(heading) < 0
+  })
+
+  (first, last)
+}
+
+// Bisects for the distance in start..end from which the test holds, or returns end if it never
+// does.
+fn first_distance(start: Distance, end: Distance, holds: fn(Distance) -> Bool) -> Distance {
+  require start <= end
+
+  // On the short legs of a recorded track, the answer is nearly always at one end.
+  if start == end or holds(start) { return start }
+  if not holds(end - 1) { return end }
+
+  var low = start, high = end
+  while low < high {
+    middle = low + (high - low) / 2
+    if holds(middle) { high = middle } else { low = middle + 1 }
+  }
+
+  low
 }

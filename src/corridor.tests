@@ -57,3 +57,30 @@ test "a leg touches the same tiles as in the model" (a: Spot, b: Spot, margin: M
   tiles = leg_tiles(model.leg(a, b), margin * model.tenth, model.zoom)
   expect tiles.sorted_by(tile => (tile.column, tile.row)) == model.touched_tiles(a, b, margin)
 }
+
+// Where the margin is on a tile, in tile widths along a leg.
+fn contact_of(points: Str, margin: Str, column: Index, row: Index) -> (F64, F64) {
+  leg = route.parse(points.replace(";", "\n"), 3)[0]
+  width = grid.parse_coordinate(margin) else panic("the test's margin is a number")
+  (first, last) = contact(leg, width, Tile { zoom: 3, column, row })
+  (F64(first) / 1e9, F64(last) / 1e9)
+}
+
+test "contact with a tile lasts from a margin before it to a margin after it" {
+  expect contact_of("0.5 0.5; 5.5 0.5", "0.25", 2, 0) == (1.25, 2.75)
+  expect contact_of("5.5 0.5; 0.5 0.5", "0.25", 2, 0) == (2.25, 3.75)
+}
+
+test "contact with a tile to one side is shorter, since the margin is round" {
+  expect contact_of("0 0.7; 5 0.7", "0.5", 2, 1) == (1.6, 3.4)
+}
+
+test "contact is cut off at the ends of the leg" {
+  expect contact_of("0.2 0.5; 0.7 0.5", "0", 0, 0) == (0.0, 0.5)
+  expect contact_of("0.2 0.5", "0", 0, 0) == (0.0, 0.0)
+}
+
+test "a clipped corner makes contact at one point" {
+  // A billionth further along this slope still rounds to the corner.
+  expect contact_of("0.6 0.7; 1.4 1.3", "0", 1, 0) == (0.5, 0.500000001)
+}

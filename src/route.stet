@@ -43,3 +43,23 @@ fn parse_point(text: Str) -> Point? {
   [x, y] = fields else return none
   Point { x: try grid.parse_coordinate(x.trim()), y: try grid.parse_coordinate(y.trim()) }
 }
+
+// A distance along one leg. No leg is longer than the grid's diagonal.
+pub type Distance = Int where 0 <= it <= 2 * grid.max_coordinate
+
+pub fn Leg.length(self) -> Distance {
+  length = F64(@to.x - @from.x).hypot(F64(@to.y - @from.y))
+  length.round().to_int(0, 2 * grid.max_coordinate) else panic("a leg lies on the grid")
+}
+
+// The point at a distance along a leg, to within a billionth of a tile. The caller keeps the leg's
+// length, since it asks for many points.
+pub fn Leg.point_at(self, distance: Distance, length: Distance) -> Point {
+  require distance <= length
+
+  if distance == length { return @to }
+  Point {
+    x: @from.x + Int(i128(@to.x - @from.x) * distance / length),
+    y: @from.y + Int(i128(@to.y - @from.y) * distance / length),
+  }
+}

@@ -26,3 +26,14 @@ test "a point past the grid's edge is refused" {
 test "a route needs a point" {
   expect parse(each("", "# nothing\n\n"), 2) fails Error.no_points
 }
+
+test "points along a leg are found by their distance" {
+  leg = Leg { from: point(8, 0), to: point(0, 6) }
+  expect leg.length() == 10 * grid.tile_width
+  expect leg.point_at(5 * grid.tile_width, leg.length()) == point(4, 3)
+}
+
+test "any leg starts and ends at its points" (leg: Leg) {
+  expect leg.point_at(0, leg.length()) == leg.from
+  expect leg.point_at(leg.length(), leg.length()) == leg.to
+}
