@@ -28,3 +28,5 @@
 - The map has to be an existing folder, and an error tile mustn't be empty. Otherwise nothing is
   checked, and the exit code is 2.
 - Tiles to fetch are listed by column, and then by row.
+- A point of the route is as bad as the worst tile within its margin, and blank is worse than blurry.
+- A tile that's only clipped gives a stretch that may have no length, and it's still listed.

@@ -3,6 +3,7 @@
 // routes often run along borders and through corners.
 import ./grid { Point, Tile }
 import ./route { Leg }
+import ./survey { Quality }
 
 pub const zoom = 3
 pub const tenth = 100_000_000
@@ -54,3 +55,39 @@ fn is_near(p: Spot, a: Spot, b: Spot, margin: Int) -> Bool {
 fn distance_squared(a: Spot, b: Spot) -> Int { (a.x - b.x).pow(2) + (a.y - b.y).pow(2) }
 
 fn turn(a: Spot, b: Spot, p: Spot) -> Int { (b.x - a.x) * (p.y - a.y) - (b.y - a.y) * (p.x - a.x) }
+
+// A map has every tile at zoom 3 but those that are absent, and at zoom 2 only what covers a cell.
+pub type Cell = Int where 0 <= it < 8
+pub data Gaps { absent: List<(Cell, Cell)>, covered: List<(Cell, Cell)> }
+
+pub fn Gaps.has(self, tile: Tile) -> Bool {
+  match tile.zoom {
+    3 => not @absent.any(((x, y)) => x == tile.column and y == tile.row)
+    2 => @covered.any(((x, y)) => x / 2 == tile.column and y / 2 == tile.row)
+    else => false
+  }
+}
+
+pub fn Gaps.worst_of(self, tiles: [Tile]) -> Quality {
+  absent = tiles.filter(tile => not @has(tile))
+  if absent.is_empty() { return :sharp }
+  is_covered =
+    absent.all(tile => @has(Tile { zoom: 2, column: tile.column / 2, row: tile.row / 2 }))
+  if is_covered { :blurry } else { :blank }
+}
+
+// The tiles within the margin of the point that is `step` out of `steps` from a to b.
+pub fn tiles_near(a: Spot, b: Spot, step: Int, steps: Int, margin: Int) -> List<Tile> {
+  (x, y) = (a.x * steps + (b.x - a.x) * step, a.y * steps + (b.y - a.y) * step)
+  width = 10 * steps
+  var near = List<Tile>()
+  for column in 0..8 {
+    for row in 0..8 {
+      dx = max(0, max(column * width - x, x - (column + 1) * width))
+      dy = max(0, max(row * width - y, y - (row + 1) * width))
+      if dx * dx + dy * dy <= (margin * steps).pow(2) { near.push(Tile { zoom, column, row }) }
+    }
+  }
+
+  near
+}

@@ -1,0 +1,83 @@
+// Divides a route into stretches. Each point is as bad as the worst tile within its margin.
+import ./corridor
+import ./grid { Coordinate, Point, Zoom }
+import ./route { Distance, Leg }
+import ./survey { Quality, Survey }
+
+// A point on a route, and how far along the route it is.
+pub data Place { distance: Int, point: Point }
+pub data Stretch { quality: Quality, from: Place, to: Place }
+
+// A part of one leg, which includes both of its ends.
+data Span { quality: Quality, first: Distance, last: Distance } where first <= last
+
+// Returns the stretches in the order that they're walked. No two in a row have the same quality.
+pub fn trace_route(legs: [Leg], margin: Coordinate, zoom: Zoom, survey: Survey) -> List<Stretch> {
+  var stretches = List<Stretch>(), walked = 0
+  for leg in legs {
+    length = leg.length()
+    for span in flatten(weak_spans(leg, margin, zoom, survey), length) {
+      from = Place { distance: walked + span.first, point: leg.point_at(span.first, length) }
+      to = Place { distance: walked + span.last, point: leg.point_at(span.last, length) }
+      add_or_extend(edit stretches, Stretch { quality: span.quality, from, to })
+    }
+
+    walked += length
+  }
+
+  stretches
+}
+
+fn add_or_extend(edit stretches: List<Stretch>, stretch: Stretch) {
+  if edit stretches.last() is some(previous) and previous.quality == stretch.quality {
+    previous.to = stretch.to
+  } else {
+    stretches.push(stretch)
+  }
+}
+
+// Returns a span for each absent tile that the leg's margin touches, sorted by their starts.
+fn weak_spans(leg: Leg, margin: Coordinate, zoom: Zoom, survey: Survey) -> List<Span> {
+  var spans = List<Span>()
+  for tile in corridor.leg_tiles(leg, margin, zoom) {
+    quality = survey.quality(tile)
+    if quality == :sharp { continue }
+
+    (first, last) = corridor.contact(leg, margin, tile)
+    spans.push(Span { quality, first, last })
+  }
+
+  spans.sorted_by(span => span.first)
+}
+
+// Turns weak spans that may overlap, sorted by their starts, into spans that cover a leg end to
+// end.
+fn flatten(weak: [Span], length: Distance) -> List<Span> {
+  var flat = List<Span>(), at = 0
+
+  // Each `until` is the first distance past all such spans among those that have started.
+  var started = 0, blank_until = 0, blurry_until = 0
+  while at <= length {
+    if started < weak.size and weak[started].first <= at {
+      span = weak[started]
+      if span.quality == :blank { blank_until = max(blank_until, span.last + 1) }
+      if span.quality == :blurry { blurry_until = max(blurry_until, span.last + 1) }
+      started += 1
+      continue
+    }
+
+    next_start = if started < weak.size { weak[started].first } else { length + 1 }
+    (quality, until) = if at < blank_until {
+      (Quality.blank, min(blank_until, next_start))
+    } else if at < blurry_until {
+      (Quality.blurry, min(blurry_until, next_start))
+    } else {
+      (Quality.sharp, next_start)
+    }
+
+    flat.push(Span { quality, first: at, last: until - 1 })
+    at = until
+  }
+
+  flat
+}

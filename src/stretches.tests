@@ -1,0 +1,92 @@
+import ./model { Gaps, Margin, Spot }
+
+fn stretches_of(spots: [Spot], margin: Margin, gaps: Gaps) -> List<Stretch> {
+  legs = List.filled_by(spots.size - 1, at => model.leg(spots[at], spots[at + 1]))
+  survey = Survey.gather(
+    corridor.route_tiles(legs, margin * model.tenth, model.zoom),
+    tiles => tiles.map(tile => if gaps.has(tile) { :usable } else { :missing }),
+  )
+
+  trace_route(legs, margin * model.tenth, model.zoom, survey)
+}
+
+// Each stretch's quality and its ends, in tenths of a tile along the route.
+fn outline(spots: [(Int, Int)], margin: Margin, gaps: Gaps) -> Text {
+  stretches_of(spots.map(((x, y)) => Spot { x, y }), margin, gaps)
+    .map(stretch => "{stretch.quality.name} {tenths(stretch.from)}-{tenths(stretch.to)}")
+    .join(", ")
+}
+
+fn tenths(place: Place) -> Int { (place.distance + model.tenth / 2) / model.tenth }
+
+test "blank wins where the margin is on both a blurry and a blank tile" {
+  gaps = Gaps { absent: [(1, 0), (2, 0)], covered: [(1, 0)] }
+  expect outline([(5, 5), (55, 5)], 2, gaps) == "sharp 0-3, blurry 3-13, blank 13-27, sharp 27-50"
+}
+
+test "a stretch goes on around a bend, and past a repeated point" {
+  gaps = Gaps { absent: [(2, 0), (2, 1)], covered: [] }
+  expect outline([(5, 5), (25, 5), (25, 5), (25, 35)], 0, gaps)
+    == "sharp 0-15, blank 15-35, sharp 35-50"
+}
+
+test "a gap that's passed twice is reported twice" {
+  gaps = Gaps { absent: [(1, 0)], covered: [] }
+  expect outline([(5, 5), (25, 5), (5, 5)], 0, gaps)
+    == "sharp 0-5, blank 5-15, sharp 15-25, blank 25-35, sharp 35-40"
+}
+
+test "a clipped corner is a stretch of no length" {
+  gaps = Gaps { absent: [(1, 0)], covered: [] }
+  expect outline([(6, 7), (14, 13)], 0, gaps) == "sharp 0-5, blank 5-5, sharp 5-10"
+}
+
+test "stretches run from the route's start to its end, with nothing between them" (
+  spots: [Spot; 4],
+  margin: Margin,
+  gaps: Gaps,
+) {
+  stretches = stretches_of(spots, margin, gaps)
+  expect stretches[0].from == Place { distance: 0, point: model.leg(spots[0], spots[1]).from }
+  expect stretches[stretches.size - 1].to.point == model.leg(spots[2], spots[3]).to
+  for at in 1..stretches.size {
+    expect stretches[at].quality != stretches[at - 1].quality
+    expect 0 <= stretches[at].from.distance - stretches[at - 1].to.distance <= 1
+  }
+}
+
+test "the worst stretch is as bad as the worst tile in the model" (
+  a: Spot,
+  b: Spot,
+  margin: Margin,
+  gaps: Gaps,
+) {
+  worst = stretches_of([a, b], margin, gaps).max_by(stretch => Int(stretch.quality))
+  expect worst?.quality == gaps.worst_of(model.touched_tiles(a, b, margin))
+}
+
+test "each point has the quality that it has in the model" (
+  spots: [Spot; 3],
+  margin: Margin,
+  gaps: Gaps,
+) {
+  stretches = stretches_of(spots, margin, gaps)
+  var walked = 0.0
+  for at in 0..2 {
+    (a, b) = (spots[at], spots[at + 1])
+    length = F64((a.x - b.x).pow(2) + (a.y - b.y).pow(2)).sqrt() * F64(model.tenth)
+    for step in 0..=20 {
+      expected = gaps.worst_of(model.tiles_near(a, b, step, 20, margin))
+      distance = walked + length * F64(step) / 20.0
+
+      // Points on a leg are rounded to a billionth of a tile. On the shallowest slope in this
+      // world, 1 in 80, that moves a crossing by 80 billionths.
+      expect stretches.any(
+        stretch => stretch.quality == expected
+          and F64(stretch.from.distance - 100) <= distance <= F64(stretch.to.distance + 100)
+      )
+    }
+
+    walked += length
+  }
+}
