@@ -18,6 +18,8 @@ pub fn Folder.open(top: Path, suffix: Str, take error_tiles: List<List<u8>>) -> 
   Folder { top, suffix, error_tiles }
 }
 
+pub fn Folder.knows_error_tile(self) -> Bool { not @error_tiles.is_empty() }
+
 // The path of a tile's file from the top of the folder.
 pub fn Folder.name_of(self, tile: Tile) -> Text { "{tile.zoom}/{tile.column}/{tile.row}{@suffix}" }
 

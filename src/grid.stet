@@ -34,7 +34,8 @@ pub fn Tile.area(self) -> Area {
   }
 }
 
-type TileWidths = Decimal(9)
+// A distance as people write it. Its units are the billionths used everywhere else.
+pub type TileWidths = Decimal(9)
 
 // Reads a number of tile widths, such as 12.5. Digits past the ninth decimal place are dropped,
 // since programs that convert a GPS track print more than that.

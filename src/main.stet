@@ -9,6 +9,7 @@ import ./folder { Folder }
 import ./grid { Coordinate, Zoom }
 import ./report
 import ./route { Leg }
+import ./stretches
 import ./survey { Survey }
 
 // Tells which stretches of a route will be sharp, blurry or blank on an offline map, and which
@@ -82,7 +83,13 @@ fn check(options: Options) -> Bool {
   output = if options.fetch_list {
     report.fetch_list(absent, folder)
   } else {
-    report.absent_tiles(absent, touched.size, survey, folder)
+    walk = stretches.trace_route(legs, margin, options.zoom, survey)
+    sections = [
+      report.summary(walk, options.zoom, margin, folder),
+      report.stretch_table(walk),
+      report.absent_tiles(absent, touched.size, survey, folder),
+    ]
+    sections.join("\n")
   }
 
   io.write_stdout(output)

@@ -23,8 +23,17 @@ fn with_map(scene: fn()) {
 
 const usual = "map route --zoom 3 --margin 0.25 --error-tile error.png"
 
-test "the report says what's wrong with each absent tile" with scenarios {
+test "the report has the stretches, and what's wrong with each absent tile" with scenarios {
   expected = """
+    Weak stretches: 1 blurry, 1 blank.
+    Checked at zoom 3 with a margin of 0.25. Distances are in tiles.
+
+    Stretch   From     To  Starts at    Ends at
+    sharp    0.000  1.250  0.500,0.500  1.750,0.500
+    blurry   1.250  2.750  1.750,0.500  3.250,0.500
+    sharp    2.750  3.250  3.250,0.500  3.750,0.500
+    blank    3.250  5.000  3.750,0.500  5.500,0.500
+
     Tiles to fetch: 3 of 6 checked
       3/2/0.png  empty file  blurry, from zoom 2
       3/4/0.png  error tile  blank
@@ -33,6 +42,24 @@ test "the report says what's wrong with each absent tile" with scenarios {
     """
   with_map(() => {
     expect run_command(usual) == CommandResult { exit_code: 1, stdout: expected }
+  })
+}
+
+test "a sharp route ends with 0, and the report says if no error tile was sought" with scenarios {
+  expected = """
+    The whole route is sharp.
+    Checked at zoom 3 with a margin of 0. Distances are in tiles.
+    No --error-tile was given, so copies of one would pass as usable.
+
+    Stretch   From     To  Starts at    Ends at
+    sharp    0.000  1.000  0.500,0.500  1.500,0.500
+
+    Tiles to fetch: 0 of 2 checked
+
+    """
+  with_map(() => {
+    expect run_command("map - -z 3 -m 0", input: "0.5 0.5\n1.5 0.5")
+      == CommandResult { stdout: expected }
   })
 }
 
