@@ -50,14 +50,65 @@ fn weak_spans(leg: Leg, margin: Coordinate, zoom: Zoom, survey: Survey) -> List<
   spans.sorted_by(span => span.first)
 }
 
+spec fn is_in(spans: [Span], quality: Quality, distance: Int) -> Bool {
+  any span in spans {
+    span.quality == quality and span.first <= distance <= span.last
+  }
+}
+
+spec fn worst_at(weak: [Span], distance: Int) -> Quality {
+  if is_in(weak, :blank, distance) { return :blank }
+  if is_in(weak, :blurry, distance) { :blurry } else { :sharp }
+}
+
+// Whether the spans cover the distances below `end`, in order, each once.
+spec fn fill_up_to(spans: [Span], end: Int) -> Bool {
+  if spans.is_empty() { return end == 0 }
+  spans[0].first == 0
+    and spans[spans.size - 1].last + 1 == end
+    and every i in 1..spans.size { spans[i].first == spans[i - 1].last + 1 }
+}
+
 // Turns weak spans that may overlap, sorted by their starts, into spans that cover a leg end to
 // end.
 fn flatten(weak: [Span], length: Distance) -> List<Span> {
+  proved require every i in 0..weak.size {
+    every j in i..weak.size { weak[i].first <= weak[j].first }
+  }
+
+  proved require every span in weak { span.last <= length }
+  claim fill_up_to(result, length + 1)
+  claim every span in result {
+    every distance in span.first..=span.last { span.quality == worst_at(weak, distance) }
+  }
+
   var flat = List<Span>(), at = 0
 
   // Each `until` is the first distance past all such spans among those that have started.
   var started = 0, blank_until = 0, blurry_until = 0
   while at <= length {
+    invariant 0 <= started <= weak.size and 0 <= at <= length + 1
+    invariant blank_until <= length + 1 and blurry_until <= length + 1
+    invariant fill_up_to(flat, at)
+    invariant every i in started..weak.size { at <= weak[i].first }
+    invariant every i in 0..started {
+      weak[i].first <= at
+        and (weak[i].quality != :blank or weak[i].last < blank_until)
+        and (weak[i].quality != :blurry or weak[i].last < blurry_until)
+    }
+
+    invariant blank_until == 0 or any i in 0..started {
+      weak[i].quality == :blank and weak[i].last + 1 == blank_until
+    }
+
+    invariant blurry_until == 0 or any i in 0..started {
+      weak[i].quality == :blurry and weak[i].last + 1 == blurry_until
+    }
+
+    invariant every span in flat {
+      every distance in span.first..=span.last { span.quality == worst_at(weak, distance) }
+    }
+
     if started < weak.size and weak[started].first <= at {
       span = weak[started]
       if span.quality == :blank { blank_until = max(blank_until, span.last + 1) }

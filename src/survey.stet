@@ -35,14 +35,38 @@ pub fn Survey.gather(wanted: [Tile], examine: fn([Tile]) -> List<Finding>) -> Su
 
 pub fn Survey.is_usable(self, tile: Tile) -> Bool { @findings.get(tile) == some(:usable) }
 
+// Each tile splits into four at the next zoom, so a tile covers itself and what its parts cover.
+pub spec fn covers(cover: Tile, tile: Tile) -> Bool {
+  claim if result { cover.zoom <= tile.zoom }
+  decreases tile.zoom
+
+  if tile.zoom <= cover.zoom { return tile == cover }
+  covers(cover, Tile { zoom: tile.zoom - 1, column: tile.column / 2, row: tile.row / 2 })
+}
+
 // The zoom of the finest usable tile that covers this one, which may be the tile itself.
 pub fn Survey.shown_zoom(self, tile: Tile) -> Zoom? {
-  var cover = tile
-  while not @is_usable(cover) { cover = try cover.parent() }
-  cover.zoom
+  claim if result is some(zoom) {
+    any cover: Tile {
+      cover.zoom == zoom and covers(cover, tile) and @is_usable(cover)
+    }
+  }
+
+  claim every cover: Tile {
+    if covers(cover, tile) and @is_usable(cover) { result is some(zoom) and cover.zoom <= zoom }
+  }
+
+  claim if result is some(zoom) { zoom <= tile.zoom }
+  decreases tile.zoom
+
+  if @is_usable(tile) { return tile.zoom }
+  @shown_zoom(try tile.parent())
 }
 
 pub fn Survey.quality(self, tile: Tile) -> Quality {
+  claim (result == :sharp) == (@findings.get(tile) == some(:usable))
+  claim (result == :blank) == not any cover: Tile { covers(cover, tile) and @is_usable(cover) }
+
   zoom = @shown_zoom(tile) else return :blank
   if zoom == tile.zoom { :sharp } else { :blurry }
 }
