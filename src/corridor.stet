@@ -1,7 +1,41 @@
 // Finds the tiles in a route's corridor: all that lies within the margin of any point on it.
+part proofs/corridor
+
 import big { Integer }
 import ./grid { Area, Coordinate, Index, Point, Tile, Zoom, max_coordinate, tile_width }
 import ./route { Distance, Leg }
+
+// Evidence that a margin touches something: the place (x / scale, y / scale), and the point that is
+// step / scale of the way along the leg. The scale has no limit, so these may be any fractions.
+pub spec data Probe { x: Int, y: Int, step: Int, scale: Int }
+
+pub spec fn is_in_margin(probe: Probe, leg: Leg, margin: Int) -> Bool {
+  x = probe.x - (leg.from.x * probe.scale + (leg.to.x - leg.from.x) * probe.step)
+  y = probe.y - (leg.from.y * probe.scale + (leg.to.y - leg.from.y) * probe.step)
+  0 < probe.scale
+    and 0 <= probe.step <= probe.scale
+    and x * x + y * y <= margin * margin * probe.scale * probe.scale
+}
+
+pub spec fn is_in_area(probe: Probe, left: Int, top: Int, right: Int, bottom: Int) -> Bool {
+  left * probe.scale <= probe.x <= right * probe.scale
+    and top * probe.scale <= probe.y <= bottom * probe.scale
+}
+
+// Whether any place in a rectangle, edges included, is within the margin of any point on the leg.
+pub spec fn reaches(leg: Leg, margin: Int, left: Int, top: Int, right: Int, bottom: Int) -> Bool {
+  any probe: Probe {
+    is_in_margin(probe, leg, margin) and is_in_area(probe, left, top, right, bottom)
+  }
+}
+
+pub spec fn is_touched(tile: Tile, leg: Leg, margin: Int, zoom: Zoom) -> Bool {
+  (left, top) = (tile.column * tile_width, tile.row * tile_width)
+  tile.zoom == zoom
+    and tile.column < (1 << zoom)
+    and tile.row < (1 << zoom)
+    and reaches(leg, margin, left, top, left + tile_width, top + tile_width)
+}
 
 type Difference = Int where -max_coordinate <= it <= max_coordinate
 data Offset { x: Difference, y: Difference }
@@ -26,6 +60,10 @@ fn gap(point: Point, area: Area) -> Offset {
 // at its start if it heads away from the area, and at its end if it's still approaching there.
 // Otherwise it's as near as the endless line through it.
 fn touches(leg: Leg, margin: Coordinate, area: Area) -> Bool {
+  claim if reaches(leg, margin, area.left, area.top, area.right, area.bottom) { result }
+
+  proof nearest_end_decides(leg, margin, area)
+  proof far_side_is_out_of_reach(leg, margin, area)
   heading = heading_of(leg)
   at_start = gap(leg.from, area)
   if at_start.dot(heading) <= 0 { return at_start.is_within(margin) }
@@ -40,6 +78,8 @@ fn touches(leg: Leg, margin: Coordinate, area: Area) -> Bool {
 
 // Whether all of the area is more than the margin to the right of an endless line.
 fn is_far_right(origin: Point, heading: Offset, margin: Coordinate, area: Area) -> Bool {
+  claim if result { clears(origin, heading.x, heading.y, margin, area) }
+
   leftmost_corner = Offset {
     x: (if heading.y >= 0 { area.right } else { area.left }) - origin.x,
     y: (if heading.x >= 0 { area.top } else { area.bottom }) - origin.y,
@@ -56,6 +96,8 @@ fn is_far_right(origin: Point, heading: Offset, margin: Coordinate, area: Area) 
 }
 
 fn big_dot(a: Offset, b: Offset) -> Integer {
+  claim result.value() == a.x * b.x + a.y * b.y
+
   Integer.from_int(a.x).mul_int(b.x).add(Integer.from_int(a.y).mul_int(b.y))
 }
 
@@ -82,8 +124,19 @@ fn run_around(a: Coordinate, b: Coordinate, margin: Coordinate, zoom: Zoom) -> R
 
 // Returns the tiles that one leg's margin touches, each once.
 pub fn leg_tiles(leg: Leg, margin: Coordinate, zoom: Zoom) -> List<Tile> {
+  claim every tile: Tile {
+    if is_touched(tile, leg, margin, zoom) { result.has(tile) }
+  }
+
   columns = run_around(leg.from.x, leg.to.x, margin, zoom)
   rows = run_around(leg.from.y, leg.to.y, margin, zoom)
+  prove every tile: Tile {
+    if is_touched(tile, leg, margin, zoom) { is_in_block(tile, columns, rows) }
+  } by {
+    (left, top) = (tile.column * tile_width, tile.row * tile_width)
+    reach_stays_near_the_ends(leg, margin, left, top, left + tile_width, top + tile_width)
+  }
+
   var found = List<Tile>()
   search(leg, margin, zoom, columns, rows, edit found)
   found
@@ -99,6 +152,13 @@ fn search(
   rows: Run,
   edit found: List<Tile>,
 ) {
+  claim every tile in old found { found.has(tile) }
+  claim every tile: Tile {
+    if is_in_block(tile, columns, rows) and is_touched(tile, leg, margin, zoom) { found.has(tile) }
+  }
+
+  decreases columns.last - columns.first + rows.last - rows.first
+
   block = Area {
     left: columns.first * tile_width,
     top: rows.first * tile_width,
@@ -106,6 +166,7 @@ fn search(
     bottom: (rows.last + 1) * tile_width,
   }
 
+  proof touched_tile_is_in_reach(leg, margin, zoom, columns, rows, block)
   if not touches(leg, margin, block) { return }
 
   if columns.size() > rows.size() {
@@ -123,6 +184,16 @@ fn search(
 
 // Returns the tiles that a whole route's margin touches, each once, by column and then by row.
 pub fn route_tiles(legs: [Leg], margin: Coordinate, zoom: Zoom) -> List<Tile> {
+  claim every leg in legs {
+    every tile: Tile {
+      if is_touched(tile, leg, margin, zoom) { result.has(tile) }
+    }
+  }
+
+  claim every i in 0..result.size {
+    every j in 0..i { result[i] != result[j] }
+  }
+
   var touched = Set<Tile>()
   for leg in legs { touched.extend(leg_tiles(leg, margin, zoom)) }
   touched.keys().sorted_by(tile => (tile.column, tile.row))
