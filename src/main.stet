@@ -77,7 +77,7 @@ fn check(options: Options) -> Bool {
 
   touched = corridor.route_tiles(legs, margin, options.zoom)
   survey = Survey.gather(touched, tiles => folder.examine_all(tiles))
-  absent = touched.filter(tile => not survey.is_usable(tile))
+  absent = survey.absent_among(touched)
   warn_of_unreadable(survey, folder)
 
   output = if options.fetch_list {
@@ -97,6 +97,8 @@ fn check(options: Options) -> Bool {
 }
 
 fn main() -> u8 {
+  claim never uses files except [files.read]
+
   options = cli.read<Options>("trailtiles") catch e { return cli.report(e) }
   is_sharp = check(options) catch e {
     message = match e {

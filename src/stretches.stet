@@ -1,8 +1,10 @@
 // Divides a route into stretches. Each point is as bad as the worst tile within its margin.
-import ./corridor
-import ./grid { Coordinate, Point, Zoom }
+part proofs/stretches
+
+import ./corridor { is_touched }
+import ./grid { Coordinate, Point, Tile, Zoom }
 import ./route { Distance, Leg }
-import ./survey { Quality, Survey }
+import ./survey { Quality, Survey, is_as_bad }
 
 // A point on a route, and how far along the route it is.
 pub data Place { distance: Int, point: Point }
@@ -11,24 +13,69 @@ pub data Stretch { quality: Quality, from: Place, to: Place }
 // A part of one leg, which includes both of its ends.
 data Span { quality: Quality, first: Distance, last: Distance } where first <= last
 
+pub spec fn warns_of(stretches: [Stretch], quality: Quality) -> Bool {
+  any stretch in stretches { is_as_bad(stretch.quality, quality) }
+}
+
 // Returns the stretches in the order that they're walked. No two in a row have the same quality.
 pub fn trace_route(legs: [Leg], margin: Coordinate, zoom: Zoom, survey: Survey) -> List<Stretch> {
+  // No gap goes unreported, or is made to sound better than it is.
+  claim every leg in legs {
+    every tile: Tile {
+      if is_touched(tile, leg, margin, zoom) and survey.quality(tile) != :sharp {
+        warns_of(result, survey.quality(tile))
+      }
+    }
+  }
+
   var stretches = List<Stretch>(), walked = 0
-  for leg in legs {
-    length = leg.length()
-    for span in flatten(weak_spans(leg, margin, zoom, survey), length) {
-      from = Place { distance: walked + span.first, point: leg.point_at(span.first, length) }
-      to = Place { distance: walked + span.last, point: leg.point_at(span.last, length) }
-      add_or_extend(edit stretches, Stretch { quality: span.quality, from, to })
+  for done, leg in legs {
+    invariant every earlier in legs[..done] {
+      every tile: Tile {
+        if is_touched(tile, earlier, margin, zoom) and survey.quality(tile) != :sharp {
+          warns_of(stretches, survey.quality(tile))
+        }
+      }
     }
 
-    walked += length
+    add_leg(edit stretches, leg, walked, weak_spans(leg, margin, zoom, survey))
+    walked += leg.length()
   }
 
   stretches
 }
 
+// Adds a leg that starts `walked` along the route.
+fn add_leg(edit stretches: List<Stretch>, leg: Leg, walked: Int, weak: [Span]) {
+  proved require every span in weak { span.last <= leg.length() }
+  claim every quality: Quality {
+    if warns_of(old stretches, quality) { warns_of(stretches, quality) }
+  }
+
+  claim every span in weak { warns_of(stretches, span.quality) }
+
+  length = leg.length()
+  flat = flatten(weak.sorted_by(span => span.first), length)
+  for done, span in flat {
+    invariant every quality: Quality {
+      if warns_of(old stretches, quality) { warns_of(stretches, quality) }
+    }
+
+    invariant every earlier in flat[..done] { warns_of(stretches, earlier.quality) }
+
+    from = Place { distance: walked + span.first, point: leg.point_at(span.first, length) }
+    to = Place { distance: walked + span.last, point: leg.point_at(span.last, length) }
+    add_or_extend(edit stretches, Stretch { quality: span.quality, from, to })
+  }
+}
+
 fn add_or_extend(edit stretches: List<Stretch>, stretch: Stretch) {
+  claim every quality: Quality {
+    if warns_of(old stretches, quality) { warns_of(stretches, quality) }
+  }
+
+  claim warns_of(stretches, stretch.quality)
+
   if edit stretches.last() is some(previous) and previous.quality == stretch.quality {
     previous.to = stretch.to
   } else {
@@ -36,10 +83,24 @@ fn add_or_extend(edit stretches: List<Stretch>, stretch: Stretch) {
   }
 }
 
-// Returns a span for each absent tile that the leg's margin touches, sorted by their starts.
+// Returns a span for each absent tile that the leg's margin touches.
 fn weak_spans(leg: Leg, margin: Coordinate, zoom: Zoom, survey: Survey) -> List<Span> {
+  claim every span in result { span.last <= leg.length() }
+  claim every tile: Tile {
+    if is_touched(tile, leg, margin, zoom) and survey.quality(tile) != :sharp {
+      any span in result { span.quality == survey.quality(tile) }
+    }
+  }
+
   var spans = List<Span>()
-  for tile in corridor.leg_tiles(leg, margin, zoom) {
+  tiles = corridor.leg_tiles(leg, margin, zoom)
+  for done, tile in tiles {
+    invariant every span in spans { span.last <= leg.length() }
+    invariant every earlier in tiles[..done] {
+      survey.quality(earlier) == :sharp
+        or any span in spans { span.quality == survey.quality(earlier) }
+    }
+
     quality = survey.quality(tile)
     if quality == :sharp { continue }
 
@@ -47,7 +108,7 @@ fn weak_spans(leg: Leg, margin: Coordinate, zoom: Zoom, survey: Survey) -> List<
     spans.push(Span { quality, first, last })
   }
 
-  spans.sorted_by(span => span.first)
+  spans
 }
 
 spec fn is_in(spans: [Span], quality: Quality, distance: Int) -> Bool {
@@ -78,6 +139,10 @@ fn flatten(weak: [Span], length: Distance) -> List<Span> {
 
   proved require every span in weak { span.last <= length }
   claim fill_up_to(result, length + 1)
+  claim every span in weak {
+    any part in result { is_as_bad(part.quality, span.quality) }
+  }
+
   claim every span in result {
     every distance in span.first..=span.last { span.quality == worst_at(weak, distance) }
   }
@@ -128,6 +193,16 @@ fn flatten(weak: [Span], length: Distance) -> List<Span> {
 
     flat.push(Span { quality, first: at, last: until - 1 })
     at = until
+  }
+
+  prove every span in weak {
+    any part in flat { is_as_bad(part.quality, span.quality) }
+  } by {
+    filling_has_each_distance(flat, length + 1, span.first)
+    prove is_as_bad(worst_at(weak, span.first), span.quality)
+    prove every part in flat {
+      if part.first <= span.first <= part.last { part.quality == worst_at(weak, span.first) }
+    }
   }
 
   flat

@@ -14,6 +14,10 @@ pub table Finding | text: Str {
 
 pub type Quality = sharp | blurry | blank
 
+pub spec fn is_as_bad(quality: Quality, other: Quality) -> Bool {
+  quality == other or quality == :blank or other == :sharp
+}
+
 pub data Survey { findings: Map<Tile, Finding> }
 
 // Looks up each wanted tile, then the parents of those that are absent, and so on. The rest of the
@@ -34,6 +38,14 @@ pub fn Survey.gather(wanted: [Tile], examine: fn([Tile]) -> List<Finding>) -> Su
 }
 
 pub fn Survey.is_usable(self, tile: Tile) -> Bool { @findings.get(tile) == some(:usable) }
+
+pub fn Survey.absent_among(self, tiles: [Tile]) -> List<Tile> {
+  claim every tile: Tile {
+    result.has(tile) == (tiles.has(tile) and @findings.get(tile) != some(:usable))
+  }
+
+  tiles.filter(tile => not @is_usable(tile))
+}
 
 // Each tile splits into four at the next zoom, so a tile covers itself and what its parts cover.
 pub spec fn covers(cover: Tile, tile: Tile) -> Bool {
