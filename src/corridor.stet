@@ -166,7 +166,6 @@ fn search(
     bottom: (rows.last + 1) * tile_width,
   }
 
-  proof touched_tile_is_in_reach(leg, margin, zoom, columns, rows, block)
   if not touches(leg, margin, block) { return }
 
   if columns.size() > rows.size() {

@@ -29,15 +29,7 @@ pub fn trace_route(legs: [Leg], margin: Coordinate, zoom: Zoom, survey: Survey) 
   }
 
   var stretches = List<Stretch>(), walked = 0
-  for done, leg in legs {
-    invariant every earlier in legs[..done] {
-      every tile: Tile {
-        if is_touched(tile, earlier, margin, zoom) and survey.quality(tile) != :sharp {
-          warns_of(stretches, survey.quality(tile))
-        }
-      }
-    }
-
+  for leg in legs {
     add_leg(edit stretches, leg, walked, weak_spans(leg, margin, zoom, survey))
     walked += leg.length()
   }
@@ -57,10 +49,6 @@ fn add_leg(edit stretches: List<Stretch>, leg: Leg, walked: Int, weak: [Span]) {
   length = leg.length()
   flat = flatten(weak.sorted_by(span => span.first), length)
   for done, span in flat {
-    invariant every quality: Quality {
-      if warns_of(old stretches, quality) { warns_of(stretches, quality) }
-    }
-
     invariant every earlier in flat[..done] { warns_of(stretches, earlier.quality) }
 
     from = Place { distance: walked + span.first, point: leg.point_at(span.first, length) }
@@ -152,10 +140,9 @@ fn flatten(weak: [Span], length: Distance) -> List<Span> {
   // Each `until` is the first distance past all such spans among those that have started.
   var started = 0, blank_until = 0, blurry_until = 0
   while at <= length {
-    invariant 0 <= started <= weak.size and 0 <= at <= length + 1
-    invariant blank_until <= length + 1 and blurry_until <= length + 1
+    // All of the leg before `at` is done.
     invariant fill_up_to(flat, at)
-    invariant every i in started..weak.size { at <= weak[i].first }
+    invariant 0 <= started <= weak.size and 0 <= at <= length + 1
     invariant every i in 0..started {
       weak[i].first <= at
         and (weak[i].quality != :blank or weak[i].last < blank_until)
@@ -200,9 +187,6 @@ fn flatten(weak: [Span], length: Distance) -> List<Span> {
   } by {
     filling_has_each_distance(flat, length + 1, span.first)
     prove is_as_bad(worst_at(weak, span.first), span.quality)
-    prove every part in flat {
-      if part.first <= span.first <= part.last { part.quality == worst_at(weak, span.first) }
-    }
   }
 
   flat

@@ -32,13 +32,12 @@ proof fn projection_is_shorter(x: Int, y: Int, u: Int, v: Int, far: Int, margin:
   claim x * x + y * y > margin * margin * scale * scale
 
   (along, across) = (u * x + v * y, u * y - v * x)
+
+  // Lagrange's identity, from which the Cauchy-Schwarz inequality follows.
   prove (u * u + v * v) * (x * x + y * y) == along * along + across * across
   product_grows(far * scale, far * scale, along, along)
   prove far * far * scale * scale > (u * u + v * v) * margin * margin * scale * scale
   prove across * across >= 0 and u * u + v * v >= 0
-  if x * x + y * y <= margin * margin * scale * scale {
-    mul_monotonic(x * x + y * y, margin * margin * scale * scale, u * u + v * v)
-  }
 }
 
 proof fn way_in_is_shortest(at: Int, low: Int, high: Int, place: Int, scale: Int) {
@@ -61,7 +60,6 @@ proof fn misses_past_the_start(probe: Probe, leg: Leg, margin: Coordinate, area:
   y = probe.y - (leg.from.y * probe.scale + dy * probe.step)
   way_in_is_shortest(leg.from.x, area.left, area.right, probe.x, probe.scale)
   way_in_is_shortest(leg.from.y, area.top, area.bottom, probe.y, probe.scale)
-  mul_monotonic(u * dx + v * dy, 0, probe.step)
   projection_is_shorter(x, y, u, v, u * u + v * v, margin, probe.scale)
 }
 
@@ -118,10 +116,6 @@ proof fn misses_to_the_side(
   side = dx * (corner_y - leg.from.y) - dy * (corner_x - leg.from.x)
   x = probe.x - (leg.from.x * probe.scale + (leg.to.x - leg.from.x) * probe.step)
   y = probe.y - (leg.from.y * probe.scale + (leg.to.y - leg.from.y) * probe.step)
-  prove dx * (probe.y - corner_y * probe.scale) >= 0
-  prove dy * (probe.x - corner_x * probe.scale) <= 0
-  prove dx * y - dy * x
-    == dx * (probe.y - leg.from.y * probe.scale) - dy * (probe.x - leg.from.x * probe.scale)
   projection_is_shorter(x, y, -dy, dx, side, margin, probe.scale)
 }
 
@@ -145,30 +139,6 @@ proof fn far_side_is_out_of_reach(leg: Leg, margin: Coordinate, area: Area) {
       misses_to_the_side(probe, leg, dx, dy, margin, area)
     } else {
       misses_to_the_side(probe, leg, -dx, -dy, margin, area)
-    }
-  }
-}
-
-proof fn touched_tile_is_in_reach(
-  leg: Leg,
-  margin: Coordinate,
-  zoom: Zoom,
-  columns: Run,
-  rows: Run,
-  block: Area,
-) {
-  require block.left == columns.first * tile_width, block.right == (columns.last + 1) * tile_width
-  require block.top == rows.first * tile_width, block.bottom == (rows.last + 1) * tile_width
-  claim every tile: Tile {
-    if is_in_block(tile, columns, rows) and is_touched(tile, leg, margin, zoom) {
-      reaches(leg, margin, block.left, block.top, block.right, block.bottom)
-    }
-  } by {
-    (left, top) = (tile.column * tile_width, tile.row * tile_width)
-    prove every probe: Probe {
-      if probe.scale > 0 and is_in_area(probe, left, top, left + tile_width, top + tile_width) {
-        is_in_area(probe, block.left, block.top, block.right, block.bottom)
-      }
     }
   }
 }
@@ -197,7 +167,6 @@ proof fn axis_stays_near_the_ends(
   claim low <= max(from, to) + margin and high >= min(from, to) - margin
 
   square_bounds_its_root(off, margin * scale)
-  prove min(from, to) * scale <= from * scale + (to - from) * step <= max(from, to) * scale
 }
 
 proof fn reach_stays_near_the_ends(
