@@ -1,4 +1,5 @@
 import ./model { Margin, Spot }
+import ./trails
 
 // The column and row of each tile that is touched. A semicolon separates the route's points.
 fn touched(points: Str, margin: Str, zoom: Zoom = 3) -> List<(Int, Int)> {
@@ -56,6 +57,11 @@ test "any leg touches an area that holds one of its ends, without overflow" (
 test "a leg touches the same tiles as in the model" (a: Spot, b: Spot, margin: Margin) {
   tiles = leg_tiles(model.leg(a, b), margin * model.tenth, model.zoom)
   expect tiles.sorted_by(tile => (tile.column, tile.row)) == model.touched_tiles(a, b, margin)
+}
+
+test "a route at a real zoom touches the same tiles as in the model" (seed: u64) {
+  trail = trails.from_seed(seed)
+  expect route_tiles(trail.legs(), trail.margin, trail.zoom) == trail.touched_tiles()
 }
 
 // Where the margin is on a tile, in tile widths along a leg.

@@ -1,5 +1,6 @@
 // These tests run the real main on a simulated machine.
 import server/scenarios { CommandResult, main_host, run_command, write_file }
+import ./trails
 
 // The route runs east along row 0 at zoom 3, from column 0 to column 5.
 fn with_map(scene: fn()) {
@@ -128,5 +129,56 @@ test "a wrong option ends with 2" with scenarios {
   with_map(() => {
     result = run_command("map route {options}")
     expect result.exit_code == 2 and result.stderr.contains(message)
+  })
+}
+
+fn in_tile_widths(distance: Int) -> Text {
+  "{distance / 1_000_000_000}.{(distance % 1_000_000_000).zero_pad(9)}"
+}
+
+fn tile_name(tile: grid.Tile) -> Text { "{tile.zoom}/{tile.column}/{tile.row}.png" }
+
+// What stands in the place of a tile that the map lacks, as the report names it.
+fn flaw_of(tile: grid.Tile) -> Str {
+  ["missing", "empty file", "error tile"][(tile.zoom + tile.column + 2 * tile.row) % 3]
+}
+
+fn write_trail(trail: trails.Trail) {
+  lines = trail.points.map(point => "{in_tile_widths(point.x)} {in_tile_widths(point.y)}\n")
+  write_file("route", lines.join(""))
+  for tile in trail.tiles_that_matter() {
+    path = "map/{tile_name(tile)}"
+    if trail.usable.has(tile) {
+      write_file(path, "hills")
+    } else if flaw_of(tile) != "missing" {
+      write_file(path, if flaw_of(tile) == "empty file" { "" } else { "error" })
+    }
+  }
+}
+
+test "the verdict, the exit code and the tiles to fetch are as in the model" (seed: u64)
+    with scenarios {
+  trail = trails.from_seed(seed)
+  touched = trail.touched_tiles()
+  absent = touched.filter(tile => not trail.usable.has(tile))
+  exit_code: u8 = if absent.is_empty() { 0 } else { 1 }
+  arguments = "map route -z {trail.zoom} -m {in_tile_widths(trail.margin)} -e error.png"
+  rows = absent.map(tile => {
+    effect = trail.shown_zoom(tile).map(zoom => "blurry, from zoom {zoom}") else "blank"
+    "{tile_name(tile)} {flaw_of(tile)} {effect}"
+  })
+
+  scenarios.run(main, autostart: false, files: [("error.png", "error"), ("map/README", "")], () => {
+    write_trail(trail)
+    expect run_command("{arguments} --fetch-list")
+      == CommandResult { exit_code, stdout: absent.map(tile => "{tile_name(tile)}\n").join("") }
+
+    result = run_command(arguments)
+    lines = result.stdout.lines().map(line => line.words().list().join(" "))
+    expect result.exit_code == exit_code
+    expect (lines[0] == "The whole route is sharp.") == absent.is_empty()
+    expect lines[0].ends_with(" 0 blank.") == (trail.worst_of(touched) == :blurry)
+    expect lines.last_items(rows.size + 1)
+      == ["Tiles to fetch: {absent.size} of {touched.size} checked"] + rows
   })
 }
