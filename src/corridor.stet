@@ -60,10 +60,10 @@ fn gap(point: Point, area: Area) -> Offset {
 // at its start if it heads away from the area, and at its end if it's still approaching there.
 // Otherwise it's as near as the endless line through it.
 fn touches(leg: Leg, margin: Coordinate, area: Area) -> Bool {
-  claim if reaches(leg, margin, area.left, area.top, area.right, area.bottom) { result }
+  claim result == reaches(leg, margin, area.left, area.top, area.right, area.bottom)
 
   proof nearest_end_decides(leg, margin, area)
-  proof far_side_is_out_of_reach(leg, margin, area)
+  proof line_decides(leg, margin, area)
   heading = heading_of(leg)
   at_start = gap(leg.from, area)
   if at_start.dot(heading) <= 0 { return at_start.is_within(margin) }
@@ -71,6 +71,9 @@ fn touches(leg: Leg, margin: Coordinate, area: Area) -> Bool {
   at_end = gap(leg.to, area)
   if at_end.dot(heading) >= 0 { return at_end.is_within(margin) }
 
+  prove at_start.dot(heading) == approach(leg, area, 0, 1)
+  prove at_end.dot(heading) == approach(leg, area, 1, 1)
+  prove passes(leg, area)
   backward = Offset { x: -heading.x, y: -heading.y }
   not is_far_right(leg.from, heading, margin, area)
     and not is_far_right(leg.from, backward, margin, area)
@@ -78,7 +81,7 @@ fn touches(leg: Leg, margin: Coordinate, area: Area) -> Bool {
 
 // Whether all of the area is more than the margin to the right of an endless line.
 fn is_far_right(origin: Point, heading: Offset, margin: Coordinate, area: Area) -> Bool {
-  claim if result { clears(origin, heading.x, heading.y, margin, area) }
+  claim result == clears(origin, heading.x, heading.y, margin, area)
 
   leftmost_corner = Offset {
     x: (if heading.y >= 0 { area.right } else { area.left }) - origin.x,
@@ -124,9 +127,7 @@ fn run_around(a: Coordinate, b: Coordinate, margin: Coordinate, zoom: Zoom) -> R
 
 // Returns the tiles that one leg's margin touches, each once.
 pub fn leg_tiles(leg: Leg, margin: Coordinate, zoom: Zoom) -> List<Tile> {
-  claim every tile: Tile {
-    if is_touched(tile, leg, margin, zoom) { result.has(tile) }
-  }
+  claim every tile: Tile { result.has(tile) == is_touched(tile, leg, margin, zoom) }
 
   columns = run_around(leg.from.x, leg.to.x, margin, zoom)
   rows = run_around(leg.from.y, leg.to.y, margin, zoom)
@@ -152,7 +153,9 @@ fn search(
   rows: Run,
   edit found: List<Tile>,
 ) {
+  proved require columns.last < (1 << zoom) and rows.last < (1 << zoom)
   claim every tile in old found { found.has(tile) }
+  claim every tile in found { (old found).has(tile) or is_touched(tile, leg, margin, zoom) }
   claim every tile: Tile {
     if is_in_block(tile, columns, rows) and is_touched(tile, leg, margin, zoom) { found.has(tile) }
   }
@@ -187,6 +190,10 @@ pub fn route_tiles(legs: [Leg], margin: Coordinate, zoom: Zoom) -> List<Tile> {
     every tile: Tile {
       if is_touched(tile, leg, margin, zoom) { result.has(tile) }
     }
+  }
+
+  claim every tile in result {
+    any leg in legs { is_touched(tile, leg, margin, zoom) }
   }
 
   claim every i in 0..result.size {
