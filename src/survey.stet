@@ -18,23 +18,65 @@ pub spec fn is_as_bad(quality: Quality, other: Quality) -> Bool {
   quality == other or quality == :blank or other == :sharp
 }
 
-pub data Survey { findings: Map<Tile, Finding> }
+pub type Survey { pub readonly findings: Map<Tile, Finding> }
+  // The search for cover never stops at an absent tile.
+  claim every tile, finding in @findings {
+    if finding != :usable and tile.zoom > 0 { @findings.has(above(tile)) }
+  }
 
 // Looks up each wanted tile, then the parents of those that are absent, and so on. The rest of the
 // folder can't matter, and may hold millions of files. The wanted tiles are all at one zoom.
 pub fn Survey.gather(wanted: [Tile], examine: fn([Tile]) -> List<Finding>) -> Survey {
+  claim every tile in wanted { result.findings.has(tile) }
+
+  // Each finding is what `examine` said of that very tile.
+  claim every tile, finding in result.findings {
+    any ask(asked, _) returned found { is_answer(asked, found, tile, finding) }
+  }
+
   var findings = Map<Tile, Finding>(), tiles = copy wanted
   while not tiles.is_empty() {
+    invariant every tile in wanted { findings.has(tile) or tiles.has(tile) }
+    invariant every tile, finding in findings {
+      if finding != :usable and tile.zoom > 0 {
+        findings.has(above(tile)) or tiles.has(above(tile))
+      }
+    }
+
+    invariant every tile, finding in findings {
+      any ask(asked, _) returned answers { is_answer(asked, answers, tile, finding) }
+    }
+
     var parents = Set<Tile>()
-    for at, finding in examine(tiles) {
-      findings[tiles[at]] = finding
-      if finding != :usable and tiles[at].parent() is some(parent) { parents.add(parent) }
+    found = ask(tiles, examine)
+    for at, tile in tiles {
+      invariant every other in wanted { findings.has(other) or tiles.has(other) }
+      invariant every earlier in tiles[..at] { findings.has(earlier) }
+      invariant every other, finding in findings {
+        if finding != :usable and other.zoom > 0 {
+          findings.has(above(other)) or tiles.has(above(other)) or parents.has(above(other))
+        }
+      }
+
+      invariant every other, finding in findings {
+        any ask(asked, _) returned answers { is_answer(asked, answers, other, finding) }
+      }
+
+      findings[tile] = found[at]
+      if found[at] != :usable and tile.parent() is some(parent) { parents.add(parent) }
     }
 
     tiles = parents.keys()
   }
 
   Survey { findings }
+}
+
+// A claim can't name a callback's calls, but it can name these.
+fn ask(tiles: [Tile], examine: fn([Tile]) -> List<Finding>) -> List<Finding> { examine(tiles) }
+
+spec fn is_answer(asked: [Tile], found: [Finding], tile: Tile, finding: Finding) -> Bool {
+  any at in 0..min(asked.size, found.size) { asked[at] == tile and found[at] == finding }
 }
 
 pub fn Survey.is_usable(self, tile: Tile) -> Bool { @findings.get(tile) == some(:usable) }
@@ -47,13 +89,18 @@ pub fn Survey.absent_among(self, tiles: [Tile]) -> List<Tile> {
   tiles.filter(tile => not @is_usable(tile))
 }
 
-// Each tile splits into four at the next zoom, so a tile covers itself and what its parts cover.
+// Each tile splits into four at the next zoom. This is the one that a tile is a quarter of.
+pub spec fn above(tile: Tile) -> Tile {
+  Tile { zoom: max(tile.zoom - 1, 0), column: tile.column / 2, row: tile.row / 2 }
+}
+
+// A tile covers itself and what its parts cover.
 pub spec fn covers(cover: Tile, tile: Tile) -> Bool {
   claim if result { cover.zoom <= tile.zoom }
   decreases tile.zoom
 
   if tile.zoom <= cover.zoom { return tile == cover }
-  covers(cover, Tile { zoom: tile.zoom - 1, column: tile.column / 2, row: tile.row / 2 })
+  covers(cover, above(tile))
 }
 
 // The zoom of the finest usable tile that covers this one, which may be the tile itself.
@@ -68,6 +115,13 @@ pub fn Survey.shown_zoom(self, tile: Tile) -> Zoom? {
     if covers(cover, tile) and @is_usable(cover) { result is some(zoom) and cover.zoom <= zoom }
   }
 
+  // No finer cover was passed over for not having been looked up.
+  claim every cover: Tile {
+    if @findings.has(tile) and covers(cover, tile) and cover.zoom >= (result else 0) {
+      @findings.has(cover)
+    }
+  }
+
   claim if result is some(zoom) { zoom <= tile.zoom }
   decreases tile.zoom
 
@@ -78,6 +132,13 @@ pub fn Survey.shown_zoom(self, tile: Tile) -> Zoom? {
 pub fn Survey.quality(self, tile: Tile) -> Quality {
   claim (result == :sharp) == (@findings.get(tile) == some(:usable))
   claim (result == :blank) == not any cover: Tile { covers(cover, tile) and @is_usable(cover) }
+
+  // A tile is called blank only after every tile that covers it was looked up, and was absent.
+  claim every cover: Tile {
+    if @findings.has(tile) and result == :blank and covers(cover, tile) {
+      @findings.get(cover) is some(finding) and finding != :usable
+    }
+  }
 
   zoom = @shown_zoom(tile) else return :blank
   if zoom == tile.zoom { :sharp } else { :blurry }

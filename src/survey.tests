@@ -39,3 +39,10 @@ test "the tile at zoom 0 covers everything" {
   tile = tile_at(30, grid.max_tiles_across - 1, 0)
   expect survey_of([tile], [(tile_at(0, 0, 0), :usable)]).shown_zoom(tile) == 0
 }
+
+test "an absent tile's cover is found at every zoom" {
+  depth = each(1..=18)
+  tile = tile_at(18, 136_613, 92_762)
+  cover = tile_at(18 - depth, tile.column >> depth, tile.row >> depth)
+  expect survey_of([tile], [(cover, :usable)]).shown_zoom(tile) == cover.zoom
+}
