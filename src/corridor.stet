@@ -1,9 +1,9 @@
 // Finds the tiles in a route's corridor: all that lies within the margin of any point on it.
 part proofs/corridor
 
-import big { Integer }
 import ./grid { Area, Coordinate, Index, Point, Tile, Zoom, max_coordinate, tile_width }
 import ./route { Distance, Leg }
+import ./wide
 
 // Evidence that a margin touches something: the place (x / scale, y / scale), and the point that is
 // step / scale of the way along the leg. The scale has no limit, so these may be any fractions.
@@ -89,19 +89,13 @@ fn is_far_right(origin: Point, heading: Offset, margin: Coordinate, area: Area) 
   }
 
   rightward = Offset { x: -heading.y, y: heading.x }
-  if leftmost_corner.dot(rightward) <= 0 { return false }
+  scaled_distance = leftmost_corner.dot(rightward)
+  if scaled_distance <= 0 { return false }
 
   // The dot product is the distance times the heading's length. Squaring both sides of the
   // comparison avoids a square root, but takes more than 128 bits.
-  scaled_distance = big_dot(leftmost_corner, rightward)
-  scaled_margin_squared = big_dot(heading, heading).mul_int(margin).mul_int(margin)
-  scaled_distance.mul(scaled_distance).compare(scaled_margin_squared) > 0
-}
-
-fn big_dot(a: Offset, b: Offset) -> Integer {
-  claim result.value() == a.x * b.x + a.y * b.y
-
-  Integer.from_int(a.x).mul_int(b.x).add(Integer.from_int(a.y).mul_int(b.y))
+  scaled_margin_squared = wide.product(heading.dot(heading), i128(margin) * margin)
+  wide.product(scaled_distance, scaled_distance).exceeds(scaled_margin_squared)
 }
 
 // Columns or rows that are next to each other.
