@@ -29,4 +29,6 @@
   checked, and the exit code is 2.
 - Tiles to fetch are listed by column, and then by row.
 - A point of the route is as bad as the worst tile within its margin, and blank is worse than blurry.
-- A tile that's only clipped gives a stretch that may have no length, and it's still listed.
+- The route is judged in steps of a billionth of a tile, each as bad as its worst point. A repeated
+  point counts as one step. So a tile that's only clipped gives a stretch of a step or two, which
+  prints with no length, and it's still listed.

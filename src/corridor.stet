@@ -2,7 +2,7 @@
 part proofs/corridor
 
 import ./grid { Area, Coordinate, Index, Point, Tile, Zoom, max_coordinate, tile_width }
-import ./route { Distance, Leg }
+import ./route { Distance, Leg, Length }
 import ./wide
 
 // Evidence that a margin touches something: the place (x / scale, y / scale), and the point that is
@@ -199,29 +199,55 @@ pub fn route_tiles(legs: [Leg], margin: Coordinate, zoom: Zoom) -> List<Tile> {
   touched.keys().sorted_by(tile => (tile.column, tile.row))
 }
 
-// Returns the first and last distance along a leg at which its margin is on a tile that it touches.
-// A tile that's only grazed between two whole distances gets the later one, so none is left out.
+// Returns the first and last step of a leg during which its margin is on a tile that it touches.
 pub fn contact(leg: Leg, margin: Coordinate, tile: Tile) -> (Distance, Distance) {
   length = leg.length()
-  heading = heading_of(leg)
   area = tile.area()
-
-  first = first_distance(0, length, distance => {
-    to_tile = gap(leg.point_at(distance, length), area)
-    to_tile.is_within(margin) or to_tile.dot(heading) <= 0
-  })
-
-  last = first_distance(first, length, distance => {
-    to_tile = gap(leg.point_at(distance + 1, length), area)
-    not to_tile.is_within(margin) and to_tile.dot(heading) < 0
-  })
-
+  first = first_step(0, length - 1, step => bearing(leg, margin, area, step + 1, length) != :ahead)
+  last =
+    first_step(first, length - 1, step => bearing(leg, margin, area, step + 1, length) == :behind)
   (first, last)
 }
 
-// Bisects for the distance in start..end from which the test holds, or returns end if it never
-// does.
-fn first_distance(start: Distance, end: Distance, holds: fn(Distance) -> Bool) -> Distance {
+// Where an area lies, for the margin of one point on a leg.
+type Bearing = ahead | within | behind
+
+// Everything here is enlarged `length` times, so that the point needn't be rounded. On a leg that
+// nearly follows a border, a billionth to one side can move a crossing by whole tiles.
+fn bearing(
+  leg: Leg,
+  margin: Coordinate,
+  area: Area,
+  distance: Distance,
+  length: Length,
+) -> Bearing {
+  require distance <= length
+
+  heading = heading_of(leg)
+  at_x = i128(leg.from.x) * length + i128(heading.x) * distance
+  at_y = i128(leg.from.y) * length + i128(heading.y) * distance
+  x = at_x.clamp(i128(area.left) * length, i128(area.right) * length) - at_x
+  y = at_y.clamp(i128(area.top) * length, i128(area.bottom) * length) - at_y
+  if is_in_circle(x, y, i128(margin) * length) { return :within }
+  if is_toward(x, y, heading) { :ahead } else { :behind }
+}
+
+// Here and in `is_toward`, most calls are settled without the slower wide products.
+fn is_in_circle(x: wide.Factor, y: wide.Factor, radius: wide.Factor) -> Bool {
+  if x.abs() + y.abs() <= radius { return true }
+  if x.abs() > radius or y.abs() > radius { return false }
+  not wide.product(x, x).exceeds(wide.product(radius - y, radius + y))
+}
+
+// Whether going along the heading makes progress in the direction (x, y).
+fn is_toward(x: wide.Factor, y: wide.Factor, heading: Offset) -> Bool {
+  (x_sign, y_sign) = (x.sign() * heading.x.sign(), y.sign() * heading.y.sign())
+  if x_sign + y_sign != 0 { return x_sign + y_sign > 0 }
+  wide.product(x, heading.x).exceeds(wide.product(-y, heading.y))
+}
+
+// Bisects for the step in start..end from which the test holds, or returns end if it never does.
+fn first_step(start: Distance, end: Distance, holds: fn(Distance) -> Bool) -> Distance {
   require start <= end
 
   // On the short legs of a recorded track, the answer is nearly always at one end.

@@ -64,29 +64,54 @@ test "a route at a real zoom touches the same tiles as in the model" (seed: u64)
   expect route_tiles(trail.legs(), trail.margin, trail.zoom) == trail.touched_tiles()
 }
 
-// Where the margin is on a tile, in tile widths along a leg.
+// Where the first step on a tile starts and the last one ends, in tile widths along a leg. A step
+// that only starts or ends on the tile counts.
 fn contact_of(points: Str, margin: Str, column: Index, row: Index) -> (F64, F64) {
   leg = route.parse(points.replace(";", "\n"), 3)[0]
   width = grid.parse_coordinate(margin) else panic("the test's margin is a number")
   (first, last) = contact(leg, width, Tile { zoom: 3, column, row })
-  (F64(first) / 1e9, F64(last) / 1e9)
+  (F64(first) / 1e9, F64(last + 1) / 1e9)
 }
 
 test "contact with a tile lasts from a margin before it to a margin after it" {
-  expect contact_of("0.5 0.5; 5.5 0.5", "0.25", 2, 0) == (1.25, 2.75)
-  expect contact_of("5.5 0.5; 0.5 0.5", "0.25", 2, 0) == (2.25, 3.75)
+  expect contact_of("0.5 0.5; 5.5 0.5", "0.25", 2, 0) == (1.249999999, 2.750000001)
+  expect contact_of("5.5 0.5; 0.5 0.5", "0.25", 2, 0) == (2.249999999, 3.750000001)
 }
 
 test "contact with a tile to one side is shorter, since the margin is round" {
-  expect contact_of("0 0.7; 5 0.7", "0.5", 2, 1) == (1.6, 3.4)
+  expect contact_of("0 0.7; 5 0.7", "0.5", 2, 1) == (1.599999999, 3.400000001)
 }
 
 test "contact is cut off at the ends of the leg" {
   expect contact_of("0.2 0.5; 0.7 0.5", "0", 0, 0) == (0.0, 0.5)
-  expect contact_of("0.2 0.5", "0", 0, 0) == (0.0, 0.0)
+  expect contact_of("0.2 0.5", "0", 0, 0) == (0.0, 0.000000001)
 }
 
-test "a clipped corner makes contact at one point" {
-  // A billionth further along this slope still rounds to the corner.
-  expect contact_of("0.6 0.7; 1.4 1.3", "0", 1, 0) == (0.5, 0.500000001)
+test "a clipped corner makes contact in the two steps that meet there" {
+  expect contact_of("0.6 0.7; 1.4 1.3", "0", 1, 0) == (0.499999999, 0.500000001)
+}
+
+test "a corner that's clipped in the middle of a step makes contact in that step" {
+  expect contact_of("0.5 0.5; 2 2", "0", 1, 0) == (0.707106781, 0.707106782)
+}
+
+test "a leg that barely drifts off a border leaves the tile where it crosses" {
+  expect contact_of("0.5 1.000000001; 5.5 0.999999999", "0", 3, 1) == (2.499999999, 2.500000001)
+}
+
+test "any leg is in contact with the tile that it starts on, without overflow" (
+  leg: Leg,
+  margin: Coordinate,
+) {
+  (column, row) = (max(leg.from.x - 1, 0) / tile_width, max(leg.from.y - 1, 0) / tile_width)
+  expect contact(leg, margin, Tile { zoom: 30, column, row }).0 == 0
+}
+
+test "contact is exact on the longest leg, with the widest margin" {
+  leg = Leg { from: Point { x: max_coordinate, y: max_coordinate }, to: Point { x: 0, y: 0 } }
+  (first, last) = contact(leg, max_coordinate, Tile { zoom: 30, column: 0, row: 0 })
+  trail = trails.Trail { zoom: 0, margin: max_coordinate, points: [], usable: Set() }
+  expect trail.touched_on(leg, first - 1, leg.length()).is_empty()
+  expect not trail.touched_on(leg, first, leg.length()).is_empty()
+  expect last == leg.length() - 1
 }

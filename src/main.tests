@@ -64,6 +64,18 @@ test "a sharp route ends with 0, and the report says if no error tile was sought
   })
 }
 
+test "a stretch starts where the last one ends, even halfway between thousandths" with scenarios {
+  with_map(() => {
+    result = run_command("map - -z 3 -m 0", input: "0.4995 0.5\n3.5 0.5")
+    expect result.stdout.lines()[4..8] == [
+      "Stretch   From     To  Starts at    Ends at",
+      "sharp    0.000  1.500  0.500,0.500  2.000,0.500",
+      "blurry   1.500  2.501  2.000,0.500  3.000,0.500",
+      "sharp    2.501  3.001  3.000,0.500  3.500,0.500",
+    ]
+  })
+}
+
 test "fetching what's listed makes the route sharp" with scenarios {
   with_map(() => {
     result = run_command("{usual} --fetch-list")

@@ -47,14 +47,20 @@ fn parse_point(text: Str) -> Point? {
 // A distance along one leg. No leg is longer than the grid's diagonal.
 pub type Distance = Int where 0 <= it <= 2 * grid.max_coordinate
 
-pub fn Leg.length(self) -> Distance {
-  length = F64(@to.x - @from.x).hypot(F64(@to.y - @from.y))
-  length.round().to_int(0, 2 * grid.max_coordinate) else panic("a leg lies on the grid")
+pub type Length = Int where 1 <= it <= 2 * grid.max_coordinate
+
+// A leg is walked in this many equal steps, each about a billionth of a tile. Step n runs from
+// distance n to distance n + 1. A leg that stands still has one step, so that it's in a stretch.
+pub fn Leg.length(self) -> Length {
+  F64(@to.x - @from.x)
+    .hypot(F64(@to.y - @from.y))
+    .round()
+    .to_int_clamped(1, 2 * grid.max_coordinate)
 }
 
 // The point at a distance along a leg, to within a billionth of a tile. The caller keeps the leg's
 // length, since it asks for many points.
-pub fn Leg.point_at(self, distance: Distance, length: Distance) -> Point {
+pub fn Leg.point_at(self, distance: Distance, length: Length) -> Point {
   require distance <= length
 
   if distance == length { return @to }

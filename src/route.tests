@@ -1,3 +1,5 @@
+import big { Integer }
+
 fn point(x: Int, y: Int) -> Point { Point { x: x * grid.tile_width, y: y * grid.tile_width } }
 
 test "each pair of points in a row makes a leg" {
@@ -36,4 +38,10 @@ test "points along a leg are found by their distance" {
 test "any leg starts and ends at its points" (leg: Leg) {
   expect leg.point_at(0, leg.length()) == leg.from
   expect leg.point_at(leg.length(), leg.length()) == leg.to
+}
+
+test "a leg's length is right to a billionth of a tile, or to 15 digits" (leg: Leg) {
+  (dx, dy) = (Integer.from_int(leg.to.x - leg.from.x), Integer.from_int(leg.to.y - leg.from.y))
+  root = dx.pow(2).add(dy.pow(2)).magnitude.sqrt().to_integer().to_int() else panic("it fits")
+  expect (leg.length() - root).abs() <= 1 + root / 10.pow(15)
 }

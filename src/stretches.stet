@@ -3,14 +3,16 @@ part proofs/stretches
 
 import ./corridor { is_touched }
 import ./grid { Coordinate, Point, Tile, Zoom }
-import ./route { Distance, Leg }
+import ./route { Distance, Leg, Length }
 import ./survey { Quality, Survey, is_as_bad }
 
 // A point on a route, and how far along the route it is.
 pub data Place { distance: Int, point: Point }
+
+// A stretch ends at the place where the next one starts.
 pub data Stretch { quality: Quality, from: Place, to: Place }
 
-// A part of one leg, which includes both of its ends.
+// Some steps of one leg, from the first to the last.
 data Span { quality: Quality, first: Distance, last: Distance } where first <= last
 
 pub spec fn warns_of(stretches: [Stretch], quality: Quality) -> Bool {
@@ -39,7 +41,7 @@ pub fn trace_route(legs: [Leg], margin: Coordinate, zoom: Zoom, survey: Survey) 
 
 // Adds a leg that starts `walked` along the route.
 fn add_leg(edit stretches: List<Stretch>, leg: Leg, walked: Int, weak: [Span]) {
-  proved require every span in weak { span.last <= leg.length() }
+  proved require every span in weak { span.last < leg.length() }
   claim every quality: Quality {
     if warns_of(old stretches, quality) { warns_of(stretches, quality) }
   }
@@ -52,7 +54,7 @@ fn add_leg(edit stretches: List<Stretch>, leg: Leg, walked: Int, weak: [Span]) {
     invariant every earlier in flat[..done] { warns_of(stretches, earlier.quality) }
 
     from = Place { distance: walked + span.first, point: leg.point_at(span.first, length) }
-    to = Place { distance: walked + span.last, point: leg.point_at(span.last, length) }
+    to = Place { distance: walked + span.last + 1, point: leg.point_at(span.last + 1, length) }
     add_or_extend(edit stretches, Stretch { quality: span.quality, from, to })
   }
 }
@@ -73,7 +75,7 @@ fn add_or_extend(edit stretches: List<Stretch>, stretch: Stretch) {
 
 // Returns a span for each absent tile that the leg's margin touches.
 fn weak_spans(leg: Leg, margin: Coordinate, zoom: Zoom, survey: Survey) -> List<Span> {
-  claim every span in result { span.last <= leg.length() }
+  claim every span in result { span.last < leg.length() }
   claim every tile: Tile {
     if is_touched(tile, leg, margin, zoom) and survey.quality(tile) != :sharp {
       any span in result { span.quality == survey.quality(tile) }
@@ -83,7 +85,7 @@ fn weak_spans(leg: Leg, margin: Coordinate, zoom: Zoom, survey: Survey) -> List<
   var spans = List<Span>()
   tiles = corridor.leg_tiles(leg, margin, zoom)
   for done, tile in tiles {
-    invariant every span in spans { span.last <= leg.length() }
+    invariant every span in spans { span.last < leg.length() }
     invariant every earlier in tiles[..done] {
       survey.quality(earlier) == :sharp
         or any span in spans { span.quality == survey.quality(earlier) }
@@ -99,18 +101,16 @@ fn weak_spans(leg: Leg, margin: Coordinate, zoom: Zoom, survey: Survey) -> List<
   spans
 }
 
-spec fn is_in(spans: [Span], quality: Quality, distance: Int) -> Bool {
-  any span in spans {
-    span.quality == quality and span.first <= distance <= span.last
-  }
+spec fn is_in(spans: [Span], quality: Quality, step: Int) -> Bool {
+  any span in spans { span.quality == quality and span.first <= step <= span.last }
 }
 
-spec fn worst_at(weak: [Span], distance: Int) -> Quality {
-  if is_in(weak, :blank, distance) { return :blank }
-  if is_in(weak, :blurry, distance) { :blurry } else { :sharp }
+spec fn worst_at(weak: [Span], step: Int) -> Quality {
+  if is_in(weak, :blank, step) { return :blank }
+  if is_in(weak, :blurry, step) { :blurry } else { :sharp }
 }
 
-// Whether the spans cover the distances below `end`, in order, each once.
+// Whether the spans cover the steps below `end`, in order, each once.
 spec fn fill_up_to(spans: [Span], end: Int) -> Bool {
   if spans.is_empty() { return end == 0 }
   spans[0].first == 0
@@ -120,29 +120,29 @@ spec fn fill_up_to(spans: [Span], end: Int) -> Bool {
 
 // Turns weak spans that may overlap, sorted by their starts, into spans that cover a leg end to
 // end.
-fn flatten(weak: [Span], length: Distance) -> List<Span> {
+fn flatten(weak: [Span], length: Length) -> List<Span> {
   proved require every i in 0..weak.size {
     every j in i..weak.size { weak[i].first <= weak[j].first }
   }
 
-  proved require every span in weak { span.last <= length }
-  claim fill_up_to(result, length + 1)
+  proved require every span in weak { span.last < length }
+  claim fill_up_to(result, length)
   claim every span in weak {
     any part in result { is_as_bad(part.quality, span.quality) }
   }
 
   claim every span in result {
-    every distance in span.first..=span.last { span.quality == worst_at(weak, distance) }
+    every step in span.first..=span.last { span.quality == worst_at(weak, step) }
   }
 
   var flat = List<Span>(), at = 0
 
-  // Each `until` is the first distance past all such spans among those that have started.
+  // Each `until` is the first step past all such spans among those that have started.
   var started = 0, blank_until = 0, blurry_until = 0
-  while at <= length {
+  while at < length {
     // All of the leg before `at` is done.
     invariant fill_up_to(flat, at)
-    invariant 0 <= started <= weak.size and 0 <= at <= length + 1
+    invariant 0 <= started <= weak.size and 0 <= at <= length
     invariant every i in 0..started {
       weak[i].first <= at
         and (weak[i].quality != :blank or weak[i].last < blank_until)
@@ -158,7 +158,7 @@ fn flatten(weak: [Span], length: Distance) -> List<Span> {
     }
 
     invariant every span in flat {
-      every distance in span.first..=span.last { span.quality == worst_at(weak, distance) }
+      every step in span.first..=span.last { span.quality == worst_at(weak, step) }
     }
 
     if started < weak.size and weak[started].first <= at {
@@ -169,7 +169,7 @@ fn flatten(weak: [Span], length: Distance) -> List<Span> {
       continue
     }
 
-    next_start = if started < weak.size { weak[started].first } else { length + 1 }
+    next_start = if started < weak.size { weak[started].first } else { length }
     (quality, until) = if at < blank_until {
       (Quality.blank, min(blank_until, next_start))
     } else if at < blurry_until {
@@ -185,7 +185,7 @@ fn flatten(weak: [Span], length: Distance) -> List<Span> {
   prove every span in weak {
     any part in flat { is_as_bad(part.quality, span.quality) }
   } by {
-    filling_has_each_distance(flat, length + 1, span.first)
+    filling_has_each_step(flat, length, span.first)
     prove is_as_bad(worst_at(weak, span.first), span.quality)
   }
 

@@ -1,4 +1,5 @@
 import ./model { Gaps, Margin, Spot }
+import ./trails
 
 fn stretches_of(spots: [Spot], margin: Margin, gaps: Gaps) -> List<Stretch> {
   legs = List.filled_by(spots.size - 1, at => model.leg(spots[at], spots[at + 1]))
@@ -51,7 +52,7 @@ test "stretches run from the route's start to its end, with nothing between them
   expect stretches[stretches.size - 1].to.point == model.leg(spots[2], spots[3]).to
   for at in 1..stretches.size {
     expect stretches[at].quality != stretches[at - 1].quality
-    expect 0 <= stretches[at].from.distance - stretches[at - 1].to.distance <= 1
+    expect stretches[at].from == stretches[at - 1].to
   }
 }
 
@@ -79,14 +80,39 @@ test "each point has the quality that it has in the model" (
       expected = gaps.worst_of(model.tiles_near(a, b, step, 20, margin))
       distance = walked + length * F64(step) / 20.0
 
-      // Points on a leg are rounded to a billionth of a tile. On the shallowest slope in this
-      // world, 1 in 80, that moves a crossing by 80 billionths.
+      // Each of the two legs' lengths is rounded by up to a billionth of a tile.
       expect stretches.any(
         stretch => stretch.quality == expected
-          and F64(stretch.from.distance - 100) <= distance <= F64(stretch.to.distance + 100)
+          and F64(stretch.from.distance - 2) <= distance <= F64(stretch.to.distance + 2)
       )
     }
 
     walked += length
   }
+}
+
+test "at a real zoom, the steps around each change have the model's quality" (seed: u64) {
+  trail = trails.from_seed(seed)
+  legs = trail.legs()
+  survey = Survey.gather(
+    corridor.route_tiles(legs, trail.margin, trail.zoom),
+    tiles => tiles.map(tile => if trail.usable.has(tile) { :usable } else { :missing }),
+  )
+
+  stretches = trace_route(legs, trail.margin, trail.zoom, survey)
+  changes = stretches.flat_map(stretch => [stretch.from.distance, stretch.to.distance - 1])
+  var walked = 0
+  for leg in legs {
+    length = leg.length()
+    spread = List.filled_by(5, at => (length - 1) * at / 4)
+    for step in spread + changes.map(at => at - walked).filter(at => 0 <= at < length) {
+      around = stretches.filter(each => each.from.distance <= walked + step < each.to.distance)
+      expect around.map(each => each.quality)
+        == [trail.worst_of(trail.touched_on(leg, step, length))]
+    }
+
+    walked += length
+  }
+
+  expect stretches.last()?.to == Place { distance: walked, point: legs[legs.size - 1].to }
 }

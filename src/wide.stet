@@ -5,42 +5,29 @@ const base: i128 = 1 << 122
 
 pub type Factor = i128 where -base <= it <= base
 
-pub type Wide { high: i128, low: i128 }
-  claim 0 <= @low < base
+type Half = Int where 0 <= it < half_base
+type Low = i128 where 0 <= it < base
+pub type Wide { high: i128, low: Low }
 
 pub spec fn Wide.value(self) -> Int { @high * base + @low }
 
 pub fn product(a: Factor, b: Factor) -> Wide {
   claim result.value() == a * b
 
-  (a_high, a_low) = halves(a)
-  (b_high, b_low) = halves(b)
-  middle = i128(a_high) * b_low + i128(a_low) * b_high
-  carry = middle >> 61
-  carried(
-    i128(a_high) * b_high + carry,
-    (middle - carry * half_base) * half_base + i128(a_low) * b_low,
-  )
+  (a_high, a_low) = (Int(a >> 61), low_half(a))
+  (b_high, b_low) = (Int(b >> 61), low_half(b))
+  bottom = i128(a_low) * b_low
+  middle = i128(a_high) * b_low + i128(a_low) * b_high + (bottom >> 61)
+  Wide {
+    high: i128(a_high) * b_high + (middle >> 61),
+    low: i128(low_half(middle)) * half_base + low_half(bottom),
+  }
 }
 
-fn halves(n: Factor) -> (Int, Int) {
-  claim result.0 * half_base + result.1 == n and 0 <= result.1 < half_base
+fn low_half(n: i128) -> Half {
+  claim (n >> 61) * half_base + result == n
 
-  high = n >> 61
-  (Int(high), Int(n - high * half_base))
-}
-
-fn carried(high: i128, low: i128) -> Wide {
-  proved require 0 <= low < 2 * base
-  claim result.value() == high * base + low
-
-  if low < base { Wide { high, low } } else { Wide { high: high + 1, low: low - base } }
-}
-
-pub fn Wide.plus(self, other: Wide) -> Wide {
-  claim result.value() == @value() + other.value()
-
-  carried(@high + other.high, @low + other.low)
+  Int(n & (half_base - 1))
 }
 
 pub fn Wide.exceeds(self, other: Wide) -> Bool {
