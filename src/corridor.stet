@@ -1,19 +1,19 @@
 // Finds the tiles in a route's corridor: all that lies within the margin of any point on it.
-part proofs/corridor
+part proofs/contact, proofs/corridor
 
 import ./grid { Area, Coordinate, Index, Point, Tile, Zoom, max_coordinate, tile_width }
 import ./route { Distance, Leg, Length }
 import ./wide
 
 // Evidence that a margin touches something: the place (x / scale, y / scale), and the point that is
-// step / scale of the way along the leg. The scale has no limit, so these may be any fractions.
-pub spec data Probe { x: Int, y: Int, step: Int, scale: Int }
+// along / scale of the way along the leg. The scale has no limit, so these may be any fractions.
+pub spec data Probe { x: Int, y: Int, along: Int, scale: Int }
 
 pub spec fn is_in_margin(probe: Probe, leg: Leg, margin: Int) -> Bool {
-  x = probe.x - (leg.from.x * probe.scale + (leg.to.x - leg.from.x) * probe.step)
-  y = probe.y - (leg.from.y * probe.scale + (leg.to.y - leg.from.y) * probe.step)
+  x = probe.x - (leg.from.x * probe.scale + (leg.to.x - leg.from.x) * probe.along)
+  y = probe.y - (leg.from.y * probe.scale + (leg.to.y - leg.from.y) * probe.along)
   0 < probe.scale
-    and 0 <= probe.step <= probe.scale
+    and 0 <= probe.along <= probe.scale
     and x * x + y * y <= margin * margin * probe.scale * probe.scale
 }
 
@@ -35,6 +35,25 @@ pub spec fn is_touched(tile: Tile, leg: Leg, margin: Int, zoom: Zoom) -> Bool {
     and tile.column < (1 << zoom)
     and tile.row < (1 << zoom)
     and reaches(leg, margin, left, top, left + tile_width, top + tile_width)
+}
+
+// Whether the probe's point on the leg is in one step, ends included, of a leg that has `length`.
+pub spec fn is_in_step(probe: Probe, step: Int, length: Int) -> Bool {
+  step * probe.scale <= probe.along * length <= (step + 1) * probe.scale
+}
+
+pub spec fn is_in_tile(probe: Probe, tile: Tile) -> Bool {
+  (left, top) = (tile.column * tile_width, tile.row * tile_width)
+  is_in_area(probe, left, top, left + tile_width, top + tile_width)
+}
+
+// Whether the tile is within the margin of any point in one step of the leg.
+pub spec fn is_touched_during(tile: Tile, leg: Leg, margin: Int, step: Int) -> Bool {
+  any probe: Probe {
+    is_in_margin(probe, leg, margin)
+      and is_in_tile(probe, tile)
+      and is_in_step(probe, step, leg.length())
+  }
 }
 
 type Difference = Int where -max_coordinate <= it <= max_coordinate
@@ -201,11 +220,18 @@ pub fn route_tiles(legs: [Leg], margin: Coordinate, zoom: Zoom) -> List<Tile> {
 
 // Returns the first and last step of a leg during which its margin is on a tile that it touches.
 pub fn contact(leg: Leg, margin: Coordinate, tile: Tile) -> (Distance, Distance) {
+  proved require is_touched(tile, leg, margin, tile.zoom)
+  claim result.0 <= result.1 < leg.length()
+  claim every step in 0..leg.length() {
+    is_touched_during(tile, leg, margin, step) == (result.0 <= step <= result.1)
+  }
+
   length = leg.length()
   area = tile.area()
   first = first_step(0, length - 1, step => bearing(leg, margin, area, step + 1, length) != :ahead)
   last =
     first_step(first, length - 1, step => bearing(leg, margin, area, step + 1, length) == :behind)
+  proof contact_is_exact(tile, leg, margin, area, length, first, last)
   (first, last)
 }
 
@@ -222,18 +248,24 @@ fn bearing(
   length: Length,
 ) -> Bearing {
   require distance <= length
+  claim (result == :ahead) == is_ahead(leg, margin, area, distance, length)
+  claim (result == :behind) == is_behind(leg, margin, area, distance, length)
 
   heading = heading_of(leg)
   at_x = i128(leg.from.x) * length + i128(heading.x) * distance
   at_y = i128(leg.from.y) * length + i128(heading.y) * distance
   x = at_x.clamp(i128(area.left) * length, i128(area.right) * length) - at_x
   y = at_y.clamp(i128(area.top) * length, i128(area.bottom) * length) - at_y
+  prove x == way_x(leg, area, distance, length) and y == way_y(leg, area, distance, length)
   if is_in_circle(x, y, i128(margin) * length) { return :within }
   if is_toward(x, y, heading) { :ahead } else { :behind }
 }
 
 // Here and in `is_toward`, most calls are settled without the slower wide products.
 fn is_in_circle(x: wide.Factor, y: wide.Factor, radius: wide.Factor) -> Bool {
+  proved require radius >= 0
+  claim result == (x * x + y * y <= radius * radius)
+
   if x.abs() + y.abs() <= radius { return true }
   if x.abs() > radius or y.abs() > radius { return false }
   not wide.product(x, x).exceeds(wide.product(radius - y, radius + y))
@@ -241,6 +273,8 @@ fn is_in_circle(x: wide.Factor, y: wide.Factor, radius: wide.Factor) -> Bool {
 
 // Whether going along the heading makes progress in the direction (x, y).
 fn is_toward(x: wide.Factor, y: wide.Factor, heading: Offset) -> Bool {
+  claim result == (x * heading.x + y * heading.y > 0)
+
   (x_sign, y_sign) = (x.sign() * heading.x.sign(), y.sign() * heading.y.sign())
   if x_sign + y_sign != 0 { return x_sign + y_sign > 0 }
   wide.product(x, heading.x).exceeds(wide.product(-y, heading.y))
@@ -249,6 +283,9 @@ fn is_toward(x: wide.Factor, y: wide.Factor, heading: Offset) -> Bool {
 // Bisects for the step in start..end from which the test holds, or returns end if it never does.
 fn first_step(start: Distance, end: Distance, holds: fn(Distance) -> Bool) -> Distance {
   require start <= end
+  claim start <= result <= end
+  claim result == start or not holds(result - 1)
+  claim result == end or holds(result)
 
   // On the short legs of a recorded track, the answer is nearly always at one end.
   if start == end or holds(start) { return start }
@@ -256,6 +293,10 @@ fn first_step(start: Distance, end: Distance, holds: fn(Distance) -> Bool) -> Di
 
   var low = start, high = end
   while low < high {
+    invariant start <= low <= high <= end
+    invariant low == start or not holds(low - 1)
+    invariant high == end or holds(high)
+
     middle = low + (high - low) / 2
     if holds(middle) { high = middle } else { low = middle + 1 }
   }

@@ -52,6 +52,8 @@ pub type Length = Int where 1 <= it <= 2 * grid.max_coordinate
 // A leg is walked in this many equal steps, each about a billionth of a tile. Step n runs from
 // distance n to distance n + 1. A leg that stands still has one step, so that it's in a stretch.
 pub fn Leg.length(self) -> Length {
+  claim never panics
+
   F64(@to.x - @from.x)
     .hypot(F64(@to.y - @from.y))
     .round()

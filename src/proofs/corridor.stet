@@ -34,8 +34,8 @@ spec fn approach(leg: Leg, area: Area, at: Int, parts: Int) -> Int {
 
 // As `is_in_margin`, but for the endless line through the leg.
 spec fn is_near_line(probe: Probe, leg: Leg, margin: Int) -> Bool {
-  x = probe.x - (leg.from.x * probe.scale + (leg.to.x - leg.from.x) * probe.step)
-  y = probe.y - (leg.from.y * probe.scale + (leg.to.y - leg.from.y) * probe.step)
+  x = probe.x - (leg.from.x * probe.scale + (leg.to.x - leg.from.x) * probe.along)
+  y = probe.y - (leg.from.y * probe.scale + (leg.to.y - leg.from.y) * probe.along)
   0 < probe.scale and x * x + y * y <= margin * margin * probe.scale * probe.scale
 }
 
@@ -76,7 +76,7 @@ proof fn opposite_signs(a: Int, b: Int) {
 
 // If a point's margin misses the area, so does that of each point on the side that leads away.
 proof fn misses_beyond(probe: Probe, leg: Leg, margin: Int, area: Area, at: Int, parts: Int) {
-  spec later = probe.step * parts - at * probe.scale
+  spec later = probe.along * parts - at * probe.scale
 
   require parts > 0, is_out(leg, margin, area, at, parts)
   require is_in_area(probe, area.left, area.top, area.right, area.bottom)
@@ -89,8 +89,8 @@ proof fn misses_beyond(probe: Probe, leg: Leg, margin: Int, area: Area, at: Int,
   (dx, dy) = (leg.to.x - leg.from.x, leg.to.y - leg.from.y)
   (at_x, at_y) = (leg.from.x * parts + dx * at, leg.from.y * parts + dy * at)
   (u, v) = (way_x(leg, area, at, parts), way_y(leg, area, at, parts))
-  x = probe.x - (leg.from.x * probe.scale + dx * probe.step)
-  y = probe.y - (leg.from.y * probe.scale + dy * probe.step)
+  x = probe.x - (leg.from.x * probe.scale + dx * probe.along)
+  y = probe.y - (leg.from.y * probe.scale + dy * probe.along)
   way_in_is_shortest(at_x, area.left * parts, area.right * parts, probe.x * parts, probe.scale)
   way_in_is_shortest(at_y, area.top * parts, area.bottom * parts, probe.y * parts, probe.scale)
   opposite_signs(approach(leg, area, at, parts), later)
@@ -106,7 +106,7 @@ spec fn nearest_probe(leg: Leg, area: Area, at: Int, parts: Int) -> Probe {
   Probe {
     x: leg.from.x * parts + (leg.to.x - leg.from.x) * at + way_x(leg, area, at, parts),
     y: leg.from.y * parts + (leg.to.y - leg.from.y) * at + way_y(leg, area, at, parts),
-    step: at,
+    along: at,
     scale: parts,
   }
 }
@@ -149,7 +149,7 @@ proof fn end_decides(leg: Leg, margin: Coordinate, area: Area, end: Int) {
       not is_in_margin(probe, leg, margin)
     }
   } by {
-    if 0 <= probe.step <= probe.scale { misses_beyond(probe, leg, margin, area, end, 1) }
+    if 0 <= probe.along <= probe.scale { misses_beyond(probe, leg, margin, area, end, 1) }
   }
 }
 
@@ -171,8 +171,8 @@ proof fn misses_to_the_side(
   corner_x = if dy >= 0 { area.right } else { area.left }
   corner_y = if dx >= 0 { area.top } else { area.bottom }
   side = dx * (corner_y - leg.from.y) - dy * (corner_x - leg.from.x)
-  x = probe.x - (leg.from.x * probe.scale + (leg.to.x - leg.from.x) * probe.step)
-  y = probe.y - (leg.from.y * probe.scale + (leg.to.y - leg.from.y) * probe.step)
+  x = probe.x - (leg.from.x * probe.scale + (leg.to.x - leg.from.x) * probe.along)
+  y = probe.y - (leg.from.y * probe.scale + (leg.to.y - leg.from.y) * probe.along)
   projection_is_shorter(x, y, -dy, dx, side, margin, probe.scale)
 }
 
@@ -217,7 +217,7 @@ spec fn foot_probe(leg: Leg, x: Int, y: Int, weight: Int) -> Probe {
   Probe {
     x: x * length_squared(leg),
     y: y * length_squared(leg),
-    step: (x - leg.from.x * weight) * (leg.to.x - leg.from.x)
+    along: (x - leg.from.x * weight) * (leg.to.x - leg.from.x)
       + (y - leg.from.y * weight) * (leg.to.y - leg.from.y),
     scale: weight * length_squared(leg),
   }
@@ -233,8 +233,8 @@ proof fn foot_is_near(leg: Leg, margin: Int, x: Int, y: Int, weight: Int) {
 
   (dx, dy) = (leg.to.x - leg.from.x, leg.to.y - leg.from.y)
   probe = foot_probe(leg, x, y, weight)
-  off_x = probe.x - (leg.from.x * probe.scale + dx * probe.step)
-  off_y = probe.y - (leg.from.y * probe.scale + dy * probe.step)
+  off_x = probe.x - (leg.from.x * probe.scale + dx * probe.along)
+  off_y = probe.y - (leg.from.y * probe.scale + dy * probe.along)
   prove off_x == -dy * side and off_y == dx * side
   prove off_x * off_x + off_y * off_y == side * side * length_squared(leg)
   mul_monotonic(
@@ -274,12 +274,12 @@ proof fn place_near_line_is_reached(
   mul_monotonic(area.top * weight, y, length_squared(leg))
   mul_monotonic(y, area.bottom * weight, length_squared(leg))
   prove is_in_area(probe, area.left, area.top, area.right, area.bottom)
-  if 0 <= probe.step <= probe.scale {
+  if 0 <= probe.along <= probe.scale {
     prove is_in_margin(probe, leg, margin)
     return
   }
 
-  end = if probe.step < 0 { 0 } else { 1 }
+  end = if probe.along < 0 { 0 } else { 1 }
   if is_out(leg, margin, area, end, 1) {
     misses_beyond(probe, leg, margin, area, end, 1)
   } else {
@@ -341,12 +341,12 @@ proof fn axis_stays_near_the_ends(
   low: Int,
   high: Int,
   place: Int,
-  step: Int,
+  along: Int,
   scale: Int,
 ) {
-  spec off = place - (from * scale + (to - from) * step)
+  spec off = place - (from * scale + (to - from) * along)
 
-  require margin >= 0, scale > 0, 0 <= step <= scale, low * scale <= place <= high * scale
+  require margin >= 0, scale > 0, 0 <= along <= scale, low * scale <= place <= high * scale
   require off * off <= margin * margin * scale * scale
 
   claim low <= max(from, to) + margin and high >= min(from, to) - margin
@@ -372,10 +372,10 @@ proof fn reach_stays_near_the_ends(
     if is_in_margin(probe, leg, margin) and is_in_area(probe, left, top, right, bottom) { is_near }
   } by {
     axis_stays_near_the_ends(
-      leg.from.x, leg.to.x, margin, left, right, probe.x, probe.step, probe.scale,
+      leg.from.x, leg.to.x, margin, left, right, probe.x, probe.along, probe.scale,
     )
     axis_stays_near_the_ends(
-      leg.from.y, leg.to.y, margin, top, bottom, probe.y, probe.step, probe.scale,
+      leg.from.y, leg.to.y, margin, top, bottom, probe.y, probe.along, probe.scale,
     )
   }
 }
