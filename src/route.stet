@@ -4,6 +4,11 @@ import ./grid { Point, Zoom }
 // A straight part of a route.
 pub data Leg { from: Point, to: Point }
 
+// Whether there's a leg, and each starts where the one before it ends.
+pub spec fn is_route(legs: [Leg]) -> Bool {
+  legs.size > 0 and every i in 1..legs.size { legs[i].from == legs[i - 1].to }
+}
+
 pub type Error = no_points | not_a_point(line: Int) | off_grid(line: Int, zoom: Zoom)
 
 pub Error is Shown {
@@ -20,6 +25,8 @@ pub Error is Shown {
 // Reads one point from each line, and returns the legs between them. A route of one point has one
 // leg, of no length.
 pub fn parse(text: Str, zoom: Zoom) -> List<Leg> {
+  claim if succeeds { is_route(result) }
+
   edge = grid.tiles_across(zoom) * grid.tile_width
   var points = List<Point>()
   for index, line in text.trim_prefix("\u{feff}").lines() {
@@ -60,10 +67,22 @@ pub fn Leg.length(self) -> Length {
     .to_int_clamped(1, 2 * grid.max_coordinate)
 }
 
+pub spec fn length_of(legs: [Leg]) -> Int { legs.sum(leg => leg.length()) }
+
+// Whether a point is less than a billionth of a tile, in x and in y, from the one at that distance.
+pub spec fn is_point_at(point: Point, leg: Leg, distance: Int, length: Int) -> Bool {
+  x = point.x * length - (leg.from.x * length + (leg.to.x - leg.from.x) * distance)
+  y = point.y * length - (leg.from.y * length + (leg.to.y - leg.from.y) * distance)
+  0 <= distance <= length and -length < x < length and -length < y < length
+}
+
 // The point at a distance along a leg, to within a billionth of a tile. The caller keeps the leg's
 // length, since it asks for many points.
 pub fn Leg.point_at(self, distance: Distance, length: Length) -> Point {
   require distance <= length
+  claim is_point_at(result, self, distance, length)
+  claim if distance == 0 { result == @from }
+  claim if distance == length { result == @to }
 
   if distance == length { return @to }
   Point {

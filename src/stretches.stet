@@ -3,7 +3,7 @@ part proofs/stretches
 
 import ./corridor { is_touched }
 import ./grid { Coordinate, Point, Tile, Zoom }
-import ./route { Distance, Leg, Length }
+import ./route { Distance, Leg, Length, is_point_at, is_route, length_of }
 import ./survey { Quality, Survey, is_as_bad }
 
 // A point on a route, and how far along the route it is.
@@ -19,8 +19,42 @@ pub spec fn warns_of(stretches: [Stretch], quality: Quality) -> Bool {
   any stretch in stretches { is_as_bad(stretch.quality, quality) }
 }
 
-// Returns the stretches in the order that they're walked. No two in a row have the same quality.
+// Whether the stretches lead from one place to another, each going on from where the last ended,
+// with another quality.
+pub spec fn lead(stretches: [Stretch], from: Place, distance: Int, point: Point) -> Bool {
+  if stretches.is_empty() { return from.distance == distance and from.point == point }
+
+  end = stretches[stretches.size - 1].to
+  stretches[0].from == from
+    and end.distance == distance
+    and end.point == point
+    and (every stretch in stretches { stretch.from.distance < stretch.to.distance })
+    and every i in 1..stretches.size {
+      stretches[i].from == stretches[i - 1].to and stretches[i].quality != stretches[i - 1].quality
+    }
+}
+
+// Whether a place's point is the one at its distance along the route.
+pub spec fn is_on_route(place: Place, legs: [Leg]) -> Bool {
+  any i, leg in legs {
+    is_point_at(place.point, leg, place.distance - length_of(legs[..i]), leg.length())
+  }
+}
+
+// Returns the stretches in the order that they're walked.
 pub fn trace_route(legs: [Leg], margin: Coordinate, zoom: Zoom, survey: Survey) -> List<Stretch> {
+  proved require is_route(legs)
+
+  // The stretches cover the route from end to end, with no gap and no overlap.
+  claim lead(
+    result,
+    Place { distance: 0, point: legs[0].from },
+    length_of(legs),
+    legs[legs.size - 1].to,
+  )
+
+  claim every stretch in result { is_on_route(stretch.to, legs) }
+
   // No gap goes unreported, or is made to sound better than it is.
   claim every leg in legs {
     every tile: Tile {
@@ -31,7 +65,18 @@ pub fn trace_route(legs: [Leg], margin: Coordinate, zoom: Zoom, survey: Survey) 
   }
 
   var stretches = List<Stretch>(), walked = 0
-  for leg in legs {
+  spec start = Place { distance: 0, point: legs[0].from }
+  for done, leg in legs {
+    invariant walked == length_of(legs[..done])
+    invariant lead(
+      stretches,
+      start,
+      walked,
+      if done == 0 { legs[0].from } else { legs[done - 1].to },
+    )
+    invariant every stretch in stretches { is_on_route(stretch.to, legs) }
+
+    prove lead(stretches, start, walked, leg.from)
     add_leg(edit stretches, leg, walked, weak_spans(leg, margin, zoom, survey))
     walked += leg.length()
   }
@@ -47,11 +92,32 @@ fn add_leg(edit stretches: List<Stretch>, leg: Leg, walked: Int, weak: [Span]) {
   }
 
   claim every span in weak { warns_of(stretches, span.quality) }
+  claim every start: Place {
+    if lead(old stretches, start, walked, leg.from) {
+      lead(stretches, start, walked + leg.length(), leg.to)
+    }
+  }
+
+  claim every stretch in stretches {
+    (old stretches).has(stretch)
+      or is_point_at(stretch.to.point, leg, stretch.to.distance - walked, leg.length())
+  }
 
   length = leg.length()
   flat = flatten(weak.sorted_by(span => span.first), length)
   for done, span in flat {
     invariant every earlier in flat[..done] { warns_of(stretches, earlier.quality) }
+    invariant every start: Place {
+      if lead(old stretches, start, walked, leg.from) {
+        at = if done == 0 { 0 } else { flat[done - 1].last + 1 }
+        at <= length and lead(stretches, start, walked + at, leg.point_at(at, length))
+      }
+    }
+
+    invariant every stretch in stretches {
+      (old stretches).has(stretch)
+        or is_point_at(stretch.to.point, leg, stretch.to.distance - walked, length)
+    }
 
     from = Place { distance: walked + span.first, point: leg.point_at(span.first, length) }
     to = Place { distance: walked + span.last + 1, point: leg.point_at(span.last + 1, length) }
@@ -65,6 +131,14 @@ fn add_or_extend(edit stretches: List<Stretch>, stretch: Stretch) {
   }
 
   claim warns_of(stretches, stretch.quality)
+  claim every start: Place {
+    if lead(old stretches, start, stretch.from.distance, stretch.from.point)
+        and stretch.from.distance < stretch.to.distance {
+      lead(stretches, start, stretch.to.distance, stretch.to.point)
+    }
+  }
+
+  claim every each in stretches { (old stretches).has(each) or each.to == stretch.to }
 
   if edit stretches.last() is some(previous) and previous.quality == stretch.quality {
     previous.to = stretch.to
@@ -127,6 +201,7 @@ fn flatten(weak: [Span], length: Length) -> List<Span> {
 
   proved require every span in weak { span.last < length }
   claim fill_up_to(result, length)
+  claim every span in result { span.last < length }
   claim every span in weak {
     any part in result { is_as_bad(part.quality, span.quality) }
   }
@@ -142,6 +217,7 @@ fn flatten(weak: [Span], length: Length) -> List<Span> {
   while at < length {
     // All of the leg before `at` is done.
     invariant fill_up_to(flat, at)
+    invariant every span in flat { span.last < at }
     invariant 0 <= started <= weak.size and 0 <= at <= length
     invariant every i in 0..started {
       weak[i].first <= at
