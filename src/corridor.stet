@@ -29,12 +29,13 @@ pub spec fn reaches(leg: Leg, margin: Int, left: Int, top: Int, right: Int, bott
   }
 }
 
+pub spec fn is_on_grid(tile: Tile, zoom: Zoom) -> Bool {
+  tile.zoom == zoom and tile.column < (1 << zoom) and tile.row < (1 << zoom)
+}
+
 pub spec fn is_touched(tile: Tile, leg: Leg, margin: Int, zoom: Zoom) -> Bool {
   (left, top) = (tile.column * tile_width, tile.row * tile_width)
-  tile.zoom == zoom
-    and tile.column < (1 << zoom)
-    and tile.row < (1 << zoom)
-    and reaches(leg, margin, left, top, left + tile_width, top + tile_width)
+  is_on_grid(tile, zoom) and reaches(leg, margin, left, top, left + tile_width, top + tile_width)
 }
 
 // Whether the probe's point on the leg is in one step, ends included, of a leg that has `length`.

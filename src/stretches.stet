@@ -1,7 +1,7 @@
 // Divides a route into stretches. Each point is as bad as the worst tile within its margin.
 part proofs/stretches
 
-import ./corridor { is_touched }
+import ./corridor { is_on_grid, is_touched, is_touched_during }
 import ./grid { Coordinate, Point, Tile, Zoom }
 import ./route { Distance, Leg, Length, is_point_at, is_route, length_of }
 import ./survey { Quality, Survey, is_as_bad }
@@ -41,6 +41,59 @@ pub spec fn is_on_route(place: Place, legs: [Leg]) -> Bool {
   }
 }
 
+// Whether the margin touches a tile of this quality during one step of a leg.
+pub spec fn meets(
+  quality: Quality,
+  leg: Leg,
+  step: Int,
+  margin: Int,
+  zoom: Zoom,
+  survey: Survey,
+) -> Bool {
+  any tile: Tile {
+    is_on_grid(tile, zoom)
+      and is_touched_during(tile, leg, margin, step)
+      and survey.looks(tile) == quality
+  }
+}
+
+// A step is as bad as the worst tile that its margin touches.
+pub spec fn quality_of(leg: Leg, step: Int, margin: Int, zoom: Zoom, survey: Survey) -> Quality {
+  if meets(:blank, leg, step, margin, zoom, survey) { return :blank }
+  if meets(:blurry, leg, step, margin, zoom, survey) { :blurry } else { :sharp }
+}
+
+// Whether the step that starts at this distance along the route is in a stretch of this quality.
+pub spec fn is_called(quality: Quality, distance: Int, stretches: [Stretch]) -> Bool {
+  any stretch in stretches {
+    stretch.quality == quality and stretch.from.distance <= distance < stretch.to.distance
+  }
+}
+
+// Whether each step of a leg that starts `walked` along the route is called what it is, and only
+// that.
+pub spec fn describe(
+  stretches: [Stretch],
+  leg: Leg,
+  walked: Int,
+  margin: Int,
+  zoom: Zoom,
+  survey: Survey,
+) -> Bool {
+  every distance in walked..walked + leg.length() {
+    every quality: Quality {
+      is_called(quality, distance, stretches)
+        == (quality == quality_of(leg, distance - walked, margin, zoom, survey))
+    }
+  }
+}
+
+pub spec fn has_cause(quality: Quality, leg: Leg, margin: Int, zoom: Zoom, survey: Survey) -> Bool {
+  any tile: Tile {
+    is_touched(tile, leg, margin, zoom) and survey.looks(tile) == quality
+  }
+}
+
 // Returns the stretches in the order that they're walked.
 pub fn trace_route(legs: [Leg], margin: Coordinate, zoom: Zoom, survey: Survey) -> List<Stretch> {
   proved require is_route(legs)
@@ -54,6 +107,16 @@ pub fn trace_route(legs: [Leg], margin: Coordinate, zoom: Zoom, survey: Survey) 
   )
 
   claim every stretch in result { is_on_route(stretch.to, legs) }
+
+  claim every i, leg in legs {
+    describe(result, leg, length_of(legs[..i]), margin, zoom, survey)
+  }
+
+  // No warning is given without a tile to blame.
+  claim every stretch in result {
+    stretch.quality == :sharp
+      or any leg in legs { has_cause(stretch.quality, leg, margin, zoom, survey) }
+  }
 
   // No gap goes unreported, or is made to sound better than it is.
   claim every leg in legs {
@@ -75,6 +138,16 @@ pub fn trace_route(legs: [Leg], margin: Coordinate, zoom: Zoom, survey: Survey) 
       if done == 0 { legs[0].from } else { legs[done - 1].to },
     )
     invariant every stretch in stretches { is_on_route(stretch.to, legs) }
+    invariant end_at(stretches, walked)
+    invariant every i in 0..done { length_of(legs[..i]) + legs[i].length() <= walked }
+    invariant every i in 0..done {
+      describe(stretches, legs[i], length_of(legs[..i]), margin, zoom, survey)
+    }
+
+    invariant every stretch in stretches {
+      stretch.quality == :sharp
+        or any each in legs { has_cause(stretch.quality, each, margin, zoom, survey) }
+    }
 
     prove lead(stretches, start, walked, leg.from)
     add_leg(edit stretches, leg, walked, weak_spans(leg, margin, zoom, survey))
@@ -86,12 +159,31 @@ pub fn trace_route(legs: [Leg], margin: Coordinate, zoom: Zoom, survey: Survey) 
 
 // Adds a leg that starts `walked` along the route.
 fn add_leg(edit stretches: List<Stretch>, leg: Leg, walked: Int, weak: [Span]) {
+  proved require end_at(stretches, walked)
   proved require every span in weak { span.last < leg.length() }
   claim every quality: Quality {
     if warns_of(old stretches, quality) { warns_of(stretches, quality) }
   }
 
   claim every span in weak { warns_of(stretches, span.quality) }
+  claim every stretch in stretches {
+    stretch.quality == :sharp
+      or (any earlier in old stretches { earlier.quality == stretch.quality })
+      or any span in weak { span.quality == stretch.quality }
+  }
+
+  claim end_at(stretches, walked + leg.length())
+  claim every distance: Int {
+    every quality: Quality {
+      is_called(quality, distance, stretches)
+        == if distance < walked {
+          is_called(quality, distance, old stretches)
+        } else {
+          distance < walked + leg.length() and quality == worst_at(weak, distance - walked)
+        }
+    }
+  }
+
   claim every start: Place {
     if lead(old stretches, start, walked, leg.from) {
       lead(stretches, start, walked + leg.length(), leg.to)
@@ -107,6 +199,25 @@ fn add_leg(edit stretches: List<Stretch>, leg: Leg, walked: Int, weak: [Span]) {
   flat = flatten(weak.sorted_by(span => span.first), length)
   for done, span in flat {
     invariant every earlier in flat[..done] { warns_of(stretches, earlier.quality) }
+    invariant every stretch in stretches {
+      stretch.quality == :sharp
+        or (any earlier in old stretches { earlier.quality == stretch.quality })
+        or any each in weak { each.quality == stretch.quality }
+    }
+
+    invariant end_at(stretches, walked + end_of(flat[..done]))
+    invariant every distance: Int {
+      every quality: Quality {
+        is_called(quality, distance, stretches)
+          == if distance < walked {
+            is_called(quality, distance, old stretches)
+          } else {
+            distance < walked + end_of(flat[..done])
+              and quality == worst_at(weak, distance - walked)
+          }
+      }
+    }
+
     invariant every start: Place {
       if lead(old stretches, start, walked, leg.from) {
         at = if done == 0 { 0 } else { flat[done - 1].last + 1 }
@@ -119,6 +230,9 @@ fn add_leg(edit stretches: List<Stretch>, leg: Leg, walked: Int, weak: [Span]) {
         or is_point_at(stretch.to.point, leg, stretch.to.distance - walked, length)
     }
 
+    prove span.first == end_of(flat[..done])
+    prove every step in span.first..=span.last { span.quality == worst_at(weak, step) }
+    prove span.quality == worst_at(weak, span.first)
     from = Place { distance: walked + span.first, point: leg.point_at(span.first, length) }
     to = Place { distance: walked + span.last + 1, point: leg.point_at(span.last + 1, length) }
     add_or_extend(edit stretches, Stretch { quality: span.quality, from, to })
@@ -126,6 +240,21 @@ fn add_leg(edit stretches: List<Stretch>, leg: Leg, walked: Int, weak: [Span]) {
 }
 
 fn add_or_extend(edit stretches: List<Stretch>, stretch: Stretch) {
+  proved require end_at(stretches, stretch.from.distance)
+  proved require stretch.from.distance < stretch.to.distance
+  claim end_at(stretches, stretch.to.distance)
+  claim every each in stretches { (old stretches).has(each) or each.quality == stretch.quality }
+  claim every distance: Int {
+    every quality: Quality {
+      is_called(quality, distance, stretches)
+        == if distance < stretch.from.distance {
+          is_called(quality, distance, old stretches)
+        } else {
+          distance < stretch.to.distance and quality == stretch.quality
+        }
+    }
+  }
+
   claim every quality: Quality {
     if warns_of(old stretches, quality) { warns_of(stretches, quality) }
   }
@@ -156,6 +285,11 @@ fn weak_spans(leg: Leg, margin: Coordinate, zoom: Zoom, survey: Survey) -> List<
     }
   }
 
+  claim every span in result { has_cause(span.quality, leg, margin, zoom, survey) }
+  claim every step in 0..leg.length() {
+    worst_at(result, step) == quality_of(leg, step, margin, zoom, survey)
+  }
+
   var spans = List<Span>()
   tiles = corridor.leg_tiles(leg, margin, zoom)
   for done, tile in tiles {
@@ -165,11 +299,30 @@ fn weak_spans(leg: Leg, margin: Coordinate, zoom: Zoom, survey: Survey) -> List<
         or any span in spans { span.quality == survey.quality(earlier) }
     }
 
+    invariant every span in spans { has_cause(span.quality, leg, margin, zoom, survey) }
+    invariant every span in spans {
+      every step in span.first..=span.last { meets(span.quality, leg, step, margin, zoom, survey) }
+    }
+
+    invariant every earlier in tiles[..done] {
+      every step in 0..leg.length() {
+        if survey.looks(earlier) != :sharp and is_touched_during(earlier, leg, margin, step) {
+          is_in(spans, survey.looks(earlier), step)
+        }
+      }
+    }
+
     quality = survey.quality(tile)
     if quality == :sharp { continue }
 
     (first, last) = corridor.contact(leg, margin, tile)
     spans.push(Span { quality, first, last })
+  }
+
+  prove every tile: Tile {
+    every step in 0..leg.length() {
+      if is_on_grid(tile, zoom) and is_touched_during(tile, leg, margin, step) { tiles.has(tile) }
+    }
   }
 
   spans

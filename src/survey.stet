@@ -129,7 +129,17 @@ pub fn Survey.shown_zoom(self, tile: Tile) -> Zoom? {
   @shown_zoom(try tile.parent())
 }
 
+pub spec fn Survey.looks(self, tile: Tile) -> Quality {
+  if @findings.get(tile) == some(:usable) { return :sharp }
+  is_covered = any cover: Tile {
+    covers(cover, tile) and @findings.get(cover) == some(:usable)
+  }
+
+  if is_covered { :blurry } else { :blank }
+}
+
 pub fn Survey.quality(self, tile: Tile) -> Quality {
+  claim result == @looks(tile)
   claim (result == :sharp) == (@findings.get(tile) == some(:usable))
   claim (result == :blank) == not any cover: Tile { covers(cover, tile) and @is_usable(cover) }
 
