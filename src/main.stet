@@ -6,7 +6,7 @@ import io
 import system
 import ./corridor
 import ./folder { Folder }
-import ./grid { Coordinate, Zoom }
+import ./grid { Coordinate, Tile, Zoom }
 import ./report
 import ./route { Leg }
 import ./stretches
@@ -68,8 +68,48 @@ fn warn_of_unreadable(survey: Survey, folder: Folder) {
   }
 }
 
+spec fn is_needed(tile: Tile, legs: [Leg], margin: Coordinate, zoom: Zoom) -> Bool {
+  any leg in legs { corridor.is_touched(tile, leg, margin, zoom) }
+}
+
+// Whether each tile that the margin touches was looked up, and those not usable are `absent`.
+spec fn are_gaps(
+  absent: [Tile],
+  legs: [Leg],
+  margin: Coordinate,
+  zoom: Zoom,
+  survey: Survey,
+) -> Bool {
+  every tile: Tile {
+    if is_needed(tile, legs, margin, zoom) {
+      survey.findings.get(tile) is some(finding) and absent.has(tile) == (finding != :usable)
+    } else {
+      not absent.has(tile)
+    }
+  }
+}
+
 // Returns whether the whole route is sharp.
 fn check(options: Options) -> Bool {
+  claim if succeeds {
+    any read_route(file, zoom) returned legs {
+      any read_margin(text) returned margin {
+        any Survey.absent_among(survey, _) returned absent {
+          file == options.route
+            and zoom == options.zoom
+            and text == options.margin
+            and are_gaps(absent, legs, margin, zoom, survey)
+            and result == absent.is_empty()
+        }
+      }
+    }
+  }
+
+  // The report's first line comes from the stretches, and still agrees with the tiles to fetch.
+  claim if succeeds and not options.fetch_list {
+    io.printed() is some(output) and output.starts_with(report.all_sharp) == result
+  }
+
   margin = read_margin(options.margin)
   legs = read_route(options.route, options.zoom)
   error_tiles = options.error_tiles.map(file => read_error_tile(file))
@@ -84,11 +124,21 @@ fn check(options: Options) -> Bool {
     report.fetch_list(absent, folder)
   } else {
     walk = stretches.trace_route(legs, margin, options.zoom, survey)
+    prove (every stretch in walk { stretch.quality == :sharp }) == absent.is_empty() by {
+      if absent.is_empty() {
+        prove every tile in touched { survey.looks(tile) == :sharp }
+      } else {
+        prove absent.has(absent[0]) and touched.has(absent[0])
+        prove stretches.warns_of(walk, survey.quality(absent[0]))
+      }
+    }
+
     sections = [
       report.summary(walk, options.zoom, margin, folder),
       report.stretch_table(walk),
       report.absent_tiles(absent, touched.size, survey, folder),
     ]
+    prove sections.join("\n").starts_with(sections[0])
     sections.join("\n")
   }
 
@@ -98,6 +148,11 @@ fn check(options: Options) -> Bool {
 
 fn main() -> u8 {
   claim never uses files except [files.read]
+  claim every check(_) returned is_sharp {
+    result == if is_sharp { 0 } else { 1 }
+  }
+
+  claim if check(_) failed _ { result == 2 }
 
   options = cli.read<Options>("trailtiles") catch e { return cli.report(e) }
   is_sharp = check(options) catch e {

@@ -10,12 +10,17 @@ pub fn fetch_list(absent: [Tile], folder: Folder) -> Text {
   absent.map(tile => "{folder.name_of(tile)}\n").join("")
 }
 
+pub const all_sharp = "The whole route is sharp.\n"
+
 // The verdict, and what it rests on.
 pub fn summary(stretches: [Stretch], zoom: Zoom, margin: Coordinate, folder: Folder) -> Text {
+  claim result.size >= all_sharp.size
+  claim result.starts_with(all_sharp) == every stretch in stretches { stretch.quality == :sharp }
+
   blurry = stretches.count(stretch => stretch.quality == :blurry)
   blank = stretches.count(stretch => stretch.quality == :blank)
   var text = if blurry + blank == 0 {
-    "The whole route is sharp.\n"
+    "{all_sharp}"
   } else {
     "Weak stretches: {blurry} blurry, {blank} blank.\n"
   }
