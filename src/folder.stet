@@ -30,6 +30,9 @@ pub fn Folder.examine_all(self, tiles: [Tile]) -> List<Finding> {
 }
 
 fn Folder.examine(self, tile: Tile) -> Finding {
+  // A lookup that fails or finds no file never passes for a tile.
+  claim (result == :usable) == (Folder.examine_file(_, _) returned :usable)
+
   @look_up(tile) catch e {
     if e.reason is :is_folder | :not_file { :not_a_file } else { :unreadable }
   }
@@ -39,7 +42,7 @@ fn Folder.look_up(self, tile: Tile) -> Finding {
   zoom_folder = with_links("{@top}/{tile.zoom}")
   column_folder = with_links("{zoom_folder}/{tile.column}")
   path = with_links("{column_folder}/{tile.row}{@suffix}")
-  if leads_somewhere(path) { return @examine_file(path) }
+  if leads_somewhere(path) { return @examine_file(file_details.open_regular_file(path)) }
 
   if is_broken_link(path) or is_broken_link(column_folder) or is_broken_link(zoom_folder) {
     :broken_link
@@ -63,12 +66,18 @@ fn is_broken_link(path: Path) -> Bool {
 }
 
 // Every file is opened, to be sure that it can be, but only one of an error tile's size is read.
-fn Folder.examine_file(self, path: Path) -> Finding {
-  file = file_details.open_regular_file(path)
+fn Folder.examine_file(self, file: io.File) -> Finding {
+  claim never uses files except [files.read]
+  claim every contents: List<u8> {
+    if succeeds and io.holds(file.name, contents) {
+      (result == :usable) == (contents.size > 0 and not @error_tiles.has(contents))
+    }
+  }
+
   size = file.size()
   if size == 0 { return :empty }
   if not @error_tiles.any(known => known.size == size) { return :usable }
 
-  contents = file.read_exact(0, size) else fail file.error(:changed)
-  if @error_tiles.has(contents) { :error_tile } else { :usable }
+  bytes = file.read_exact(0, size) else fail file.error(:changed)
+  if @error_tiles.has(bytes) { :error_tile } else { :usable }
 }

@@ -66,6 +66,27 @@ test "a file that can't be opened is unreadable" {
   expect finding() == :unreadable
 }
 
+test "a failing disk never makes an absent tile pass" {
+  (contents, truth) =
+    each(("hills", Finding.usable), ("", Finding.empty), ("error", Finding.error_tile))
+
+  put(tile_path, contents)
+  folder = Folder.open("map", ".png", [copy "error".bytes])
+  simulate(() => {
+    found = folder.examine_all([Tile { zoom: 3, column: 5, row: 2 }])
+    expect found == [truth] or found == [:unreadable]
+  })
+}
+
+test "a large error tile is compared to its last byte" {
+  sample = "e".repeat(3_000_000)
+  put("map/3/5/2.png", "{sample}1")
+  put("map/3/5/3.png", "{sample}2")
+  tiles = [Tile { zoom: 3, column: 5, row: 2 }, Tile { zoom: 3, column: 5, row: 3 }]
+  expect Folder.open("map", ".png", [copy "{sample}1".bytes]).examine_all(tiles)
+    == [:error_tile, :usable]
+}
+
 test "findings stay in order across batches" {
   for row in 0..200 by 3 { put("map/8/0/{row}.png", "hills") }
   tiles = List.filled_by(200, row => Tile { zoom: 8, column: 0, row })

@@ -94,6 +94,15 @@ test "the route may come from standard input, and the margin is half a tile" wit
   })
 }
 
+test "every error tile that's named counts as absent" with scenarios {
+  with_map(() => {
+    write_file("other.png", "no data")
+    write_file("map/3/1/0.png", "no data")
+    expect run_command("{usual} -e other.png --fetch-list")
+      == CommandResult { exit_code: 1, stdout: "3/1/0.png\n3/2/0.png\n3/4/0.png\n3/5/0.png\n" }
+  })
+}
+
 test "tiles may have another suffix" with scenarios {
   with_map(() => {
     write_file("map/3/0/0@2x.jpg", "hills")
