@@ -93,7 +93,6 @@ fn touches(leg: Leg, margin: Coordinate, area: Area) -> Bool {
 
   prove at_start.dot(heading) == approach(leg, area, 0, 1)
   prove at_end.dot(heading) == approach(leg, area, 1, 1)
-  prove passes(leg, area)
   backward = Offset { x: -heading.x, y: -heading.y }
   not is_far_right(leg.from, heading, margin, area)
     and not is_far_right(leg.from, backward, margin, area)
@@ -295,6 +294,8 @@ fn first_step(start: Distance, end: Distance, holds: fn(Distance) -> Bool) -> Di
   var low = start, high = end
   while low < high {
     invariant start <= low <= high <= end
+
+    // The test changes somewhere in low..=high.
     invariant low == start or not holds(low - 1)
     invariant high == end or holds(high)
 

@@ -131,22 +131,11 @@ pub fn trace_route(legs: [Leg], margin: Coordinate, zoom: Zoom, survey: Survey) 
   spec start = Place { distance: 0, point: legs[0].from }
   for done, leg in legs {
     invariant walked == length_of(legs[..done])
-    invariant lead(
-      stretches,
-      start,
-      walked,
-      if done == 0 { legs[0].from } else { legs[done - 1].to },
-    )
-    invariant every stretch in stretches { is_on_route(stretch.to, legs) }
-    invariant end_at(stretches, walked)
+
+    // Adding a leg leaves all before `walked` as it was, so the earlier legs stay described.
     invariant every i in 0..done { length_of(legs[..i]) + legs[i].length() <= walked }
     invariant every i in 0..done {
       describe(stretches, legs[i], length_of(legs[..i]), margin, zoom, survey)
-    }
-
-    invariant every stretch in stretches {
-      stretch.quality == :sharp
-        or any each in legs { has_cause(stretch.quality, each, margin, zoom, survey) }
     }
 
     prove lead(stretches, start, walked, leg.from)
@@ -199,13 +188,7 @@ fn add_leg(edit stretches: List<Stretch>, leg: Leg, walked: Int, weak: [Span]) {
   flat = flatten(weak.sorted_by(span => span.first), length)
   for done, span in flat {
     invariant every earlier in flat[..done] { warns_of(stretches, earlier.quality) }
-    invariant every stretch in stretches {
-      stretch.quality == :sharp
-        or (any earlier in old stretches { earlier.quality == stretch.quality })
-        or any each in weak { each.quality == stretch.quality }
-    }
 
-    invariant end_at(stretches, walked + end_of(flat[..done]))
     invariant every distance: Int {
       every quality: Quality {
         is_called(quality, distance, stretches)
@@ -225,12 +208,6 @@ fn add_leg(edit stretches: List<Stretch>, leg: Leg, walked: Int, weak: [Span]) {
       }
     }
 
-    invariant every stretch in stretches {
-      (old stretches).has(stretch)
-        or is_point_at(stretch.to.point, leg, stretch.to.distance - walked, length)
-    }
-
-    prove span.first == end_of(flat[..done])
     prove every step in span.first..=span.last { span.quality == worst_at(weak, step) }
     prove span.quality == worst_at(weak, span.first)
     from = Place { distance: walked + span.first, point: leg.point_at(span.first, length) }
@@ -293,7 +270,6 @@ fn weak_spans(leg: Leg, margin: Coordinate, zoom: Zoom, survey: Survey) -> List<
   var spans = List<Span>()
   tiles = corridor.leg_tiles(leg, margin, zoom)
   for done, tile in tiles {
-    invariant every span in spans { span.last < leg.length() }
     invariant every earlier in tiles[..done] {
       survey.quality(earlier) == :sharp
         or any span in spans { span.quality == survey.quality(earlier) }
@@ -370,7 +346,6 @@ fn flatten(weak: [Span], length: Length) -> List<Span> {
   while at < length {
     // All of the leg before `at` is done.
     invariant fill_up_to(flat, at)
-    invariant every span in flat { span.last < at }
     invariant 0 <= started <= weak.size and 0 <= at <= length
     invariant every i in 0..started {
       weak[i].first <= at

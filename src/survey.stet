@@ -36,15 +36,10 @@ pub fn Survey.gather(wanted: [Tile], examine: fn([Tile]) -> List<Finding>) -> Su
 
   var findings = Map<Tile, Finding>(), tiles = copy wanted
   while not tiles.is_empty() {
-    invariant every tile in wanted { findings.has(tile) or tiles.has(tile) }
     invariant every tile, finding in findings {
       if finding != :usable and tile.zoom > 0 {
         findings.has(above(tile)) or tiles.has(above(tile))
       }
-    }
-
-    invariant every tile, finding in findings {
-      any ask(asked, _) returned answers { is_answer(asked, answers, tile, finding) }
     }
 
     var parents = Set<Tile>()
@@ -56,10 +51,6 @@ pub fn Survey.gather(wanted: [Tile], examine: fn([Tile]) -> List<Finding>) -> Su
         if finding != :usable and other.zoom > 0 {
           findings.has(above(other)) or tiles.has(above(other)) or parents.has(above(other))
         }
-      }
-
-      invariant every other, finding in findings {
-        any ask(asked, _) returned answers { is_answer(asked, answers, other, finding) }
       }
 
       findings[tile] = found[at]

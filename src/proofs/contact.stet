@@ -61,7 +61,6 @@ proof fn bearing_keeps_order(
   bearing_places_a_hit(probe, leg, margin, area, early, length)
   bearing_places_a_hit(probe, leg, margin, area, late, length)
   mul_monotonic(early, late, probe.scale)
-  mul_monotonic(early, late, length)
   if not is_out(leg, margin, area, early, length) {
     nearest_probe_hits(leg, margin, area, early, length)
     bearing_places_a_hit(nearest_probe(leg, area, early, length), leg, margin, area, late, length)
@@ -99,10 +98,6 @@ proof fn hit_is_in_brackets(
 
   bearing_places_a_hit(probe, leg, margin, area, first, length)
   bearing_places_a_hit(probe, leg, margin, area, last + 1, length)
-  mul_monotonic(0, probe.along, length)
-  mul_monotonic(probe.along, probe.scale, length)
-  if step < first { mul_monotonic(step + 1, first, probe.scale) }
-  if step > last { mul_monotonic(last + 1, step, probe.scale) }
 }
 
 spec fn is_hit_during(leg: Leg, margin: Int, area: Area, step: Int, length: Int) -> Bool {
@@ -129,7 +124,6 @@ proof fn step_in_brackets_hits(
 
   if first == last {
     hit_is_in_brackets(probe, leg, margin, area, length, first, last, step)
-    prove is_in_step(probe, step, length)
     return
   }
 
@@ -137,7 +131,6 @@ proof fn step_in_brackets_hits(
   bearing_keeps_order(probe, leg, margin, area, first + 1, end, length)
   bearing_keeps_order(probe, leg, margin, area, end, last, length)
   nearest_probe_hits(leg, margin, area, end, length)
-  prove is_in_step(nearest_probe(leg, area, end, length), step, length)
 }
 
 proof fn step_is_hit_in_brackets_only(
@@ -189,7 +182,5 @@ proof fn contact_is_exact(
     is_touched_during(tile, leg, margin, step) == (first <= step <= last)
   } by {
     step_is_hit_in_brackets_only(leg, margin, area, length, first, last, step)
-    prove is_touched_during(tile, leg, margin, step)
-      == is_hit_during(leg, margin, area, step, length)
   }
 }

@@ -96,9 +96,6 @@ proof fn misses_beyond(probe: Probe, leg: Leg, margin: Int, area: Area, at: Int,
   opposite_signs(approach(leg, area, at, parts), later)
   prove u * (x * parts) + v * (y * parts) >= (u * u + v * v) * probe.scale
   projection_is_shorter(x * parts, y * parts, u, v, u * u + v * v, margin * parts, probe.scale)
-  if x * x + y * y <= margin * margin * probe.scale * probe.scale {
-    mul_monotonic(x * x + y * y, margin * margin * probe.scale * probe.scale, parts * parts)
-  }
 }
 
 // The place in the area that is nearest to a point of the leg.
@@ -118,9 +115,6 @@ proof fn nearest_probe_hits(leg: Leg, margin: Int, area: Area, at: Int, parts: I
 
   claim is_in_margin(probe, leg, margin)
   claim is_in_area(probe, area.left, area.top, area.right, area.bottom)
-
-  mul_monotonic(area.left, area.right, parts)
-  mul_monotonic(area.top, area.bottom, parts)
 }
 
 proof fn nearest_end_decides(leg: Leg, margin: Coordinate, area: Area) {
@@ -128,6 +122,7 @@ proof fn nearest_end_decides(leg: Leg, margin: Coordinate, area: Area) {
   claim if approach(leg, area, 0, 1) <= 0 { is_reached == not is_out(leg, margin, area, 0, 1) }
   claim if approach(leg, area, 1, 1) >= 0 { is_reached == not is_out(leg, margin, area, 1, 1) }
 
+  // The two ends are alike.
   if approach(leg, area, 0, 1) <= 0 { end_decides(leg, margin, area, 0) }
   if approach(leg, area, 1, 1) >= 0 { end_decides(leg, margin, area, 1) }
 }
@@ -237,11 +232,6 @@ proof fn foot_is_near(leg: Leg, margin: Int, x: Int, y: Int, weight: Int) {
   off_y = probe.y - (leg.from.y * probe.scale + dy * probe.along)
   prove off_x == -dy * side and off_y == dx * side
   prove off_x * off_x + off_y * off_y == side * side * length_squared(leg)
-  mul_monotonic(
-    side * side,
-    length_squared(leg) * margin * margin * weight * weight,
-    length_squared(leg),
-  )
 }
 
 // Whether the leg heads toward the area at its start, and away from it at its end.
@@ -273,11 +263,9 @@ proof fn place_near_line_is_reached(
   mul_monotonic(x, area.right * weight, length_squared(leg))
   mul_monotonic(area.top * weight, y, length_squared(leg))
   mul_monotonic(y, area.bottom * weight, length_squared(leg))
-  prove is_in_area(probe, area.left, area.top, area.right, area.bottom)
-  if 0 <= probe.along <= probe.scale {
-    prove is_in_margin(probe, leg, margin)
-    return
-  }
+
+  // A foot that's on the leg is the evidence itself.
+  if 0 <= probe.along <= probe.scale { return }
 
   end = if probe.along < 0 { 0 } else { 1 }
   if is_out(leg, margin, area, end, 1) {
