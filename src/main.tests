@@ -203,3 +203,32 @@ test "the verdict, the exit code and the tiles to fetch are as in the model" (se
       == ["Tiles to fetch: {absent.size} of {touched.size} checked"] + rows
   })
 }
+
+fn in_thousandths(distance: Int) -> Text {
+  rounded = (distance + 500_000) / 1_000_000
+  "{rounded / 1000}.{(rounded % 1000).zero_pad(3)}"
+}
+
+fn position_of(place: stretches.Place) -> Text {
+  "{in_thousandths(place.point.x)},{in_thousandths(place.point.y)}"
+}
+
+// What `trace_route` returns is proved, so this is about how it reaches the page.
+test "the report counts and lists every stretch" (seed: u64) with scenarios {
+  trail = trails.from_seed(seed)
+  walk = stretches.trace_route(trail.legs(), trail.margin, trail.zoom, trail.survey())
+  rows = walk.map(each => {
+    distances = "{in_thousandths(each.from.distance)} {in_thousandths(each.to.distance)}"
+    "{each.quality.name} {distances} {position_of(each.from)} {position_of(each.to)}"
+  })
+
+  blurry = rows.count(row => row.starts_with("blurry"))
+  blank = rows.count(row => row.starts_with("blank"))
+  scenarios.run(main, autostart: false, files: [("error.png", "error"), ("map/README", "")], () => {
+    write_trail(trail)
+    result = run_command("map route -z {trail.zoom} -m {in_tile_widths(trail.margin)} -e error.png")
+    lines = result.stdout.lines().map(line => line.words().list().join(" "))
+    expect lines[4..5 + rows.size] == rows + [""]
+    expect blurry + blank == 0 or lines[0] == "Weak stretches: {blurry} blurry, {blank} blank."
+  })
+}

@@ -94,12 +94,7 @@ test "each point has the quality that it has in the model" (
 test "at a real zoom, the steps around each change have the model's quality" (seed: u64) {
   trail = trails.from_seed(seed)
   legs = trail.legs()
-  survey = Survey.gather(
-    corridor.route_tiles(legs, trail.margin, trail.zoom),
-    tiles => tiles.map(tile => if trail.usable.has(tile) { :usable } else { :missing }),
-  )
-
-  stretches = trace_route(legs, trail.margin, trail.zoom, survey)
+  stretches = trace_route(legs, trail.margin, trail.zoom, trail.survey())
   changes = stretches.flat_map(stretch => [stretch.from.distance, stretch.to.distance - 1])
   var walked = 0
   for leg in legs {

@@ -6,7 +6,7 @@ import big { Integer }
 import random { Rng }
 import ./grid { Point, Tile, Zoom }
 import ./route { Leg }
-import ./survey { Quality }
+import ./survey { Quality, Survey }
 
 const width = 1_000_000_000
 
@@ -90,6 +90,15 @@ fn covers_of(tile: Tile) -> List<Tile> {
 
 pub fn Trail.shown_zoom(self, tile: Tile) -> Zoom? {
   covers_of(tile).first_where(cover => @usable.has(cover))?.zoom
+}
+
+// Not part of the model: this gives the map to the program's own survey.
+pub fn Trail.survey(self) -> Survey {
+  Survey.gather(@tiles_around(@points), tiles => tiles.map(tile => if @usable.has(tile) {
+    :usable
+  } else {
+    :missing
+  }))
 }
 
 pub fn Trail.worst_of(self, tiles: [Tile]) -> Quality {
