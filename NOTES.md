@@ -13,10 +13,11 @@
 1. Every tile that my route's margin touches is checked, even if it's only clipped at a corner.
 2. An empty file, a broken link or a copy of the error tile never passes for a tile.
 3. A stretch is sharp only if every tile within its margin is usable, and blurry only if a usable
-   coarser tile covers each one that isn't.
+   coarser tile covers each one that isn't. It's blank only where no usable tile covers one.
 4. Every part of my route is in exactly one stretch, and no gap is too short to be reported.
 5. I'm told to fetch each absent tile that the margin touches, once, and no others.
 6. Checking a map never changes it.
+7. The report's first line, the exit code and the tiles to fetch agree on whether my route is sharp.
 
 ## Other rules
 - A tile includes its edges and corners, so a route along a border needs the tiles on both sides.

@@ -52,22 +52,42 @@ second or two. Time and memory grow with the number of tiles touched, to about 7
 million absent ones, so a margin of thousands of tiles can run out of memory.
 
 ## What's proved
-Given the route's points, and what was found in each file:
-- Every tile that the margin touches is among those to check, once, even if only its corner is
-  clipped.
-- Of those, the ones to fetch are exactly the ones not found usable.
-- A tile is sharp only if it was found usable, and blurry only if a coarser tile that covers it was.
-- No gap goes unreported. If the margin touches a blank tile, some stretch is blank, and if it
-  touches a blurry one, some stretch is blurry or blank.
+The proofs start from the route's points and the margin, as they were read. They stop at the lists
+of stretches and of tiles, before those are put into words. They cover runs that finish.
+
+**Tiles**
+- The tiles that are checked are exactly those that the margin touches, each once, even if only a
+  corner is clipped. Each is looked up, and the ones to fetch are exactly those not found usable.
+- A file that was opened is usable exactly if it isn't empty and isn't a copy of an error tile,
+  provided that it doesn't change as it's read. A lookup that opens no file, or fails, never passes.
+- A tile is sharp if it was found usable, and otherwise blurry if a coarser tile that covers it was.
+  It's blank only after every tile that covers it, down to zoom 0, was looked up and found absent.
+
+**Stretches.** Each leg is cut into equal steps, about a billionth of a tile long.
+- The stretches run from the route's first point to its last. Each starts where the one before it
+  ends, and has another quality, so every step is in exactly one.
+- A step's stretch has the quality of the worst tile within the margin of any point in that step.
+  So no gap is too short to be reported, and no warning is in the wrong place.
+- The points where a stretch starts and ends are those at its distances along the route, to within
+  a billionth of a tile in each coordinate.
+
+**The verdict**
+- Once a check has finished, the exit code is 0 if there's nothing to fetch, and 1 otherwise. The
+  report begins "The whole route is sharp." exactly when it's 0. A check that fails exits with 2.
 
 The program has no way to change a file.
 
 ## What's only tested
-- That no tile outside the margin is listed, and where each stretch starts and ends. Both are
-  compared with a slow, plain model on generated routes and maps.
-- Telling a usable file from an empty one, a broken link or an error tile, on a simulated disk and
-  a real one, and looking up the coarser tiles over an absent one.
-- Reading the route and the options, joining the steps above, the report's text and the exit codes.
+- Finding a tile's file by its name and through links, and keeping the findings in order as several
+  cores look. These are tested on a simulated disk, which also fails, and on a real one.
+- Which reason is given for an absent tile.
+- Reading the route, the options and the error tiles.
+- A leg's length, which is worked out in floating point. It sets the distances and the steps' size.
+- The rest of the report, and `--fetch-list`: that they show those lists, with the right numbers.
+
+Tiles and stretches are also compared with two slow, plain models. One is a small world in which
+routes often hit borders and corners. The other is mostly at zooms 14 to 18, with nine decimals,
+short legs and cover from any zoom, and its maps also go through the whole command.
 
 Overflow and indexes are checked at run time wherever the compiler didn't rule them out. Pictures
 aren't decoded, so a tile that was cut off partway passes as usable.

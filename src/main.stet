@@ -91,6 +91,7 @@ spec fn are_gaps(
 
 // Returns whether the whole route is sharp.
 fn check(options: Options) -> Bool {
+  // The answer is about the route, margin and zoom that were asked for.
   claim if succeeds {
     any read_route(file, zoom) returned legs {
       any read_margin(text) returned margin {

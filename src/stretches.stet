@@ -88,6 +88,7 @@ pub spec fn describe(
   }
 }
 
+// Whether the margin touches a tile of this quality anywhere on the leg.
 pub spec fn has_cause(quality: Quality, leg: Leg, margin: Int, zoom: Zoom, survey: Survey) -> Bool {
   any tile: Tile {
     is_touched(tile, leg, margin, zoom) and survey.looks(tile) == quality
@@ -108,6 +109,7 @@ pub fn trace_route(legs: [Leg], margin: Coordinate, zoom: Zoom, survey: Survey) 
 
   claim every stretch in result { is_on_route(stretch.to, legs) }
 
+  // Each step is in a stretch that's as bad as its worst tile, and no worse.
   claim every i, leg in legs {
     describe(result, leg, length_of(legs[..i]), margin, zoom, survey)
   }

@@ -120,6 +120,7 @@ pub fn Survey.shown_zoom(self, tile: Tile) -> Zoom? {
   @shown_zoom(try tile.parent())
 }
 
+// The rule for sharp, blurry and blank, which `quality` works out.
 pub spec fn Survey.looks(self, tile: Tile) -> Quality {
   if @findings.get(tile) == some(:usable) { return :sharp }
   is_covered = any cover: Tile {
