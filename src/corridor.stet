@@ -228,6 +228,14 @@ pub fn contact(leg: Leg, margin: Coordinate, tile: Tile) -> (Distance, Distance)
 
   length = leg.length()
   area = tile.area()
+
+  // A recorded track's legs are so short that most start and end within reach of the tile.
+  if gap(leg.from, area).is_within(margin) and gap(leg.to, area).is_within(margin) {
+    proof ends_bracket_the_leg(leg, margin, area, length)
+    proof contact_is_exact(tile, leg, margin, area, length, 0, length - 1)
+    return (0, length - 1)
+  }
+
   first = first_step(0, length - 1, step => bearing(leg, margin, area, step + 1, length) != :ahead)
   last =
     first_step(first, length - 1, step => bearing(leg, margin, area, step + 1, length) == :behind)
@@ -287,7 +295,7 @@ fn first_step(start: Distance, end: Distance, holds: fn(Distance) -> Bool) -> Di
   claim result == start or not holds(result - 1)
   claim result == end or holds(result)
 
-  // On the short legs of a recorded track, the answer is nearly always at one end.
+  // On a short leg, the answer is often at one end.
   if start == end or holds(start) { return start }
   if not holds(end - 1) { return end }
 

@@ -81,6 +81,16 @@ spec fn brackets(leg: Leg, margin: Int, area: Area, length: Int, first: Int, las
     and (last == length - 1 or is_behind(leg, margin, area, last + 1, length))
 }
 
+proof fn ends_bracket_the_leg(leg: Leg, margin: Int, area: Area, length: Int) {
+  require length > 0, not is_out(leg, margin, area, 0, 1), not is_out(leg, margin, area, 1, 1)
+  claim brackets(leg, margin, area, length, 0, length - 1)
+
+  nearest_probe_hits(leg, margin, area, 0, 1)
+  nearest_probe_hits(leg, margin, area, 1, 1)
+  bearing_places_a_hit(nearest_probe(leg, area, 0, 1), leg, margin, area, 1, length)
+  bearing_places_a_hit(nearest_probe(leg, area, 1, 1), leg, margin, area, length - 1, length)
+}
+
 // A hit's own steps are all in the brackets.
 proof fn hit_is_in_brackets(
   probe: Probe,
