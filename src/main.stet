@@ -149,6 +149,9 @@ fn check(options: Options) -> Bool {
 
 fn main() -> u8 {
   claim never uses files except [files.read]
+
+  // Only a check can pass a route. The other way to 0 is --help, which `cli.read` fails with.
+  claim if result == 0 { check(_) called or cli.read<Options>(_, _, _, _, _) failed _ }
   claim every check(_) returned is_sharp {
     result == if is_sharp { 0 } else { 1 }
   }
