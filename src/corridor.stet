@@ -302,9 +302,9 @@ fn first_step(start: Distance, end: Distance, holds: fn(Distance) -> Bool) -> Di
   var low = start, high = end
   while low < high {
     invariant start <= low <= high <= end
-
-    // The test changes somewhere in low..=high.
     invariant low == start or not holds(low - 1)
+
+    // So the test changes somewhere in low..=high.
     invariant high == end or holds(high)
 
     middle = low + (high - low) / 2

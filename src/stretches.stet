@@ -133,9 +133,9 @@ pub fn trace_route(legs: [Leg], margin: Coordinate, zoom: Zoom, survey: Survey) 
   spec start = Place { distance: 0, point: legs[0].from }
   for done, leg in legs {
     invariant walked == length_of(legs[..done])
+    invariant every i in 0..done { length_of(legs[..i]) + legs[i].length() <= walked }
 
     // Adding a leg leaves all before `walked` as it was, so the earlier legs stay described.
-    invariant every i in 0..done { length_of(legs[..i]) + legs[i].length() <= walked }
     invariant every i in 0..done {
       describe(stretches, legs[i], length_of(legs[..i]), margin, zoom, survey)
     }

@@ -86,8 +86,10 @@ proof fn ends_bracket_the_leg(leg: Leg, margin: Int, area: Area, length: Int) {
   claim brackets(leg, margin, area, length, 0, length - 1)
 
   nearest_probe_hits(leg, margin, area, 0, 1)
-  nearest_probe_hits(leg, margin, area, 1, 1)
   bearing_places_a_hit(nearest_probe(leg, area, 0, 1), leg, margin, area, 1, length)
+
+  // The far end is alike.
+  nearest_probe_hits(leg, margin, area, 1, 1)
   bearing_places_a_hit(nearest_probe(leg, area, 1, 1), leg, margin, area, length - 1, length)
 }
 
