@@ -94,6 +94,14 @@ test "the route may come from standard input, and the margin is half a tile" wit
   })
 }
 
+test "a comment doesn't hide the rest of a route whose lines end with CR" with scenarios {
+  with_map(() => {
+    write_file("route", "0.5 0.5 # car park\r5.5 0.5 # summit\r")
+    expect run_command("{usual} --fetch-list")
+      == CommandResult { exit_code: 1, stdout: "3/2/0.png\n3/4/0.png\n3/5/0.png\n" }
+  })
+}
+
 test "every error tile that's named counts as absent" with scenarios {
   with_map(() => {
     write_file("other.png", "no data")
