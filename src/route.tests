@@ -45,3 +45,40 @@ test "a leg's length is right to a billionth of a tile, or to 15 digits" (leg: L
   root = dx.pow(2).add(dy.pow(2)).magnitude.sqrt().to_integer().to_int() else panic("it fits")
   expect (leg.length() - root).abs() <= 1 + root / 10.pow(15)
 }
+
+type Coordinate = Int where 0 <= it <= 4
+type Comment = bare | words | numbers
+type Ending = lf | cr_lf | cr
+
+// A line of a route's file, as an editor shows it.
+data Line { point: (Coordinate, Coordinate)?, has_comma: Bool, comment: Comment?, ending: Ending }
+
+fn written(line: Line) -> Text {
+  between = if line.has_comma { "," } else { " " }
+  content = line.point.map(((x, y)) => "{x}{between}{y}") else " "
+  comment = match line.comment {
+    none => ""
+    some(:bare) => "#"
+    some(:words) => " # car park, café"
+    some(:numbers) => "#1 2"
+  }
+
+  ending = match line.ending {
+    :lf => "\n"
+    :cr_lf => "\r\n"
+    :cr => "\r"
+  }
+
+  "{content}{comment}{ending}"
+}
+
+test "every point that's written is read, in order, however the lines end" (lines: List<Line>) {
+  points = [point(0, 0)] + lines.filter_map(line => line.point.map(((x, y)) => point(x, y)))
+  legs = parse("0 0\n{lines.map(line => written(line)).join("")}4 4", 2)
+  expect legs.map(leg => leg.from) == points
+}
+
+test "a bad line has the number that an editor shows, however the lines end" (lines: List<Line>) {
+  text = "{lines.map(line => written(line)).join("")}summit"
+  expect parse(text, 2) fails Error.not_a_point(lines.size + 1)
+}
