@@ -28,6 +28,7 @@
   read.
 - The map has to be an existing folder, and an error tile mustn't be empty. Otherwise nothing is
   checked, and the exit code is 2.
+- A route's lines may end with LF, CR LF or CR.
 - Tiles to fetch are listed by column, and then by row.
 - A point of the route is as bad as the worst tile within its margin, and blank is worse than blurry.
 - The route is judged in steps of a billionth of a tile, each as bad as its worst point. A repeated

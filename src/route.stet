@@ -29,7 +29,7 @@ pub fn parse(text: Str, zoom: Zoom) -> List<Leg> {
 
   edge = grid.tiles_across(zoom) * grid.tile_width
   var points = List<Point>()
-  for index, line in text.trim_prefix("\u{feff}").lines() {
+  for index, line in with_lf_endings(text).lines() {
     (content, _comment) = line.cut('#')
     if content.is_blank() { continue }
 
@@ -44,6 +44,9 @@ pub fn parse(text: Str, zoom: Zoom) -> List<Leg> {
     else => List.filled_by(points.size - 1, at => Leg { from: points[at], to: points[at + 1] })
   }
 }
+
+// `lines` doesn't split at a bare CR, and a comment would then hide the points after it.
+fn with_lf_endings(text: Str) -> Text { text.replace("\r\n", "\n").replace("\r", "\n") }
 
 fn parse_point(text: Str) -> Point? {
   fields = if text.has(',') { text.split(',').list() } else { text.words().list() }
