@@ -111,6 +111,17 @@ test "every error tile that's named counts as absent" with scenarios {
   })
 }
 
+const png: [u8] = embed "samples/hills.png"
+
+test "a tile whose download stopped halfway is to be fetched" with scenarios {
+  with_map(() => {
+    write_file("map/3/0/0.png", png)
+    write_file("map/3/1/0.png", png[..png.size / 2])
+    expect run_command("map - -z 3 -m 0 --fetch-list", input: "0.5 0.5\n1.5 0.5")
+      == CommandResult { exit_code: 1, stdout: "3/1/0.png\n" }
+  })
+}
+
 test "tiles may have another suffix" with scenarios {
   with_map(() => {
     write_file("map/3/0/0@2x.jpg", "hills")
