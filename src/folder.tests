@@ -99,3 +99,35 @@ test "the map has to be a folder" {
   expect Folder.open("nothing", ".png", []) fails io.Error { reason: :missing, .. }
   expect Folder.open("file", ".png", []) fails io.Error { reason: :not_folder, .. }
 }
+
+const png: [u8] = embed "samples/hills.png"
+const jpeg: [u8] = embed "samples/hills.jpg"
+const webp: [u8] = embed "samples/dot.webp"
+
+// A thumbnail is a whole picture inside a segment, so a JPEG's ending also appears early in it.
+fn jpeg_with_thumbnail() -> List<u8> {
+  concat([jpeg[..2], [0xff, 0xe1], u16(jpeg.size + 2).be_bytes(), jpeg, jpeg[2..]])
+}
+
+fn finding_of(contents: [u8]) -> Finding {
+  Fs.files[tile_path] = copy contents
+  finding()
+}
+
+test "a whole picture is usable, whatever follows its end" {
+  whole = each(copy png, copy jpeg, jpeg_with_thumbnail(), copy webp)
+  expect finding_of(concat([whole, each("", "\n", "\u{0}\u{0}", "<!-- cached -->")])) == :usable
+}
+
+test "a picture is absent wherever its download stopped" {
+  whole = each(copy png, copy jpeg, jpeg_with_thumbnail(), copy webp)
+  for size in 0..whole.size { expect finding_of(whole[..size]) != :usable }
+}
+
+// Some downloaders give a file its full size first. A WebP has no ending to show that by.
+test "a PNG or a JPEG is absent if zeros stand for what wasn't downloaded" {
+  whole = each(copy png, copy jpeg, jpeg_with_thumbnail())
+  for size in 0..whole.size {
+    expect finding_of(concat([whole[..size], List.filled(whole.size - size, u8(0))])) != :usable
+  }
+}
