@@ -3,15 +3,19 @@
 ## Open questions about the spec
 - **What are "grid coordinates"?** Taken as a column and a row, with fractions, at the zoom that is
   checked. The margin is in the same unit, tile widths.
-- **Is a half-written tile absent?** The spec names only empty files, broken links and the error
-  tile, and gives no image format. So any other readable file is usable, even one that was cut short.
+- **Is a half-written tile absent?** The spec doesn't list it, but it's what an interrupted download
+  leaves. Taken as yes, where that shows: a PNG, a JPEG or a WebP that lacks its end, or a file of
+  only zeros. The price is that every tile along the route is read in full.
+- **Is a file that isn't one of those pictures usable?** The spec gives no format, so yes. A web
+  page that was saved as a tile passes, unless it's named with `--error-tile`.
 - **How coarse may a covering tile be?** Any zoom down to 0 counts, though a tablet may not enlarge
   a tile that far. The report names the zoom that stands in for each tile.
 - **Does the grid wrap from east to west?** Taken as no: a margin stops at all four edges.
 
 ## Rules that must always hold
 1. Every tile that my route's margin touches is checked, even if it's only clipped at a corner.
-2. An empty file, a broken link or a copy of the error tile never passes for a tile.
+2. An empty file, a broken link, a copy of the error tile or a PNG, JPEG or WebP that was cut short
+   never passes for a tile.
 3. A stretch is sharp only if every tile within its margin is usable, and blurry only if a usable
    coarser tile covers each one that isn't. It's blank only where no usable tile covers one.
 4. Every part of my route is in exactly one stretch, and no gap is too short to be reported.
@@ -25,9 +29,9 @@
 - Finer tiles never stand in for a coarser one.
 - A link that works is judged by the file that it leads to, even outside the map folder.
 - A folder, a pipe or a device in a tile's place counts as absent, and so does a file that can't be
-  read.
-- The map has to be an existing folder, and an error tile mustn't be empty. Otherwise nothing is
-  checked, and the exit code is 2.
+  read or is over 256 MiB.
+- The map has to be an existing folder, and an error tile mustn't be empty or cut short. Otherwise
+  nothing is checked, and the exit code is 2.
 - A route's lines may end with LF, CR LF or CR.
 - Tiles to fetch are listed by column, and then by row.
 - A point of the route is as bad as the worst tile within its margin, and blank is worse than blurry.

@@ -14,7 +14,8 @@ Build it with `stet release -o out/trailtiles`, and put out/ on your PATH.
 - **`--margin`** is how far to check on each side, in tile widths and not in metres. It's 0.5 by
   default.
 - **`--error-tile`** names a copy of the server's error tile, and can be repeated. Files with the
-  same bytes count as absent, as do empty files and broken links.
+  same bytes count as absent, as do empty files, broken links and PNG, JPEG or WebP pictures that
+  were cut short.
 - **`--fetch-list`** prints only the paths of the tiles to fetch, one on each line.
 
 The exit code is 0 if the whole route is sharp, 1 if it isn't, and 2 if it couldn't be checked.
@@ -58,8 +59,9 @@ of stretches and of tiles, before those are put into words. They cover runs that
 **Tiles**
 - The tiles that are checked are exactly those that the margin touches, each once, even if only a
   corner is clipped. Each is looked up, and the ones to fetch are exactly those not found usable.
-- A file that was opened is usable exactly if it isn't empty and isn't a copy of an error tile,
-  provided that it doesn't change as it's read. A lookup that opens no file, or fails, never passes.
+- A file that was opened is usable exactly if it isn't empty, isn't a copy of an error tile and
+  wasn't judged to be cut short, provided that it doesn't change as it's read. A lookup that opens
+  no file, or fails, never passes.
 - A tile is sharp if it was found usable, and otherwise blurry if a coarser tile that covers it was.
   It's blank only after every tile that covers it, down to zoom 0, was looked up and found absent.
 
@@ -80,6 +82,7 @@ The program has no way to change a file.
 ## What's only tested
 - Finding a tile's file by its name and through links, and keeping the findings in order as several
   cores look. These are tested on a simulated disk, which also fails, and on a real one.
+- Judging whether a picture was cut short. Samples of each format are cut at every byte.
 - Which reason is given for an absent tile.
 - Reading the route, the options and the error tiles.
 - A leg's length, which is worked out in floating point. It sets the distances and the steps' size.
@@ -90,4 +93,5 @@ routes often hit borders and corners. The other is mostly at zooms 14 to 18, wit
 short legs and cover from any zoom, and its maps also go through the whole command.
 
 Overflow and indexes are checked at run time wherever the compiler didn't rule them out. Pictures
-aren't decoded, so a tile that was cut off partway passes as usable.
+aren't decoded, so these pass as usable: a picture that's damaged in the middle, a WebP whose missing
+part is filled with zeros, and a file in any other format, whole or not.

@@ -3,7 +3,11 @@ import cores
 import file_details
 import io
 import ./grid { Tile }
+import ./picture
 import ./survey { Finding }
+
+// Far more than any tile. A stray link to a huge file mustn't use up the memory.
+const max_tile_bytes = 256 << 20
 
 pub type Folder {
   top: Path,
@@ -65,19 +69,19 @@ fn is_broken_link(path: Path) -> Bool {
   stat?.kind == some(:link) and not leads_somewhere(path)
 }
 
-// Every file is opened, to be sure that it can be, but only one of an error tile's size is read.
 fn Folder.examine_file(self, file: io.File) -> Finding {
   claim never uses files except [files.read]
   claim every contents: List<u8> {
     if succeeds and io.holds(file.name, contents) {
-      (result == :usable) == (contents.size > 0 and not @error_tiles.has(contents))
+      (result == :usable)
+        == (contents.size > 0
+          and not @error_tiles.has(contents)
+          and not picture.is_cut_short(contents))
     }
   }
 
-  size = file.size()
-  if size == 0 { return :empty }
-  if not @error_tiles.any(known => known.size == size) { return :usable }
-
-  bytes = file.read_exact(0, size) else fail file.error(:changed)
-  if @error_tiles.has(bytes) { :error_tile } else { :usable }
+  bytes = file.read_all(max_tile_bytes)
+  if bytes.is_empty() { return :empty }
+  if @error_tiles.has(bytes) { return :error_tile }
+  if picture.is_cut_short(bytes) { :cut_short } else { :usable }
 }

@@ -121,7 +121,8 @@ test "a whole picture is usable, whatever follows its end" {
 
 test "a picture is absent wherever its download stopped" {
   whole = each(copy png, copy jpeg, jpeg_with_thumbnail(), copy webp)
-  for size in 0..whole.size { expect finding_of(whole[..size]) != :usable }
+  for size in 1..whole.size { expect finding_of(whole[..size]) == :cut_short }
+  expect finding_of([]) == :empty
 }
 
 // Some downloaders give a file its full size first. A WebP has no ending to show that by.

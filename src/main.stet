@@ -7,6 +7,7 @@ import system
 import ./corridor
 import ./folder { Folder }
 import ./grid { Coordinate, Tile, Zoom }
+import ./picture
 import ./report
 import ./route { Leg }
 import ./stretches
@@ -51,9 +52,13 @@ fn read_route(file: cli.FileOrDash, zoom: Zoom) -> List<Leg> {
 fn read_error_tile(file: cli.File) -> List<u8> {
   contents = io.read(file.path())
 
-  // An empty sample is a failed copy, and would let the real error tile pass.
+  // An empty or partial sample is a failed copy, and would let the real error tile pass.
   if contents.is_empty() {
     fail BadInput { message: "{file.text()}: the error tile is empty" }
+  }
+
+  if picture.is_cut_short(contents) {
+    fail BadInput { message: "{file.text()}: the error tile is cut short" }
   }
 
   contents

@@ -122,6 +122,16 @@ test "a tile whose download stopped halfway is to be fetched" with scenarios {
   })
 }
 
+test "an error tile that's cut short is refused, as it would match no copy" with scenarios {
+  with_map(() => {
+    write_file("error.png", png[..png.size / 2])
+    expect run_command(usual) == CommandResult {
+      exit_code: 2,
+      stderr: "trailtiles: error.png: the error tile is cut short\n",
+    }
+  })
+}
+
 test "tiles may have another suffix" with scenarios {
   with_map(() => {
     write_file("map/3/0/0@2x.jpg", "hills")

@@ -6,6 +6,7 @@ pub table Finding | text: Str {
   usable          | "usable"
   missing         | "missing"
   empty           | "empty file"
+  cut_short       | "cut short"
   broken_link     | "broken link"
   error_tile      | "error tile"
   not_a_file      | "not a file"

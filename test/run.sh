@@ -16,14 +16,17 @@ printf hills > other-disk/8/0.png
 ln -s "$PWD/other-disk/8" map/4/8
 ln error.png map/4/9/0.png
 ln -s gone map/4/10
+mkdir map/4/12 map/4/13
+printf '\211PNG\r\n\032\n' > map/4/12/0.png
+truncate -s 1G map/4/13/0.png
 ls -lR --full-time map > before
 
 code=0
-printf '0.5 0.5\n11.5 0.5\n' | "$PROGRAM" map - -z 4 -m 0.25 -e error.png > out || code=$?
+printf '0.5 0.5\n13.5 0.5\n' | "$PROGRAM" map - -z 4 -m 0.25 -e error.png > out || code=$?
 test "$code" = 1
 sed -n '/^Tiles to fetch/,$p' out > tiles
 diff - tiles <<'END'
-Tiles to fetch: 9 of 12 checked
+Tiles to fetch: 11 of 14 checked
   4/2/0.png   broken link  blank
   4/3/0.png   broken link  blank
   4/4/0.png   error tile   blank
@@ -33,6 +36,8 @@ Tiles to fetch: 9 of 12 checked
   4/9/0.png   error tile   blank
   4/10/0.png  broken link  blank
   4/11/0.png  missing      blank
+  4/12/0.png  cut short    blank
+  4/13/0.png  unreadable   blank
 END
 ls -lR --full-time map | diff before -
 
