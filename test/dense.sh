@@ -1,11 +1,50 @@
 #!/bin/sh
-# Runs the built program, $PROGRAM, on a dense track with a wide margin. It takes about a second,
-# and the time limit is there for work that grows with the points times the tiles in the margin.
+# Runs the built program, $PROGRAM, on dense tracks with a wide margin. However finely a route is
+# recorded, it has to get the same report in about the same time. Each run takes about a second, and
+# the time limit is there for work that grows with the points times the tiles in the margin.
 set -eu
 
-mkdir map
-awk 'BEGIN { for (i = 0; i <= 60000; i++) printf "%.4f 200.5\n", 200.5 + i / 2000 }' > track
-code=0
-timeout 20 "$PROGRAM" map track -z 18 -m 50 > out || code=$?
-test "$code" = 1
-grep -qx 'Weak stretches: 0 blurry, 1 blank.' out
+mkdir -p blank blurry/0/0 sharp/18 column
+printf hills > blurry/0/0/0.png
+for row in $(seq 140 260); do printf hills > "column/$row.png"; done
+for column in $(seq 140 290); do ln -s ../../column "sharp/18/$column"; done
+
+# All three qualities: one column is missing, and only its north end has no cover.
+cp -R sharp mixed
+rm mixed/18/265
+mkdir -p mixed/13/8
+for row in 5 6 7; do printf hills > "mixed/13/8/$row.png"; done
+
+# Prints a route that goes 30 tiles east and back $1 times, in $2 legs each way.
+route() {
+  awk -v trips="$1" -v legs="$2" 'BEGIN {
+    for (i = 0; i <= 2 * trips * legs; i++) {
+      along = i % (2 * legs)
+      printf "%.4f 200.5\n", 200.5 + 30 * (along < legs ? along : 2 * legs - along) / legs
+    }
+  }'
+}
+
+report() { timeout 20 "$PROGRAM" "$1" "$2" -z 18 -m 50 || test $? = 1; }
+
+# Compares the routes in the files `dense` and `plain` on each map.
+compare() {
+  for map in blank blurry sharp mixed; do
+    report "$map" plain > expected
+    report "$map" dense > out || { echo "$1, on the $map map: too slow, or failed"; exit 1; }
+    diff expected out
+  done
+}
+
+route 1 1 > plain
+route 1 30000 > dense
+compare 'a slow walk'
+grep -qx 'Weak stretches: 2 blurry, 1 blank.' out
+
+route 100 1 > plain
+route 100 150 > dense
+compare 'a fast patrol'
+
+echo '220.5 200.5' > plain
+yes '220.5 200.5' | head -n 60000 > dense
+compare 'standing still'
