@@ -76,6 +76,14 @@ fn gap(point: Point, area: Area) -> Offset {
   }
 }
 
+// How far apart two areas are, across and down.
+fn gap_between(a: Area, b: Area) -> Offset {
+  Offset {
+    x: max(max(a.left, b.left) - min(a.right, b.right), 0),
+    y: max(max(a.top, b.top) - min(a.bottom, b.bottom), 0),
+  }
+}
+
 // Along a straight line, the distance to an area only falls and then rises. So the leg is nearest
 // at its start if it heads away from the area, and at its end if it's still approaching there.
 // Otherwise it's as near as the endless line through it.
@@ -139,7 +147,7 @@ fn run_around(a: Coordinate, b: Coordinate, margin: Coordinate, zoom: Zoom) -> R
 }
 
 // Returns the tiles that one leg's margin touches, each once.
-pub fn leg_tiles(leg: Leg, margin: Coordinate, zoom: Zoom) -> List<Tile> {
+fn leg_tiles(leg: Leg, margin: Coordinate, zoom: Zoom) -> List<Tile> {
   claim every tile: Tile { result.has(tile) == is_touched(tile, leg, margin, zoom) }
 
   columns = run_around(leg.from.x, leg.to.x, margin, zoom)
@@ -197,6 +205,106 @@ fn search(
   }
 }
 
+pub fn touches_tile(leg: Leg, margin: Coordinate, tile: Tile) -> Bool {
+  proved require is_on_grid(tile, tile.zoom)
+  claim result == is_touched(tile, leg, margin, tile.zoom)
+
+  touches(leg, margin, tile.area())
+}
+
+// Legs in a row that lie close together, up to the one at `end`, and the tiles that their margins
+// may touch. A recorded track's legs have nearly the same tiles, so those are found just once.
+pub data Section { end: Int, tiles: List<Tile> }
+
+// Whether the tiles are on the grid, and include all that the leg's margin touches.
+pub spec fn surround(tiles: [Tile], leg: Leg, margin: Int, zoom: Zoom) -> Bool {
+  (every tile in tiles { is_on_grid(tile, zoom) }) and every tile: Tile {
+    if is_touched(tile, leg, margin, zoom) { tiles.has(tile) }
+  }
+}
+
+// More legs share the cost of finding the tiles, but each then has more at the rim to try.
+const max_section_legs = 256
+
+// Returns the section that begins with the leg at `start`.
+pub fn section_at(legs: [Leg], start: Int, margin: Coordinate, zoom: Zoom) -> Section {
+  require 0 <= start < legs.size
+  claim start < result.end <= legs.size
+  claim every i in start..result.end { surround(result.tiles, legs[i], margin, zoom) }
+
+  var bounds = legs[start].bounds(), end = start + 1
+  while end < legs.size and end - start < max_section_legs {
+    invariant every i in start..end { lies_in(legs[i], bounds) }
+
+    wider = bounds.join(legs[end].bounds())
+    if wider.longer_side() > margin { break }
+    bounds = wider
+    end += 1
+  }
+
+  // A leg by itself may be long, with far fewer tiles than the rectangle around it.
+  if end == start + 1 {
+    return Section { end, tiles: leg_tiles(legs[start], margin, zoom) }
+  }
+
+  Section { end, tiles: tiles_near(bounds, margin, zoom) }
+}
+
+// Returns the tiles that are within the margin of an area.
+fn tiles_near(area: Area, margin: Coordinate, zoom: Zoom) -> List<Tile> {
+  claim every leg: Leg {
+    if lies_in(leg, area) { surround(result, leg, margin, zoom) }
+  }
+
+  columns = run_around(area.left, area.right, margin, zoom)
+  rows = run_around(area.top, area.bottom, margin, zoom)
+  var tiles = List<Tile>()
+  for column in columns.first..columns.last + 1 {
+    invariant every tile in tiles { is_on_grid(tile, zoom) }
+    invariant every tile: Tile {
+      if tile.zoom == zoom
+          and is_in_block(tile, columns, rows)
+          and tile.column < column
+          and is_in_reach(tile, area, margin) {
+        tiles.has(tile)
+      }
+    }
+
+    for row in rows.first..rows.last + 1 {
+      invariant every tile in tiles { is_on_grid(tile, zoom) }
+      invariant every tile: Tile {
+        if tile.zoom == zoom
+            and is_in_block(tile, columns, rows)
+            and (tile.column < column or (tile.column == column and tile.row < row))
+            and is_in_reach(tile, area, margin) {
+          tiles.has(tile)
+        }
+      }
+
+      next = Tile { zoom, column, row }
+      if is_in_reach(next, area, margin) { tiles.push(next) }
+    }
+  }
+
+  prove every leg: Leg {
+    every tile: Tile {
+      if lies_in(leg, area) and is_touched(tile, leg, margin, zoom) {
+        is_in_block(tile, columns, rows) and is_in_reach(tile, area, margin)
+      }
+    }
+  } by {
+    (left, top) = (tile.column * tile_width, tile.row * tile_width)
+    reach_stays_near_the_ends(leg, margin, left, top, left + tile_width, top + tile_width)
+    reach_stays_near_the_area(leg, margin, area, tile)
+  }
+
+  tiles
+}
+
+fn is_in_reach(tile: Tile, area: Area, margin: Coordinate) -> Bool {
+  gap_between(area, tile.area()).is_within(margin)
+}
+
 // Returns the tiles that a whole route's margin touches, each once, by column and then by row.
 pub fn route_tiles(legs: [Leg], margin: Coordinate, zoom: Zoom) -> List<Tile> {
   claim every leg in legs {
@@ -213,8 +321,44 @@ pub fn route_tiles(legs: [Leg], margin: Coordinate, zoom: Zoom) -> List<Tile> {
     every j in 0..i { result[i] != result[j] }
   }
 
-  var touched = Set<Tile>()
-  for leg in legs { touched.extend(leg_tiles(leg, margin, zoom)) }
+  var touched = Set<Tile>(), start = 0
+  while start < legs.size {
+    invariant 0 <= start <= legs.size
+    invariant every i in 0..start {
+      every tile: Tile {
+        if is_touched(tile, legs[i], margin, zoom) { touched.has(tile) }
+      }
+    }
+
+    invariant every tile in touched {
+      any leg in legs { is_touched(tile, leg, margin, zoom) }
+    }
+
+    section = section_at(legs, start, margin, zoom)
+    for done, tile in section.tiles {
+      invariant every i in 0..start {
+        every each: Tile {
+          if is_touched(each, legs[i], margin, zoom) { touched.has(each) }
+        }
+      }
+
+      invariant every each in touched {
+        any leg in legs { is_touched(each, leg, margin, zoom) }
+      }
+
+      invariant every each in section.tiles[..done] {
+        every i in start..section.end {
+          if is_touched(each, legs[i], margin, zoom) { touched.has(each) }
+        }
+      }
+
+      if touched.has(tile) { continue }
+      if legs[start..section.end].any(leg => touches_tile(leg, margin, tile)) { touched.add(tile) }
+    }
+
+    start = section.end
+  }
+
   touched.keys().sorted_by(tile => (tile.column, tile.row))
 }
 

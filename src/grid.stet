@@ -21,6 +21,18 @@ pub data Point { x: Coordinate, y: Coordinate }
 pub data Area { left: Coordinate, top: Coordinate, right: Coordinate, bottom: Coordinate }
   where left <= right and top <= bottom
 
+// The smallest area that holds both.
+pub fn Area.join(self, other: Area) -> Area {
+  Area {
+    left: min(@left, other.left),
+    top: min(@top, other.top),
+    right: max(@right, other.right),
+    bottom: max(@bottom, other.bottom),
+  }
+}
+
+pub fn Area.longer_side(self) -> Int { max(@right - @left, @bottom - @top) }
+
 pub data Tile { zoom: Zoom, column: Index, row: Index }
 
 pub fn tiles_across(zoom: Zoom) -> Int { 1 << zoom }

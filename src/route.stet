@@ -1,8 +1,18 @@
 // A route, and the file that it's read from.
-import ./grid { Point, Zoom }
+import ./grid { Area, Point, Zoom }
 
 // A straight part of a route.
 pub data Leg { from: Point, to: Point }
+
+// The smallest area that holds the leg.
+pub fn Leg.bounds(self) -> Area {
+  Area {
+    left: min(@from.x, @to.x),
+    top: min(@from.y, @to.y),
+    right: max(@from.x, @to.x),
+    bottom: max(@from.y, @to.y),
+  }
+}
 
 // Whether there's a leg, and each starts where the one before it ends.
 pub spec fn is_route(legs: [Leg]) -> Bool {

@@ -130,8 +130,11 @@ pub fn trace_route(legs: [Leg], margin: Coordinate, zoom: Zoom, survey: Survey) 
   }
 
   var stretches = List<Stretch>(), walked = 0
+  var suspects = suspects_at(legs, 0, margin, zoom, survey)
   spec start = Place { distance: 0, point: legs[0].from }
   for done, leg in legs {
+    invariant done <= suspects.end <= legs.size
+    invariant every i in done..suspects.end { suspects.suit(legs[i], margin, zoom, survey) }
     invariant walked == length_of(legs[..done])
     invariant every i in 0..done { length_of(legs[..i]) + legs[i].length() <= walked }
 
@@ -141,7 +144,8 @@ pub fn trace_route(legs: [Leg], margin: Coordinate, zoom: Zoom, survey: Survey) 
     }
 
     prove lead(stretches, start, walked, leg.from)
-    add_leg(edit stretches, leg, walked, weak_spans(leg, margin, zoom, survey))
+    if done == suspects.end { suspects = suspects_at(legs, done, margin, zoom, survey) }
+    add_leg(edit stretches, leg, walked, weak_spans(leg, margin, zoom, survey, suspects))
     walked += leg.length()
   }
 
@@ -255,8 +259,69 @@ fn add_or_extend(edit stretches: List<Stretch>, stretch: Stretch) {
   }
 }
 
-// Returns a span for each absent tile that the leg's margin touches.
-fn weak_spans(leg: Leg, margin: Coordinate, zoom: Zoom, survey: Survey) -> List<Span> {
+// The weak tiles that a section's legs may touch. Its last leg is the one before `end`.
+data Suspects { end: Int, blurry: List<Tile>, blank: List<Tile> }
+
+// Whether the tiles are all of one quality, and include each such tile that the leg's margin
+// touches.
+spec fn are_suspects(
+  tiles: [Tile],
+  quality: Quality,
+  leg: Leg,
+  margin: Int,
+  zoom: Zoom,
+  survey: Survey,
+) -> Bool {
+  (every tile in tiles { is_on_grid(tile, zoom) and survey.looks(tile) == quality })
+    and every tile: Tile {
+      if is_touched(tile, leg, margin, zoom) and survey.looks(tile) == quality { tiles.has(tile) }
+    }
+}
+
+spec fn Suspects.suit(self, leg: Leg, margin: Int, zoom: Zoom, survey: Survey) -> Bool {
+  are_suspects(@blurry, :blurry, leg, margin, zoom, survey)
+    and are_suspects(@blank, :blank, leg, margin, zoom, survey)
+}
+
+fn suspects_at(
+  legs: [Leg],
+  start: Int,
+  margin: Coordinate,
+  zoom: Zoom,
+  survey: Survey,
+) -> Suspects {
+  require 0 <= start < legs.size
+  claim start < result.end <= legs.size
+  claim every i in start..result.end { result.suit(legs[i], margin, zoom, survey) }
+
+  section = corridor.section_at(legs, start, margin, zoom)
+  var blurry = List<Tile>(), blank = List<Tile>()
+  for done, tile in section.tiles {
+    invariant every each in blurry { section.tiles.has(each) and survey.looks(each) == :blurry }
+    invariant every each in blank { section.tiles.has(each) and survey.looks(each) == :blank }
+    invariant every each in section.tiles[..done] {
+      survey.looks(each) == :sharp or blurry.has(each) or blank.has(each)
+    }
+
+    match survey.quality(tile) {
+      :sharp => {}
+      :blurry => blurry.push(tile)
+      :blank => blank.push(tile)
+    }
+  }
+
+  Suspects { end: section.end, blurry, blank }
+}
+
+// Returns spans that cover the steps in which the leg's margin is on a weak tile.
+fn weak_spans(
+  leg: Leg,
+  margin: Coordinate,
+  zoom: Zoom,
+  survey: Survey,
+  suspects: Suspects,
+) -> List<Span> {
+  proved require suspects.suit(leg, margin, zoom, survey)
   claim every span in result { span.last < leg.length() }
   claim every tile: Tile {
     if is_touched(tile, leg, margin, zoom) and survey.quality(tile) != :sharp {
@@ -269,38 +334,72 @@ fn weak_spans(leg: Leg, margin: Coordinate, zoom: Zoom, survey: Survey) -> List<
     worst_at(result, step) == quality_of(leg, step, margin, zoom, survey)
   }
 
-  var spans = List<Span>()
-  tiles = corridor.leg_tiles(leg, margin, zoom)
-  for done, tile in tiles {
-    invariant every earlier in tiles[..done] {
-      survey.quality(earlier) == :sharp
-        or any span in spans { span.quality == survey.quality(earlier) }
+  blurry = spans_on(suspects.blurry, :blurry, leg, margin)
+  blank = spans_on(suspects.blank, :blank, leg, margin)
+  prove every tile: Tile {
+    every step in 0..leg.length() {
+      if is_on_grid(tile, zoom) and is_touched_during(tile, leg, margin, step) {
+        is_touched(tile, leg, margin, zoom)
+      }
     }
+  }
 
-    invariant every span in spans { has_cause(span.quality, leg, margin, zoom, survey) }
+  prove every step in 0..leg.length() {
+    is_in(blurry, :blurry, step) == meets(:blurry, leg, step, margin, zoom, survey)
+  }
+
+  prove every step in 0..leg.length() {
+    is_in(blank, :blank, step) == meets(:blank, leg, step, margin, zoom, survey)
+  }
+
+  prove every step in 0..leg.length() {
+    is_in(blurry + blank, :blurry, step) == is_in(blurry, :blurry, step)
+  }
+
+  prove every step in 0..leg.length() {
+    is_in(blurry + blank, :blank, step) == is_in(blank, :blank, step)
+  }
+
+  prove blurry.is_empty() or (blurry + blank)[0].quality == :blurry
+  prove blank.is_empty() or (blurry + blank)[blurry.size].quality == :blank
+  prove if has_cause(:blurry, leg, margin, zoom, survey) { blurry.size > 0 }
+  prove if has_cause(:blank, leg, margin, zoom, survey) { blank.size > 0 }
+  blurry + blank
+}
+
+// Returns spans that cover the steps in which the leg's margin is on any of these tiles.
+fn spans_on(tiles: [Tile], quality: Quality, leg: Leg, margin: Coordinate) -> List<Span> {
+  proved require every tile in tiles { is_on_grid(tile, tile.zoom) }
+  claim every span in result { span.quality == quality and span.last < leg.length() }
+  claim (result.size > 0) == any tile in tiles { is_touched(tile, leg, margin, tile.zoom) }
+  claim every step in 0..leg.length() {
+    is_in(result, quality, step) == any tile in tiles { is_touched_during(tile, leg, margin, step) }
+  }
+
+  var spans = List<Span>()
+  for done, tile in tiles {
+    invariant every span in spans { span.quality == quality and span.last < leg.length() }
+    invariant (spans.size > 0)
+      == any earlier in tiles[..done] { is_touched(earlier, leg, margin, earlier.zoom) }
     invariant every span in spans {
-      every step in span.first..=span.last { meets(span.quality, leg, step, margin, zoom, survey) }
+      every step in span.first..=span.last {
+        any each in tiles { is_touched_during(each, leg, margin, step) }
+      }
     }
 
     invariant every earlier in tiles[..done] {
       every step in 0..leg.length() {
-        if survey.looks(earlier) != :sharp and is_touched_during(earlier, leg, margin, step) {
-          is_in(spans, survey.looks(earlier), step)
-        }
+        if is_touched_during(earlier, leg, margin, step) { is_in(spans, quality, step) }
       }
     }
 
-    quality = survey.quality(tile)
-    if quality == :sharp { continue }
+    if not corridor.touches_tile(leg, margin, tile) { continue }
 
     (first, last) = corridor.contact(leg, margin, tile)
     spans.push(Span { quality, first, last })
-  }
 
-  prove every tile: Tile {
-    every step in 0..leg.length() {
-      if is_on_grid(tile, zoom) and is_touched_during(tile, leg, margin, step) { tiles.has(tile) }
-    }
+    // The other tiles can add nothing, and a wide margin may have thousands.
+    if first == 0 and last == leg.length() - 1 { break }
   }
 
   spans

@@ -13,7 +13,7 @@ for column in $(seq 140 290); do ln -s ../../column "sharp/18/$column"; done
 cp -R sharp mixed
 rm mixed/18/265
 mkdir -p mixed/13/8
-for row in 5 6 7; do printf hills > "mixed/13/8/$row.png"; done
+for row in 6 7; do printf hills > "mixed/13/8/$row.png"; done
 
 # Prints a route that goes 30 tiles east and back $1 times, in $2 legs each way.
 route() {

@@ -5,6 +5,13 @@ spec fn is_in_block(tile: Tile, columns: Run, rows: Run) -> Bool {
   columns.first <= tile.column <= columns.last and rows.first <= tile.row <= rows.last
 }
 
+spec fn lies_in(leg: Leg, area: Area) -> Bool {
+  area.left <= leg.from.x <= area.right
+    and area.left <= leg.to.x <= area.right
+    and area.top <= leg.from.y <= area.bottom
+    and area.top <= leg.to.y <= area.bottom
+}
+
 // The shortest way from a number into a range.
 spec fn way_in(at: Int, low: Int, high: Int) -> Int {
   if at < low { low - at } else if at > high { high - at } else { 0 }
@@ -364,6 +371,52 @@ proof fn reach_stays_near_the_ends(
     )
     axis_stays_near_the_ends(
       leg.from.y, leg.to.y, margin, top, bottom, probe.y, probe.along, probe.scale,
+    )
+  }
+}
+
+// Along one axis, a place is at least as far from a point of the leg as their ranges are apart.
+proof fn axis_is_as_far_as_the_gap(
+  from: Int,
+  to: Int,
+  gap: Int,
+  low: Int,
+  high: Int,
+  place: Int,
+  along: Int,
+  scale: Int,
+) {
+  spec off = place - (from * scale + (to - from) * along)
+
+  require scale > 0, 0 <= along <= scale, low * scale <= place <= high * scale
+  require gap == 0 or 0 < gap <= max(low - max(from, to), min(from, to) - high)
+
+  claim gap * gap * scale * scale <= off * off
+
+  if gap == 0 { return }
+  mean_stays_in_range(min(from, to), max(from, to), from, scale - along, to, along)
+  prove gap * scale <= off or gap * scale <= -off
+  product_grows(gap * scale, gap * scale, max(off, -off), max(off, -off))
+}
+
+proof fn reach_stays_near_the_area(leg: Leg, margin: Coordinate, area: Area, tile: Tile) {
+  claim if lies_in(leg, area) and is_touched(tile, leg, margin, tile.zoom) {
+    is_in_reach(tile, area, margin)
+  }
+
+  if not lies_in(leg, area) { return }
+  square = tile.area()
+  apart = gap_between(area, square)
+  prove every probe: Probe {
+    if is_in_margin(probe, leg, margin) and is_in_tile(probe, tile) {
+      apart.x * apart.x + apart.y * apart.y <= margin * margin
+    }
+  } by {
+    axis_is_as_far_as_the_gap(
+      leg.from.x, leg.to.x, apart.x, square.left, square.right, probe.x, probe.along, probe.scale,
+    )
+    axis_is_as_far_as_the_gap(
+      leg.from.y, leg.to.y, apart.y, square.top, square.bottom, probe.y, probe.along, probe.scale,
     )
   }
 }
