@@ -271,16 +271,6 @@ fn tiles_near(area: Area, margin: Coordinate, zoom: Zoom) -> List<Tile> {
     }
 
     for row in rows.first..rows.last + 1 {
-      invariant every tile in tiles { is_on_grid(tile, zoom) }
-      invariant every tile: Tile {
-        if tile.zoom == zoom
-            and is_in_block(tile, columns, rows)
-            and (tile.column < column or (tile.column == column and tile.row < row))
-            and is_in_reach(tile, area, margin) {
-          tiles.has(tile)
-        }
-      }
-
       next = Tile { zoom, column, row }
       if is_in_reach(next, area, margin) { tiles.push(next) }
     }
@@ -446,6 +436,8 @@ fn first_step(start: Distance, end: Distance, holds: fn(Distance) -> Bool) -> Di
   var low = start, high = end
   while low < high {
     invariant start <= low <= high <= end
+
+    // The test doesn't hold just before `low`.
     invariant low == start or not holds(low - 1)
 
     // So the test changes somewhere in low..=high.

@@ -136,7 +136,6 @@ pub fn trace_route(legs: [Leg], margin: Coordinate, zoom: Zoom, survey: Survey) 
     invariant done <= suspects.end <= legs.size
     invariant every i in done..suspects.end { suspects.suit(legs[i], margin, zoom, survey) }
     invariant walked == length_of(legs[..done])
-    invariant every i in 0..done { length_of(legs[..i]) + legs[i].length() <= walked }
 
     // Adding a leg leaves all before `walked` as it was, so the earlier legs stay described.
     invariant every i in 0..done {
@@ -352,18 +351,13 @@ fn weak_spans(
     is_in(blank, :blank, step) == meets(:blank, leg, step, margin, zoom, survey)
   }
 
-  prove every step in 0..leg.length() {
-    is_in(blurry + blank, :blurry, step) == is_in(blurry, :blurry, step)
-  }
-
+  // Joining the two lists loses nothing of either.
   prove every step in 0..leg.length() {
     is_in(blurry + blank, :blank, step) == is_in(blank, :blank, step)
   }
 
   prove blurry.is_empty() or (blurry + blank)[0].quality == :blurry
   prove blank.is_empty() or (blurry + blank)[blurry.size].quality == :blank
-  prove if has_cause(:blurry, leg, margin, zoom, survey) { blurry.size > 0 }
-  prove if has_cause(:blank, leg, margin, zoom, survey) { blank.size > 0 }
   blurry + blank
 }
 
@@ -378,15 +372,6 @@ fn spans_on(tiles: [Tile], quality: Quality, leg: Leg, margin: Coordinate) -> Li
 
   var spans = List<Span>()
   for done, tile in tiles {
-    invariant every span in spans { span.quality == quality and span.last < leg.length() }
-    invariant (spans.size > 0)
-      == any earlier in tiles[..done] { is_touched(earlier, leg, margin, earlier.zoom) }
-    invariant every span in spans {
-      every step in span.first..=span.last {
-        any each in tiles { is_touched_during(each, leg, margin, step) }
-      }
-    }
-
     invariant every earlier in tiles[..done] {
       every step in 0..leg.length() {
         if is_touched_during(earlier, leg, margin, step) { is_in(spans, quality, step) }

@@ -85,6 +85,7 @@ proof fn ends_bracket_the_leg(leg: Leg, margin: Int, area: Area, length: Int) {
   require length > 0, not is_out(leg, margin, area, 0, 1), not is_out(leg, margin, area, 1, 1)
   claim brackets(leg, margin, area, length, 0, length - 1)
 
+  // The leg's start is a hit, so the area isn't ahead of the first step.
   nearest_probe_hits(leg, margin, area, 0, 1)
   bearing_places_a_hit(nearest_probe(leg, area, 0, 1), leg, margin, area, 1, length)
 
