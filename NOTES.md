@@ -9,8 +9,12 @@
 - **Is a file that isn't one of those pictures usable?** The spec gives no format, so yes. A web
   page that was saved as a tile passes, unless it's named with `--error-tile`.
 - **How coarse may a covering tile be?** Any zoom down to 0 counts, though a tablet may not enlarge
-  a tile that far. The report names the zoom that stands in for each tile.
-- **Does the grid wrap from east to west?** Taken as no: a margin stops at all four edges.
+  a tile that far. So one tile at zoom 0 makes an empty map at zoom 18 blurry, and not blank. The
+  report names the zoom that stands in for each tile. The alternative is a limit of a few zooms.
+- **Does the grid wrap from east to west?** Taken as no: a margin stops at all four edges, and a
+  leg across the date line goes the long way round.
+- **Should a very wide margin be refused?** The spec has no limit, so it isn't. But a margin that's
+  given in metres by mistake is costly: 1000 takes 13 s and 1 GB, and that grows with its square.
 
 ## Rules that must always hold
 1. Every tile that my route's margin touches is checked, even if it's only clipped at a corner.

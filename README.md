@@ -85,7 +85,7 @@ The program has no way to change a file.
   cores look. These are tested on a simulated disk, which also fails, and on a real one.
 - Judging whether a picture was cut short. Samples of each format are cut at every byte.
 - Which reason is given for an absent tile.
-- Reading the route, the options and the error tiles.
+- Reading the route, the options and the error tiles, and handing those tiles to the lookup.
 - A leg's length, which is worked out in floating point. It sets the distances and the steps' size.
 - The rest of the report, and `--fetch-list`: that they show those lists, with the right numbers.
 
@@ -93,6 +93,7 @@ Tiles and stretches are also compared with two slow, plain models. One is a smal
 routes often hit borders and corners. The other is mostly at zooms 14 to 18, with nine decimals,
 short legs and cover from any zoom, and its maps also go through the whole command.
 
-Overflow and indexes are checked at run time wherever the compiler didn't rule them out. Pictures
-aren't decoded, so these pass as usable: a picture that's damaged in the middle, a WebP whose missing
-part is filled with zeros, and a file in any other format, whole or not.
+Overflow and indexes are checked at run time wherever the compiler didn't rule them out.
+
+Pictures aren't decoded, so these pass as usable: a picture that's damaged in the middle, a WebP
+whose missing part is filled with zeros, and a file in any other format, whole or not.
