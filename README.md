@@ -48,9 +48,9 @@ Tiles to fetch: 3 of 6 checked
   3/5/0.png  missing     blank
 ```
 
-From and To are distances along the route. Each tile along it is read in full, which sets the pace on
-a slow card. Apart from that, a track of a million points over 60,000 tiles takes a second or two,
-and so does a day's track with a margin of 50 tiles. A million absent tiles take about 7 s and
+From and To are distances along the route. Each tile along it is read in full, which sets the pace
+on a slow card. Apart from that, a track of a million points over 60,000 tiles takes a second or
+two, and so does a day's track with a margin of 50 tiles. A million absent tiles take about 7 s and
 400 MB, so a margin of thousands of tiles can run out of memory.
 
 ## What's proved
