@@ -24,7 +24,8 @@ The exit code is 0 if the whole route is sharp, 1 if it isn't, and 2 if it could
 
 ```sh
 mkdir -p map/3/0 map/3/1 map/3/2 map/3/3 map/3/4 map/2/1
-for tile in 3/0/0 3/1/0 3/3/0 2/1/0; do echo hills > map/$tile.png; done
+dot=iVBORw0KGgoAAAANSUhEUgAAAAEAAAABCAAAAAA6fptVAAAACklEQVR4nGNoAAAAggCBd81ytgAAAABJRU5ErkJggg==
+for tile in 3/0/0 3/1/0 3/3/0 2/1/0; do echo $dot | base64 -d > map/$tile.png; done
 echo 'no data' > error.png
 touch map/3/2/0.png
 cp error.png map/3/4/0.png

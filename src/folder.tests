@@ -2,24 +2,31 @@ import system { FakeDisk }
 
 with Fs, Disk, FileInfo, FileControl = FakeDisk.new()
 
+const png: [u8] = embed "samples/hills.png"
+const jpeg: [u8] = embed "samples/hills.jpg"
+const webp: [u8] = embed "samples/dot.webp"
+
 const tile_path = "map/3/5/2.png"
 
-fn put(path: Str, contents: Str) { Fs.files[path] = copy contents.bytes }
+fn put(path: Str, contents: [u8]) { Fs.files[path] = copy contents }
+
+// Whole pictures that differ only in their last bytes.
+fn png_of(label: Str) -> List<u8> { concat([png, label]) }
 
 fn finding() -> Finding {
   io.make_folders("map")
-  folder = Folder.open("map", ".png", [copy "error".bytes, copy "no data".bytes])
+  folder = Folder.open("map", ".png", [png_of("error"), copy "no data".bytes])
   folder.examine_all([Tile { zoom: 3, column: 5, row: 2 }])[0]
 }
 
 test "a file is usable unless it's empty or is an error tile, byte for byte" {
   (contents, expected) = each(
-    ("hills", Finding.usable),
-    ("errors", Finding.usable),
-    ("erroR", Finding.usable),
-    ("", Finding.empty),
-    ("error", Finding.error_tile),
-    ("no data", Finding.error_tile),
+    (png_of("hills"), Finding.usable),
+    (png_of("errors"), Finding.usable),
+    (png_of("erroR"), Finding.usable),
+    (List<u8>(), Finding.empty),
+    (png_of("error"), Finding.error_tile),
+    (copy "no data".bytes, Finding.error_tile),
   )
 
   put(tile_path, contents)
@@ -27,13 +34,16 @@ test "a file is usable unless it's empty or is an error tile, byte for byte" {
 }
 
 test "a tile is missing if nothing has its exact name" {
-  put(each("map/3/5/2.png.part", "map/3/5/2.jpg", "map/3/2/5.png", "map/3/5", "map/3"), "hills")
+  put(each("map/3/5/2.png.part", "map/3/5/2.jpg", "map/3/2/5.png", "map/3/5", "map/3"), png)
   expect finding() == :missing
 }
 
 test "a link is judged by what it leads to, even outside the folder" {
-  (contents, expected) =
-    each(("hills", Finding.usable), ("", Finding.empty), ("error", Finding.error_tile))
+  (contents, expected) = each(
+    (png_of("hills"), Finding.usable),
+    (List<u8>(), Finding.empty),
+    (png_of("error"), Finding.error_tile),
+  )
 
   put("shared.png", contents)
   io.make_folders("map/3/5")
@@ -56,22 +66,25 @@ test "a broken link in place of a column's folder is named as the cause" {
 }
 
 test "a folder isn't a tile" {
-  put("{tile_path}/inside", "hills")
+  put("{tile_path}/inside", png)
   expect finding() == :not_a_file
 }
 
 test "a file that can't be opened is unreadable" {
-  put(tile_path, "hills")
+  put(tile_path, png)
   Fs.denied = [tile_path]
   expect finding() == :unreadable
 }
 
 test "a failing disk never makes an absent tile pass" {
-  (contents, truth) =
-    each(("hills", Finding.usable), ("", Finding.empty), ("error", Finding.error_tile))
+  (contents, truth) = each(
+    (png_of("hills"), Finding.usable),
+    (List<u8>(), Finding.empty),
+    (png_of("error"), Finding.error_tile),
+  )
 
   put(tile_path, contents)
-  folder = Folder.open("map", ".png", [copy "error".bytes])
+  folder = Folder.open("map", ".png", [png_of("error")])
   simulate(() => {
     found = folder.examine_all([Tile { zoom: 3, column: 5, row: 2 }])
     expect found == [truth] or found == [:unreadable]
@@ -80,29 +93,25 @@ test "a failing disk never makes an absent tile pass" {
 
 test "a large error tile is compared to its last byte" {
   sample = "e".repeat(3_000_000)
-  put("map/3/5/2.png", "{sample}1")
-  put("map/3/5/3.png", "{sample}2")
+  put("map/3/5/2.png", png_of("{sample}1"))
+  put("map/3/5/3.png", png_of("{sample}2"))
   tiles = [Tile { zoom: 3, column: 5, row: 2 }, Tile { zoom: 3, column: 5, row: 3 }]
-  expect Folder.open("map", ".png", [copy "{sample}1".bytes]).examine_all(tiles)
+  expect Folder.open("map", ".png", [png_of("{sample}1")]).examine_all(tiles)
     == [:error_tile, :usable]
 }
 
 test "findings stay in order across batches" {
-  for row in 0..200 by 3 { put("map/8/0/{row}.png", "hills") }
+  for row in 0..200 by 3 { put("map/8/0/{row}.png", png) }
   tiles = List.filled_by(200, row => Tile { zoom: 8, column: 0, row })
   expect Folder.open("map", ".png", []).examine_all(tiles)
     == tiles.map(tile => if tile.row % 3 == 0 { Finding.usable } else { Finding.missing })
 }
 
 test "the map has to be a folder" {
-  put("file", "hills")
+  put("file", png)
   expect Folder.open("nothing", ".png", []) fails io.Error { reason: :missing, .. }
   expect Folder.open("file", ".png", []) fails io.Error { reason: :not_folder, .. }
 }
-
-const png: [u8] = embed "samples/hills.png"
-const jpeg: [u8] = embed "samples/hills.jpg"
-const webp: [u8] = embed "samples/dot.webp"
 
 // A thumbnail is a whole picture inside a segment, so a JPEG's ending also appears early in it.
 fn jpeg_with_thumbnail() -> List<u8> {
@@ -110,7 +119,7 @@ fn jpeg_with_thumbnail() -> List<u8> {
 }
 
 fn finding_of(contents: [u8]) -> Finding {
-  Fs.files[tile_path] = copy contents
+  put(tile_path, contents)
   finding()
 }
 

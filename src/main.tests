@@ -2,6 +2,8 @@
 import server/scenarios { CommandResult, main_host, run_command, write_file }
 import ./trails
 
+const png: [u8] = embed "samples/hills.png"
+
 // The route runs east along row 0 at zoom 3, from column 0 to column 5.
 fn with_map(scene: fn()) {
   scenarios.run(
@@ -10,15 +12,14 @@ fn with_map(scene: fn()) {
     files: [
       ("route", "0.5 0.5\n5.5 0.5\n"),
       ("error.png", "error"),
-      ("map/3/0/0.png", "hills"),
-      ("map/3/1/0.png", "hills"),
       ("map/3/2/0.png", ""),
-      ("map/3/3/0.png", "hills"),
       ("map/3/4/0.png", "error"),
-      ("map/2/1/0.png", "hills"),
       ("map/2/2/0.png", "error"),
     ],
-    scene,
+    () => {
+      for tile in ["3/0/0", "3/1/0", "3/3/0", "2/1/0"] { write_file("map/{tile}.png", png) }
+      scene()
+    },
   )
 }
 
@@ -81,7 +82,7 @@ test "fetching what's listed makes the route sharp" with scenarios {
     result = run_command("{usual} --fetch-list")
     expect result == CommandResult { exit_code: 1, stdout: "3/2/0.png\n3/4/0.png\n3/5/0.png\n" }
 
-    for name in result.stdout.lines() { write_file("map/{name}", "hills") }
+    for name in result.stdout.lines() { write_file("map/{name}", png) }
     expect run_command("{usual} --fetch-list") == CommandResult {}
   })
 }
@@ -111,8 +112,6 @@ test "every error tile that's named counts as absent" with scenarios {
   })
 }
 
-const png: [u8] = embed "samples/hills.png"
-
 test "a tile whose download stopped halfway is to be fetched" with scenarios {
   with_map(() => {
     write_file("map/3/0/0.png", png)
@@ -134,7 +133,7 @@ test "an error tile that's cut short is refused, as it would match no copy" with
 
 test "tiles may have another suffix" with scenarios {
   with_map(() => {
-    write_file("map/3/0/0@2x.jpg", "hills")
+    write_file("map/3/0/0@2x.jpg", png)
     expect run_command("map - -z 3 -m 0 --suffix @2x.jpg --fetch-list", input: "0.5 0.5\n1.5 0.5")
       == CommandResult { exit_code: 1, stdout: "3/1/0@2x.jpg\n" }
   })
@@ -199,7 +198,7 @@ fn write_trail(trail: trails.Trail) {
   for tile in trail.tiles_that_matter() {
     path = "map/{tile_name(tile)}"
     if trail.usable.has(tile) {
-      write_file(path, "hills")
+      write_file(path, png)
     } else if flaw_of(tile) != "missing" {
       write_file(path, if flaw_of(tile) == "empty file" { "" } else { "error" })
     }

@@ -4,16 +4,18 @@
 # the time limit is there for work that grows with the points times the tiles in the margin.
 set -eu
 
+hills=$(dirname "$0")/../src/samples/hills.png
+
 mkdir -p blank blurry/0/0 sharp/18 column
-printf hills > blurry/0/0/0.png
-for row in $(seq 140 260); do printf hills > "column/$row.png"; done
+cp "$hills" blurry/0/0/0.png
+for row in $(seq 140 260); do cp "$hills" "column/$row.png"; done
 for column in $(seq 140 290); do ln -s ../../column "sharp/18/$column"; done
 
 # All three qualities: one column is missing, and only its north end has no cover.
 cp -R sharp mixed
 rm mixed/18/265
 mkdir -p mixed/13/8
-for row in 6 7; do printf hills > "mixed/13/8/$row.png"; done
+for row in 6 7; do cp "$hills" "mixed/13/8/$row.png"; done
 
 # Prints a route that goes 30 tiles east and back $1 times, in $2 legs each way.
 route() {

@@ -2,17 +2,19 @@
 # Runs the built program, $PROGRAM, on a dense track and on one very long leg.
 set -eu
 
+hills=$(dirname "$0")/../src/samples/hills.png
+
 # 200,001 points run east along row 7, over 2,000 columns. Two tiles beside them are empty, and a
 # coarser tile covers the first.
 awk 'BEGIN { for (i = 0; i <= 200000; i++) printf "%.2f 7.5\n", 10.5 + i / 100 }' > track
 seq 9 2011 | sed 's|^|map/12/|' | xargs mkdir -p
 for column in $(seq 9 2011); do
-  for row in 6 7 8; do printf hills > "map/12/$column/$row.png"; done
+  tee "map/12/$column/6.png" "map/12/$column/7.png" < "$hills" > "map/12/$column/8.png"
 done
 : > map/12/100/6.png
 : > map/12/1500/8.png
 mkdir -p map/10/25
-printf hills > map/10/25/1.png
+cp "$hills" map/10/25/1.png
 
 code=0
 "$PROGRAM" map track -z 12 -m 1.3 > out || code=$?

@@ -2,9 +2,11 @@
 # Runs the built program, $PROGRAM, on real links, pipes and devices. It starts in an empty folder.
 set -eu
 
+hills=$(dirname "$0")/../src/samples/hills.png
+
 mkdir -p map/4/0 map/4/1 map/4/2 map/4/3 map/4/4 map/4/5 map/4/6 map/4/7 map/4/9 other-disk/8
 printf error > error.png
-printf hills > map/4/0/0.png
+cp "$hills" map/4/0/0.png
 ln -s ../0/0.png map/4/1/0.png
 ln -s /no/such/place map/4/2/0.png
 ln -s 0.png map/4/3/0.png
@@ -12,7 +14,7 @@ ln -s "$PWD/error.png" map/4/4/0.png
 mkfifo map/4/5/0.png
 ln -s /dev/zero map/4/6/0.png
 : > map/4/7/0.png
-printf hills > other-disk/8/0.png
+cp "$hills" other-disk/8/0.png
 ln -s "$PWD/other-disk/8" map/4/8
 ln error.png map/4/9/0.png
 ln -s gone map/4/10
