@@ -139,6 +139,43 @@ test "tiles may have another suffix" with scenarios {
   })
 }
 
+const web_page = "<!DOCTYPE html>\n<title>429 Too Many Requests</title>\n"
+
+test "a web page is neither a tile nor cover, and the other reasons come first" with scenarios {
+  expected = """
+    Weak stretches: 0 blurry, 1 blank.
+    Checked at zoom 3 with a margin of 0.25. Distances are in tiles.
+
+    Stretch   From     To  Starts at    Ends at
+    blank    0.000  4.000  0.500,0.500  4.500,0.500
+
+    Tiles to fetch: 5 of 5 checked
+      3/0/0.png  empty file     blank
+      3/1/0.png  not a picture  blank
+      3/2/0.png  error tile     blank
+      3/3/0.png  cut short      blank
+      3/4/0.png  not a picture  blank
+
+    """
+  scenarios.run(main, autostart: false, files: [("error.png", "no data\n")], () => {
+    for column, contents in ["", web_page, "no data\n", "RIFF", "Forbidden\n"] {
+      write_file("map/3/{column}/0.png", contents)
+    }
+
+    write_file("map/2/0/0.png", web_page)
+    expect run_command("map - -z 3 -m 0.25 -e error.png", input: "0.5 0.5\n4.5 0.5\n")
+      == CommandResult { exit_code: 1, stdout: expected }
+  })
+}
+
+test "a server's refusal is to be fetched under a longer suffix, in capitals" with scenarios {
+  with_map(() => {
+    write_file("map/1/0/0@2x.JPeG", `{"message":"Not Authorized"}` + "\n")
+    expect run_command("map - -z 1 -m 0.25 --suffix @2x.JPeG --fetch-list", input: "0.5 0.5\n")
+      == CommandResult { exit_code: 1, stdout: "1/0/0@2x.JPeG\n" }
+  })
+}
+
 test "a tile that can't be read is absent, with a warning" with scenarios {
   with_map(() => {
     main_host().edit_disk(disk => { disk.denied = ["map/3/0/0.png"] })
