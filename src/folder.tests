@@ -13,9 +13,9 @@ fn put(path: Str, contents: [u8]) { Fs.files[path] = copy contents }
 // Whole pictures that differ only in their last bytes.
 fn png_of(label: Str) -> List<u8> { concat([png, label]) }
 
-fn finding() -> Finding {
+fn finding(suffix: Str = ".png") -> Finding {
   io.make_folders("map")
-  folder = Folder.open("map", ".png", [png_of("error"), copy "no data".bytes])
+  folder = Folder.open("map", suffix, [png_of("error"), copy "no data".bytes])
   folder.examine_all([Tile { zoom: 3, column: 5, row: 2 }])[0]
 }
 
@@ -118,9 +118,9 @@ fn jpeg_with_thumbnail() -> List<u8> {
   concat([jpeg[..2], [0xff, 0xe1], u16(jpeg.size + 2).be_bytes(), jpeg, jpeg[2..]])
 }
 
-fn finding_of(contents: [u8]) -> Finding {
-  put(tile_path, contents)
-  finding()
+fn finding_of(contents: [u8], suffix: Str = ".png") -> Finding {
+  put("map/3/5/2{suffix}", contents)
+  finding(suffix)
 }
 
 test "a whole picture is usable, whatever follows its end" {
@@ -140,4 +140,53 @@ test "a PNG or a JPEG is absent if zeros stand for what wasn't downloaded" {
   for size in 0..whole.size {
     expect finding_of(concat([whole[..size], List.filled(whole.size - size, u8(0))])) != :usable
   }
+}
+
+const picture_endings: List<Text> = [".png", ".jpg", ".jpeg", ".webp"]
+
+// Each bit of `capitals` stands for one character.
+fn in_capitals(text: Str, capitals: Int) -> Text {
+  List
+    .filled_by(text.size, at => {
+      letter = text[at..at + 1]
+      if ((capitals >> at) & 1) == 1 { letter.upper_ascii() } else { letter.lower_ascii() }
+    })
+    .join("")
+}
+
+test "under a picture's ending, in any capitals, each format passes and a page doesn't" {
+  (stem, ending) = (each("", "@2x", ".pbf"), each(picture_endings))
+  for capitals in 0..1 << ending.size {
+    suffix = stem + in_capitals(ending, capitals)
+    for whole in [png, jpeg, webp] { expect finding_of(whole, suffix) == :usable }
+    expect finding_of("<html>", suffix).text == "not a picture"
+  }
+}
+
+test "what begins as something else is absent just where it's named as a picture" (rest: List<u8>) {
+  start = each("<html>", "\u{feff}", "\{", "\n", "GIF89a", "\u{0}x", "RIFF\u{4}\u{0}\u{0}\u{0}WAVE")
+  for contents in [concat([start, rest]), concat([start, rest, png, jpeg, webp])] {
+    for suffix in picture_endings { expect finding_of(contents, suffix).text == "not a picture" }
+    for suffix in ["", ".pbf", ".gif", "png", ".apng", ".png8", ".png.gz", ".jpe"] {
+      expect finding_of(contents, suffix) == :usable
+    }
+  }
+}
+
+test "a picture is absent if any byte that marks its format is wrong" {
+  (whole, marks) = each((png, "********"), (jpeg, "***"), (webp, "****    ****"))
+  for at, mark in marks.bytes {
+    if mark != '*' { continue }
+    for change in 1..=255 {
+      changed = concat([whole[..at], [whole[at] ^ u8(change)], whole[at + 1..]])
+      expect finding_of(changed).text == "not a picture"
+    }
+  }
+}
+
+test "an empty file, an error tile and a cut picture are called that under any suffix" {
+  suffix = each(picture_endings + ["", ".pbf"])
+  expect finding_of("", suffix) == :empty
+  expect finding_of("no data", suffix) == :error_tile
+  expect finding_of(each(png[..3], png[..20], webp[..10], "\u{0}".bytes), suffix) == :cut_short
 }
