@@ -6,8 +6,6 @@
 - **Is a half-written tile absent?** The spec doesn't list it, but it's what an interrupted download
   leaves. Taken as yes, where that shows: a PNG, a JPEG or a WebP that lacks its end, or a file of
   only zeros. The price is that every tile along the route is read in full.
-- **Is a file that isn't one of those pictures usable?** The spec gives no format, so yes. A web
-  page that was saved as a tile passes, unless it's named with `--error-tile`.
 - **How coarse may a covering tile be?** Any zoom down to 0 counts, though a tablet may not enlarge
   a tile that far. So one tile at zoom 0 makes an empty map at zoom 18 blurry, and not blank. The
   report names the zoom that stands in for each tile. The alternative is a limit of a few zooms.
@@ -26,6 +24,7 @@
 5. I'm told to fetch each absent tile that the margin touches, once, and no others.
 6. Checking a map never changes it.
 7. The report's first line, the exit code and the tiles to fetch agree on whether my route is sharp.
+8. A tile that's named as a picture, and doesn't begin as one, never makes a stretch sharp or blurry.
 
 ## Other rules
 - A tile includes its edges and corners, so a route along a border needs the tiles on both sides.
@@ -34,6 +33,9 @@
 - A link that works is judged by the file that it leads to, even outside the map folder.
 - A folder, a pipe or a device in a tile's place counts as absent, and so does a file that can't be
   read or is over 256 MiB.
+- A file's reason is the first that fits of `empty file`, `error tile`, `cut short` and
+  `not a picture`.
+- A WebP begins with `RIFF`, a size and `WEBP`, so another RIFF file, such as a sound, isn't a picture.
 - The map has to be an existing folder, and an error tile mustn't be empty or cut short. Otherwise
   nothing is checked, and the exit code is 2.
 - A route's lines may end with LF, CR LF or CR.

@@ -8,6 +8,9 @@ Build it with `stet release -o out/trailtiles`, and put out/ on your PATH.
     trailtiles MAP ROUTE --zoom ZOOM [--margin TILES] [--error-tile FILE]... [--suffix TEXT] [--fetch-list]
 
 - **MAP** holds tiles named `ZOOM/COLUMN/ROW.png`. For another ending, give `--suffix .jpg`.
+  If the suffix ends in `.png`, `.jpg`, `.jpeg` or `.webp`, in any mix of capitals, a tile has to
+  begin as a PNG, a JPEG or a WebP, and any of the three will do. Anything else, such as a web page,
+  is absent as `not a picture`.
 - **ROUTE** is a file, or `-` for standard input. Each line has a column and a row at the checked
   zoom (0 to 30), with a space or a comma between them, so `2.5 0.5` is the middle of the tile in
   column 2 and row 0. Nine decimal places are read, and `#` starts a comment.
@@ -15,7 +18,7 @@ Build it with `stet release -o out/trailtiles`, and put out/ on your PATH.
   default.
 - **`--error-tile`** names a copy of the server's error tile, and can be repeated. Files with the
   same bytes count as absent, as do empty files, broken links and PNG, JPEG or WebP pictures that
-  were cut short.
+  were cut short. The error tile needn't be a picture.
 - **`--fetch-list`** prints only the paths of the tiles to fetch, one on each line.
 
 The exit code is 0 if the whole route is sharp, 1 if it isn't, and 2 if it couldn't be checked.
@@ -62,8 +65,9 @@ of stretches and of tiles, before those are put into words. They cover runs that
 - The tiles that are checked are exactly those that the margin touches, each once, even if only a
   corner is clipped. Each is looked up, and the ones to fetch are exactly those not found usable.
 - A file that was opened is usable exactly if it isn't empty, isn't a copy of an error tile and
-  wasn't judged to be cut short, provided that it doesn't change as it's read. A lookup that opens
-  no file, or fails, never passes.
+  wasn't judged to be cut short or not a picture, provided that it doesn't change as it's read. One
+  that begins with `<` or `{` never passes under a suffix that's taken for a picture's. A lookup
+  that opens no file, or fails, never passes.
 - A tile is sharp if it was found usable, and otherwise blurry if a coarser tile that covers it was.
   It's blank only after every tile that covers it, down to zoom 0, was looked up and found absent.
 
@@ -85,6 +89,8 @@ The program has no way to change a file.
 - Finding a tile's file by its name and through links, and keeping the findings in order as several
   cores look. These are tested on a simulated disk, which also fails, and on a real one.
 - Judging whether a picture was cut short. Samples of each format are cut at every byte.
+- Judging whether a suffix is a picture's, and whether a file begins as one. Every mix of capitals
+  is tried, and so is every wrong value in each byte that marks a format.
 - Which reason is given for an absent tile.
 - Reading the route, the options and the error tiles, and handing those tiles to the lookup.
 - A leg's length, which is worked out in floating point. It sets the distances and the steps' size.
@@ -96,5 +102,6 @@ short legs and cover from any zoom, and its maps also go through the whole comma
 
 Overflow and indexes are checked at run time wherever the compiler didn't rule them out.
 
-Pictures aren't decoded, so these pass as usable: a picture that's damaged in the middle, a WebP
-whose missing part is filled with zeros, and a file in any other format, whole or not.
+Pictures aren't decoded, so one that's damaged in the middle passes as usable, and so does a WebP
+whose missing part is filled with zeros. Under any other suffix, such as `.pbf` or none, other
+formats are taken on trust, whole or not, so there even a web page passes.

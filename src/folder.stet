@@ -76,12 +76,22 @@ fn Folder.examine_file(self, file: io.File) -> Finding {
       (result == :usable)
         == (contents.size > 0
           and not @error_tiles.has(contents)
-          and not picture.is_cut_short(contents))
+          and not picture.is_cut_short(contents)
+          and (picture.has_signature(contents) or not picture.is_promised_by(@suffix)))
+    }
+  }
+
+  // No web page, XML or JSON passes for a picture, whatever it says.
+  claim every contents: List<u8> {
+    if succeeds and io.holds(file.name, contents) and contents.first() is some('<' | '{') {
+      result != :usable or not picture.is_promised_by(@suffix)
     }
   }
 
   bytes = file.read_all(max_tile_bytes)
   if bytes.is_empty() { return :empty }
   if @error_tiles.has(bytes) { return :error_tile }
-  if picture.is_cut_short(bytes) { :cut_short } else { :usable }
+  if picture.is_cut_short(bytes) { return :cut_short }
+  if not picture.has_signature(bytes) and picture.is_promised_by(@suffix) { return :not_a_picture }
+  :usable
 }

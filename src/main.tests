@@ -224,9 +224,16 @@ fn in_tile_widths(distance: Int) -> Text {
 
 fn tile_name(tile: grid.Tile) -> Text { "{tile.zoom}/{tile.column}/{tile.row}.png" }
 
-// What stands in the place of a tile that the map lacks, as the report names it.
-fn flaw_of(tile: grid.Tile) -> Str {
-  ["missing", "empty file", "error tile"][(tile.zoom + tile.column + 2 * tile.row) % 3]
+// What stands in the place of a tile that the map lacks, and how the report names it.
+table Flaw   | contents: Str? | reason: Str {
+  missing    | none           | "missing"
+  empty      | ""             | "empty file"
+  error_tile | "error"        | "error tile"
+  page       | web_page       | "not a picture"
+}
+
+fn flaw_of(tile: grid.Tile) -> Flaw {
+  Flaw.all[(tile.zoom + tile.column + 2 * tile.row) % Flaw.all.size]
 }
 
 fn write_trail(trail: trails.Trail) {
@@ -236,8 +243,8 @@ fn write_trail(trail: trails.Trail) {
     path = "map/{tile_name(tile)}"
     if trail.usable.has(tile) {
       write_file(path, png)
-    } else if flaw_of(tile) != "missing" {
-      write_file(path, if flaw_of(tile) == "empty file" { "" } else { "error" })
+    } else if flaw_of(tile).contents is some(contents) {
+      write_file(path, contents)
     }
   }
 }
@@ -251,7 +258,7 @@ test "the verdict, the exit code and the tiles to fetch are as in the model" (se
   arguments = "map route -z {trail.zoom} -m {in_tile_widths(trail.margin)} -e error.png"
   rows = absent.map(tile => {
     effect = trail.shown_zoom(tile).map(zoom => "blurry, from zoom {zoom}") else "blank"
-    "{tile_name(tile)} {flaw_of(tile)} {effect}"
+    "{tile_name(tile)} {flaw_of(tile).reason} {effect}"
   })
 
   scenarios.run(main, autostart: false, files: [("error.png", "error"), ("map/README", "")], () => {

@@ -1,9 +1,24 @@
-// Tells whether a picture's download stopped partway. Its pixels aren't decoded.
+// Tells whether a file is a picture, and whether its download stopped partway. Its pixels aren't
+// decoded.
 
 const png_start: [u8] = [0x89, 'P', 'N', 'G', '\r', '\n', 0x1a, '\n']
 const png_end: [u8] = [0, 0, 0, 0, 'I', 'E', 'N', 'D', 0xae, 0x42, 0x60, 0x82]
 const jpeg_start: [u8] = [0xff, 0xd8, 0xff]
 const webp_start: [u8] = ['R', 'I', 'F', 'F']
+
+// Whether a name that ends like this promises a PNG, a JPEG or a WebP. Servers mix the three, so it
+// doesn't say which.
+pub fn is_promised_by(suffix: Str) -> Bool {
+  lower = suffix.lower_ascii()
+  [".png", ".jpg", ".jpeg", ".webp"].any(ending => lower.ends_with(ending))
+}
+
+// Whether the file begins as a PNG, a JPEG or a WebP.
+pub fn has_signature(file: [u8]) -> Bool {
+  // Sounds and films begin with RIFF too. The kind of file comes after its size.
+  if file.starts_with(webp_start) { return file.size >= 12 and file[8..].starts_with("WEBP") }
+  file.starts_with(png_start) or file.starts_with(jpeg_start)
+}
 
 // Whether the file is the start of a PNG, a JPEG or a WebP, and lacks its end. Bytes after the end
 // do no harm, and a file in any other format is taken to be whole.
