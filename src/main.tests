@@ -187,6 +187,14 @@ test "a tile that can't be read is absent, with a warning" with scenarios {
   })
 }
 
+test "the world's tile is no cover for a trail at zoom 16" with scenarios {
+  scenarios.run(main, autostart: false, () => {
+    write_file("map/0/0/0.png", png)
+    result = run_command("map - -z 16", input: "10601.5 23091.5\n10602.5 23091.5\n")
+    expect result.stdout.lines()[0] == "Weak stretches: 0 blurry, 1 blank."
+  })
+}
+
 test "input that can't be checked ends with 2, and no report" with scenarios {
   (arguments, message) = each(
     ("nothing route -z 3", "nothing: no such file or folder"),
