@@ -284,6 +284,29 @@ test "the verdict, the exit code and the tiles to fetch are as in the model" (se
   })
 }
 
+// The tile at this zoom that the route `summit` is in.
+fn over_summit(zoom: grid.Zoom) -> Text {
+  tile_name(grid.Tile { zoom, column: 136_613 >> (18 - zoom), row: 92_762 >> (18 - zoom) })
+}
+
+const summit = "136613.5 92762.5"  // at zoom 18
+
+test "a coarser tile is cover, or is warned of, only within the limit" with scenarios {
+  zoom = each(0..18)
+  counts = zoom >= 14
+  cover = over_summit(zoom)
+  scenarios.run(main, autostart: false, () => {
+    write_file("map/{cover}", png)
+    output = run_command("map - -z 18 -m 0", input: summit).stdout
+    expect output.contains(if counts { "1 blurry, 0 blank" } else { "0 blurry, 1 blank" })
+    expect output.ends_with(if counts { "blurry, from zoom {zoom}\n" } else { "blank\n" })
+
+    main_host().edit_disk(disk => { disk.denied = ["map/{cover}"] })
+    expect run_command("map - -z 18 -m 0", input: summit).stderr
+      == if counts { "trailtiles: {cover} can't be read, and counts as absent\n" } else { "" }
+  })
+}
+
 fn in_thousandths(distance: Int) -> Text {
   rounded = (distance + 500_000) / 1_000_000
   "{rounded / 1000}.{(rounded % 1000).zero_pad(3)}"

@@ -89,7 +89,7 @@ fn covers_of(tile: Tile) -> List<Tile> {
 }
 
 pub fn Trail.shown_zoom(self, tile: Tile) -> Zoom? {
-  covers_of(tile).first_where(cover => @usable.has(cover))?.zoom
+  covers_of(tile).first_where(cover => @usable.has(cover) and cover.zoom >= @zoom - 4)?.zoom
 }
 
 // Not part of the model: this gives the map to the program's own survey.
