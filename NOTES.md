@@ -6,9 +6,6 @@
 - **Is a half-written tile absent?** The spec doesn't list it, but it's what an interrupted download
   leaves. Taken as yes, where that shows: a PNG, a JPEG or a WebP that lacks its end, or a file of
   only zeros. The price is that every tile along the route is read in full.
-- **How coarse may a covering tile be?** Any zoom down to 0 counts, though a tablet may not enlarge
-  a tile that far. So one tile at zoom 0 makes an empty map at zoom 18 blurry, and not blank. The
-  report names the zoom that stands in for each tile. The alternative is a limit of a few zooms.
 - **Does the grid wrap from east to west?** Taken as no: a margin stops at all four edges, and a
   leg across the date line goes the long way round.
 - **Should a very wide margin be refused?** The spec has no limit, so it isn't. But a margin that's
@@ -18,8 +15,8 @@
 1. Every tile that my route's margin touches is checked, even if it's only clipped at a corner.
 2. An empty file, a broken link, a copy of the error tile or a PNG, JPEG or WebP that was cut short
    never passes for a tile.
-3. A stretch is sharp only if every tile within its margin is usable, and blurry only if a usable
-   coarser tile covers each one that isn't. It's blank only where no usable tile covers one.
+3. A stretch is sharp only if every tile within its margin is usable. An absent tile is blurry
+   exactly when a usable coarser tile within my limit covers it, and blank otherwise.
 4. Every part of my route is in exactly one stretch, and no gap is too short to be reported.
 5. I'm told to fetch each absent tile that the margin touches, once, and no others.
 6. Checking a map never changes it.

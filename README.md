@@ -68,8 +68,9 @@ of stretches and of tiles, before those are put into words. They cover runs that
   wasn't judged to be cut short or not a picture, provided that it doesn't change as it's read. One
   that begins with `<` or `{` never passes under a suffix that's taken for a picture's. A lookup
   that opens no file, or fails, never passes.
-- A tile is sharp if it was found usable, and otherwise blurry if a coarser tile that covers it was.
-  It's blank only after every tile that covers it, down to zoom 0, was looked up and found absent.
+- A tile is sharp if it was found usable, and otherwise blurry exactly if a coarser tile that covers
+  it, within the limit on cover, was. It's blank only after every such tile was looked up and found
+  absent.
 
 **Stretches.** Each leg is cut into equal steps, about a billionth of a tile long.
 - The stretches run from the route's first point to its last. Each starts where the one before it

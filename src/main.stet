@@ -35,6 +35,9 @@ Options is cli.Cli {
 
 type Suffix = Text where not it.has('/'), "can't contain a slash"
 
+// How many zooms coarser a tile may be, and still count as cover.
+const max_overzoom = 4
+
 // Input that can't be checked, with the message for the user.
 type BadInput { message: Text }
 
@@ -104,6 +107,7 @@ fn check(options: Options) -> Bool {
           file == options.route
             and zoom == options.zoom
             and text == options.margin
+            and survey.coarsest == max(zoom - max_overzoom, 0)
             and are_gaps(absent, legs, margin, zoom, survey)
             and result == absent.is_empty()
         }
@@ -122,7 +126,8 @@ fn check(options: Options) -> Bool {
   folder = Folder.open(options.map.path(), options.suffix, error_tiles)
 
   touched = corridor.route_tiles(legs, margin, options.zoom)
-  survey = Survey.gather(touched, tiles => folder.examine_all(tiles))
+  coarsest = max(options.zoom - max_overzoom, 0)
+  survey = Survey.gather(touched, coarsest, tiles => folder.examine_all(tiles))
   absent = survey.absent_among(touched)
   warn_of_unreadable(survey, folder)
 
@@ -140,7 +145,7 @@ fn check(options: Options) -> Bool {
     }
 
     sections = [
-      report.summary(walk, options.zoom, margin, folder),
+      report.summary(walk, options.zoom, margin, survey.coarsest, folder),
       report.stretch_table(walk),
       report.absent_tiles(absent, touched.size, survey, folder),
     ]

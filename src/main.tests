@@ -195,6 +195,34 @@ test "the world's tile is no cover for a trail at zoom 16" with scenarios {
   })
 }
 
+test "the report gives the coarsest zoom that counts as cover" with scenarios {
+  expected = """
+    Weak stretches: 1 blurry, 1 blank.
+    Checked at zoom 16 with a margin of 0.25. Distances are in tiles.
+    Tiles coarser than zoom 12 don't count as cover.
+    No --error-tile was given, so copies of one would pass as usable.
+
+    Stretch   From     To  Starts at            Ends at
+    sharp    0.000  0.250  10606.500,23091.500  10606.750,23091.500
+    blurry   0.250  1.250  10606.750,23091.500  10607.750,23091.500
+    blank    1.250  2.000  10607.750,23091.500  10608.500,23091.500
+
+    Tiles to fetch: 2 of 3 checked
+      16/10607/23091.pbf  missing  blurry, from zoom 12
+      16/10608/23091.pbf  missing  blank
+
+    """
+  scenarios.run(main, autostart: false, () => {
+    for tile in ["0/0/0", "11/331/721", "12/662/1443", "16/10606/23091"] {
+      write_file("map/{tile}.pbf", "hills\n")
+    }
+
+    write_file("route", "10606.5 23091.5\n10608.5 23091.5\n")
+    expect run_command("map route -z 16 -m 0.25 --suffix .pbf")
+      == CommandResult { exit_code: 1, stdout: expected }
+  })
+}
+
 test "input that can't be checked ends with 2, and no report" with scenarios {
   (arguments, message) = each(
     ("nothing route -z 3", "nothing: no such file or folder"),
@@ -331,7 +359,8 @@ test "the report counts and lists every stretch" (seed: u64) with scenarios {
     write_trail(trail)
     result = run_command("map route -z {trail.zoom} -m {in_tile_widths(trail.margin)} -e error.png")
     lines = result.stdout.lines().map(line => line.words().list().join(" "))
-    expect lines[4..5 + rows.size] == rows + [""]
+    top = if trail.zoom > 4 { 5 } else { 4 }
+    expect lines[top..top + rows.size + 1] == rows + [""]
     expect blurry + blank == 0 or lines[0] == "Weak stretches: {blurry} blurry, {blank} blank."
   })
 }

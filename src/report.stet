@@ -13,7 +13,13 @@ pub fn fetch_list(absent: [Tile], folder: Folder) -> Text {
 pub const all_sharp = "The whole route is sharp.\n"
 
 // The verdict, and what it rests on.
-pub fn summary(stretches: [Stretch], zoom: Zoom, margin: Coordinate, folder: Folder) -> Text {
+pub fn summary(
+  stretches: [Stretch],
+  zoom: Zoom,
+  margin: Coordinate,
+  coarsest: Zoom,
+  folder: Folder,
+) -> Text {
   claim result.size >= all_sharp.size
   claim result.starts_with(all_sharp) == every stretch in stretches { stretch.quality == :sharp }
 
@@ -27,6 +33,10 @@ pub fn summary(stretches: [Stretch], zoom: Zoom, margin: Coordinate, folder: Fol
 
   width = grid.TileWidths.units(margin).text().without_trailing_zeros()
   text.add("Checked at zoom {zoom} with a margin of {width}. Distances are in tiles.\n")
+  if coarsest > 0 {
+    text.add("Tiles coarser than zoom {coarsest} don't count as cover.\n")
+  }
+
   if not folder.knows_error_tile() {
     text.add("No --error-tile was given, so copies of one would pass as usable.\n")
   }

@@ -5,6 +5,7 @@ fn stretches_of(spots: [Spot], margin: Margin, gaps: Gaps) -> List<Stretch> {
   legs = List.filled_by(spots.size - 1, at => model.leg(spots[at], spots[at + 1]))
   survey = Survey.gather(
     corridor.route_tiles(legs, margin * model.tenth, model.zoom),
+    0,
     tiles => tiles.map(tile => if gaps.has(tile) { :usable } else { :missing }),
   )
 

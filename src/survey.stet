@@ -20,16 +20,28 @@ pub spec fn is_as_bad(quality: Quality, other: Quality) -> Bool {
   quality == other or quality == :blank or other == :sharp
 }
 
-pub type Survey { pub readonly findings: Map<Tile, Finding> }
-  // The search for cover never stops at an absent tile.
+pub type Survey {
+  pub readonly findings: Map<Tile, Finding>,
+  pub readonly coarsest: Zoom,  // the last zoom that counts as cover
+}
+  // Until that zoom, the search for cover never stops at an absent tile.
   claim every tile, finding in @findings {
-    if finding != :usable and tile.zoom > 0 { @findings.has(above(tile)) }
+    if finding != :usable and tile.zoom > @coarsest { @findings.has(above(tile)) }
   }
 
-// Looks up each wanted tile, then the parents of those that are absent, and so on. The rest of the
-// folder can't matter, and may hold millions of files. The wanted tiles are all at one zoom.
-pub fn Survey.gather(wanted: [Tile], examine: fn([Tile]) -> List<Finding>) -> Survey {
+// Looks up each wanted tile, then the parents of those that are absent, and so on as far as the
+// zoom `coarsest`. The rest of the folder can't matter, and may hold millions of files. The wanted
+// tiles are all at one zoom.
+pub fn Survey.gather(
+  wanted: [Tile],
+  coarsest: Zoom,
+  examine: fn([Tile]) -> List<Finding>,
+) -> Survey {
+  claim result.coarsest == coarsest
   claim every tile in wanted { result.findings.has(tile) }
+
+  // A tile that's too coarse to count has no finding, so there's nothing to warn of.
+  claim every tile, _ in result.findings { tile.zoom >= coarsest or wanted.has(tile) }
 
   // Each finding is what `examine` said of that very tile.
   claim every tile, finding in result.findings {
@@ -39,7 +51,7 @@ pub fn Survey.gather(wanted: [Tile], examine: fn([Tile]) -> List<Finding>) -> Su
   var findings = Map<Tile, Finding>(), tiles = copy wanted
   while not tiles.is_empty() {
     invariant every tile, finding in findings {
-      if finding != :usable and tile.zoom > 0 {
+      if finding != :usable and tile.zoom > coarsest {
         findings.has(above(tile)) or tiles.has(above(tile))
       }
     }
@@ -50,19 +62,21 @@ pub fn Survey.gather(wanted: [Tile], examine: fn([Tile]) -> List<Finding>) -> Su
       invariant every other in wanted { findings.has(other) or tiles.has(other) }
       invariant every earlier in tiles[..at] { findings.has(earlier) }
       invariant every other, finding in findings {
-        if finding != :usable and other.zoom > 0 {
+        if finding != :usable and other.zoom > coarsest {
           findings.has(above(other)) or tiles.has(above(other)) or parents.has(above(other))
         }
       }
 
       findings[tile] = found[at]
-      if found[at] != :usable and tile.parent() is some(parent) { parents.add(parent) }
+      if found[at] != :usable and tile.zoom > coarsest and tile.parent() is some(parent) {
+        parents.add(parent)
+      }
     }
 
     tiles = parents.keys()
   }
 
-  Survey { findings }
+  Survey { findings, coarsest }
 }
 
 // A claim can't name a callback's calls, but it can name these.
@@ -96,21 +110,26 @@ pub spec fn covers(cover: Tile, tile: Tile) -> Bool {
   covers(cover, above(tile))
 }
 
-// The zoom of the finest usable tile that covers this one, which may be the tile itself.
+// Whether `cover` is the tile itself, or covers it and isn't too coarse to count.
+pub spec fn Survey.can_show(self, cover: Tile, tile: Tile) -> Bool {
+  cover == tile or (covers(cover, tile) and cover.zoom >= @coarsest)
+}
+
+// The zoom of the finest usable tile that can show this one, which may be the tile itself.
 pub fn Survey.shown_zoom(self, tile: Tile) -> Zoom? {
   claim if result is some(zoom) {
     any cover: Tile {
-      cover.zoom == zoom and covers(cover, tile) and @is_usable(cover)
+      cover.zoom == zoom and @can_show(cover, tile) and @is_usable(cover)
     }
   }
 
   claim every cover: Tile {
-    if covers(cover, tile) and @is_usable(cover) { result is some(zoom) and cover.zoom <= zoom }
+    if @can_show(cover, tile) and @is_usable(cover) { result is some(zoom) and cover.zoom <= zoom }
   }
 
   // No finer cover was passed over for not having been looked up.
   claim every cover: Tile {
-    if @findings.has(tile) and covers(cover, tile) and cover.zoom >= (result else 0) {
+    if @findings.has(tile) and @can_show(cover, tile) and cover.zoom >= (result else 0) {
       @findings.has(cover)
     }
   }
@@ -119,6 +138,7 @@ pub fn Survey.shown_zoom(self, tile: Tile) -> Zoom? {
   decreases tile.zoom
 
   if @is_usable(tile) { return tile.zoom }
+  if tile.zoom <= @coarsest { return none }
   @shown_zoom(try tile.parent())
 }
 
@@ -126,7 +146,7 @@ pub fn Survey.shown_zoom(self, tile: Tile) -> Zoom? {
 pub spec fn Survey.looks(self, tile: Tile) -> Quality {
   if @findings.get(tile) == some(:usable) { return :sharp }
   is_covered = any cover: Tile {
-    covers(cover, tile) and @findings.get(cover) == some(:usable)
+    @can_show(cover, tile) and @findings.get(cover) == some(:usable)
   }
 
   if is_covered { :blurry } else { :blank }
@@ -135,11 +155,11 @@ pub spec fn Survey.looks(self, tile: Tile) -> Quality {
 pub fn Survey.quality(self, tile: Tile) -> Quality {
   claim result == @looks(tile)
   claim (result == :sharp) == (@findings.get(tile) == some(:usable))
-  claim (result == :blank) == not any cover: Tile { covers(cover, tile) and @is_usable(cover) }
+  claim (result == :blank) == not any cover: Tile { @can_show(cover, tile) and @is_usable(cover) }
 
-  // A tile is called blank only after every tile that covers it was looked up, and was absent.
+  // A tile is called blank only after every tile that can show it was looked up, and was absent.
   claim every cover: Tile {
-    if @findings.has(tile) and result == :blank and covers(cover, tile) {
+    if @findings.has(tile) and result == :blank and @can_show(cover, tile) {
       @findings.get(cover) is some(finding) and finding != :usable
     }
   }

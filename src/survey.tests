@@ -1,8 +1,8 @@
 fn tile_at(zoom: Zoom, column: grid.Index, row: grid.Index) -> Tile { Tile { zoom, column, row } }
 
-fn survey_of(wanted: [Tile], stored: [(Tile, Finding)]) -> Survey {
+fn survey_of(wanted: [Tile], stored: [(Tile, Finding)], coarsest: Zoom = 0) -> Survey {
   folder = Map.of_pairs(stored)
-  Survey.gather(wanted, tiles => tiles.map(tile => folder.get(tile) else :missing))
+  Survey.gather(wanted, coarsest, tiles => tiles.map(tile => folder.get(tile) else :missing))
 }
 
 test "a usable tile is sharp, and nothing else is looked up" {
@@ -35,14 +35,17 @@ test "a coarser tile elsewhere, or a finer one, leaves a tile blank" {
   expect survey_of([tile], [(other, :usable)]).quality(tile) == :blank
 }
 
-test "the tile at zoom 0 covers everything" {
+test "with no limit, the tile at zoom 0 covers everything" {
   tile = tile_at(30, grid.max_tiles_across - 1, 0)
   expect survey_of([tile], [(tile_at(0, 0, 0), :usable)]).shown_zoom(tile) == 0
 }
 
-test "an absent tile's cover is found at every zoom" {
+test "an absent tile's cover is found at every zoom within the limit" {
   depth = each(1..=18)
   tile = tile_at(18, 136_613, 92_762)
   cover = tile_at(18 - depth, tile.column >> depth, tile.row >> depth)
-  expect survey_of([tile], [(cover, :usable)]).shown_zoom(tile) == cover.zoom
+  for coarsest in 0..=18 {
+    expect survey_of([tile], [(cover, :usable)], coarsest).shown_zoom(tile)
+      == if cover.zoom >= coarsest { some(cover.zoom) } else { none }
+  }
 }

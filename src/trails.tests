@@ -94,11 +94,11 @@ pub fn Trail.shown_zoom(self, tile: Tile) -> Zoom? {
 
 // Not part of the model: this gives the map to the program's own survey.
 pub fn Trail.survey(self) -> Survey {
-  Survey.gather(@tiles_around(@points), tiles => tiles.map(tile => if @usable.has(tile) {
-    :usable
-  } else {
-    :missing
-  }))
+  Survey.gather(
+    @tiles_around(@points),
+    max(@zoom - 4, 0),
+    tiles => tiles.map(tile => if @usable.has(tile) { :usable } else { :missing }),
+  )
 }
 
 pub fn Trail.worst_of(self, tiles: [Tile]) -> Quality {

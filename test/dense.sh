@@ -6,16 +6,18 @@ set -eu
 
 hills=$(dirname "$0")/../src/samples/hills.png
 
-mkdir -p blank blurry/0/0 sharp/18 column
-cp "$hills" blurry/0/0/0.png
+# Every column is a link to one folder, which has the rows that both zooms need.
+mkdir -p blank blurry/14 sharp/18 column
+for row in $(seq 8 16); do cp "$hills" "column/$row.png"; done
+for column in $(seq 8 18); do ln -s ../../column "blurry/14/$column"; done
 for row in $(seq 140 260); do cp "$hills" "column/$row.png"; done
 for column in $(seq 140 290); do ln -s ../../column "sharp/18/$column"; done
 
 # All three qualities: one column is missing, and only its north end has no cover.
 cp -R sharp mixed
 rm mixed/18/265
-mkdir -p mixed/13/8
-for row in 6 7; do cp "$hills" "mixed/13/8/$row.png"; done
+mkdir -p mixed/14/16
+for row in 12 13 14 15; do cp "$hills" "mixed/14/16/$row.png"; done
 
 # Prints a route that goes 30 tiles east and back $1 times, in $2 legs each way.
 route() {
@@ -42,6 +44,8 @@ route 1 1 > plain
 route 1 30000 > dense
 compare 'a slow walk'
 grep -qx 'Weak stretches: 2 blurry, 1 blank.' out
+report blurry plain > out
+grep -qx 'Weak stretches: 1 blurry, 0 blank.' out
 
 route 100 1 > plain
 route 100 150 > dense
