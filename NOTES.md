@@ -22,6 +22,7 @@
 6. Checking a map never changes it.
 7. The report's first line, the exit code and the tiles to fetch agree on whether my route is sharp.
 8. A tile that's named as a picture, and doesn't begin as one, never makes a stretch sharp or blurry.
+9. The limit on cover never changes which tiles I'm told to fetch, or the exit code of a check.
 
 ## Other rules
 - A tile includes its edges and corners, so a route along a border needs the tiles on both sides.

@@ -5,7 +5,8 @@ and which tiles to fetch. It only reads.
 
 Build it with `stet release -o out/trailtiles`, and put out/ on your PATH.
 
-    trailtiles MAP ROUTE --zoom ZOOM [--margin TILES] [--error-tile FILE]... [--suffix TEXT] [--fetch-list]
+    trailtiles MAP ROUTE --zoom ZOOM [--margin TILES] [--max-overzoom ZOOMS]
+               [--error-tile FILE]... [--suffix TEXT] [--fetch-list]
 
 - **MAP** holds tiles named `ZOOM/COLUMN/ROW.png`. For another ending, give `--suffix .jpg`.
   If the suffix ends in `.png`, `.jpg`, `.jpeg` or `.webp`, in any mix of capitals, a tile has to
@@ -16,6 +17,9 @@ Build it with `stet release -o out/trailtiles`, and put out/ on your PATH.
   column 2 and row 0. Nine decimal places are read, and `#` starts a comment.
 - **`--margin`** is how far to check on each side, in tile widths and not in metres. It's 0.5 by
   default.
+- **`--max-overzoom`** is the limit on cover: how many zooms coarser a tile may be, and still make an
+  absent one blurry and not blank. It's from 0 to 30, and 4 by default. With 0 nothing is blurry, and
+  with 30 every zoom counts. The report names the coarsest zoom that counts, if that's above 0.
 - **`--error-tile`** names a copy of the server's error tile, and can be repeated. Files with the
   same bytes count as absent, as do empty files, broken links and PNG, JPEG or WebP pictures that
   were cut short. The error tile needn't be a picture.
@@ -63,7 +67,8 @@ of stretches and of tiles, before those are put into words. They cover runs that
 
 **Tiles**
 - The tiles that are checked are exactly those that the margin touches, each once, even if only a
-  corner is clipped. Each is looked up, and the ones to fetch are exactly those not found usable.
+  corner is clipped. Each is looked up, and the ones to fetch are exactly those not found usable,
+  whatever the limit on cover is.
 - A file that was opened is usable exactly if it isn't empty, isn't a copy of an error tile and
   wasn't judged to be cut short or not a picture, provided that it doesn't change as it's read. One
   that begins with `<` or `{` never passes under a suffix that's taken for a picture's. A lookup
@@ -92,14 +97,14 @@ The program has no way to change a file.
 - Judging whether a picture was cut short. Samples of each format are cut at every byte.
 - Judging whether a suffix is a picture's, and whether a file begins as one. Every mix of capitals
   is tried, and so is every wrong value in each byte that marks a format.
-- Which reason is given for an absent tile.
+- Which reason is given for an absent tile, and which unreadable tiles get a warning.
 - Reading the route, the options and the error tiles, and handing those tiles to the lookup.
 - A leg's length, which is worked out in floating point. It sets the distances and the steps' size.
 - The rest of the report, and `--fetch-list`: that they show those lists, with the right numbers.
 
 Tiles and stretches are also compared with two slow, plain models. One is a small world in which
 routes often hit borders and corners. The other is mostly at zooms 14 to 18, with nine decimals,
-short legs and cover from any zoom, and its maps also go through the whole command.
+short legs, cover from any zoom and any limit on it, and its maps also go through the whole command.
 
 Overflow and indexes are checked at run time wherever the compiler didn't rule them out.
 

@@ -110,7 +110,14 @@ test "any leg is in contact with the tile that it starts on, without overflow" (
 test "contact is exact on the longest leg, with the widest margin" {
   leg = Leg { from: Point { x: max_coordinate, y: max_coordinate }, to: Point { x: 0, y: 0 } }
   (first, last) = contact(leg, max_coordinate, Tile { zoom: 30, column: 0, row: 0 })
-  trail = trails.Trail { zoom: 0, margin: max_coordinate, points: [], usable: Set() }
+  trail = trails.Trail {
+    zoom: 0,
+    margin: max_coordinate,
+    max_overzoom: 0,
+    points: [],
+    usable: Set(),
+  }
+
   expect trail.touched_on(leg, first - 1, leg.length()).is_empty()
   expect not trail.touched_on(leg, first, leg.length()).is_empty()
   expect last == leg.length() - 1

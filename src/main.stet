@@ -20,6 +20,7 @@ data Options {
   route: cli.FileOrDash,        // a column and a row on each line, such as 12.5 7.25
   zoom: Zoom,                   // the zoom to check, at which the route's coordinates are given
   margin: Text = "0.5",         // how far to check on each side of the route, in tiles
+  max_overzoom: Zoom = 4,       // how many zooms coarser a tile may be, and count as cover
   error_tiles: List<cli.File>,  // a copy of the server's error tile
   suffix: Suffix = ".png",      // what follows the row in a tile's file name
   fetch_list: Bool,             // print only the paths of the tiles to fetch
@@ -30,13 +31,11 @@ Options is cli.Cli {
   route as "ROUTE",
   zoom as "-z --zoom ZOOM",
   margin as "-m --margin TILES",
+  max_overzoom as "--max-overzoom ZOOMS",
   error_tiles as "-e --error-tile FILE"
 }
 
 type Suffix = Text where not it.has('/'), "can't contain a slash"
-
-// How many zooms coarser a tile may be, and still count as cover.
-const max_overzoom = 4
 
 // Input that can't be checked, with the message for the user.
 type BadInput { message: Text }
@@ -107,7 +106,7 @@ fn check(options: Options) -> Bool {
           file == options.route
             and zoom == options.zoom
             and text == options.margin
-            and survey.coarsest == max(zoom - max_overzoom, 0)
+            and survey.coarsest == max(zoom - options.max_overzoom, 0)
             and are_gaps(absent, legs, margin, zoom, survey)
             and result == absent.is_empty()
         }
@@ -126,7 +125,7 @@ fn check(options: Options) -> Bool {
   folder = Folder.open(options.map.path(), options.suffix, error_tiles)
 
   touched = corridor.route_tiles(legs, margin, options.zoom)
-  coarsest = max(options.zoom - max_overzoom, 0)
+  coarsest = max(options.zoom - options.max_overzoom, 0)
   survey = Survey.gather(touched, coarsest, tiles => folder.examine_all(tiles))
   absent = survey.absent_among(touched)
   warn_of_unreadable(survey, folder)

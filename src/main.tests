@@ -223,6 +223,60 @@ test "the report gives the coarsest zoom that counts as cover" with scenarios {
   })
 }
 
+test "with a limit that reaches zoom 0, the world's tile is cover" with scenarios {
+  expected = """
+    Weak stretches: 1 blurry, 0 blank.
+    Checked at zoom 16 with a margin of 0.25. Distances are in tiles.
+    No --error-tile was given, so copies of one would pass as usable.
+
+    Stretch   From     To  Starts at            Ends at
+    blurry   0.000  1.000  10601.500,23091.500  10602.500,23091.500
+
+    Tiles to fetch: 2 of 2 checked
+      16/10601/23091.pbf  missing  blurry, from zoom 0
+      16/10602/23091.pbf  missing  blurry, from zoom 0
+
+    """
+  limit = each(16, 30)
+  scenarios.run(main, autostart: false, files: [("map/0/0/0.pbf", "world\n")], () => {
+    write_file("route", "10601.5 23091.5\n10602.5 23091.5\n")
+    expect run_command("map route -z 16 -m 0.25 --suffix .pbf --max-overzoom {limit}")
+      == CommandResult { exit_code: 1, stdout: expected }
+  })
+}
+
+test "with a limit of 0, nothing is blurry" with scenarios {
+  expected = """
+    Weak stretches: 0 blurry, 1 blank.
+    Checked at zoom 3 with a margin of 0.25. Distances are in tiles.
+    Tiles coarser than zoom 3 don't count as cover.
+    No --error-tile was given, so copies of one would pass as usable.
+
+    Stretch   From     To  Starts at    Ends at
+    sharp    0.000  0.250  0.500,0.500  0.750,0.500
+    blank    0.250  1.000  0.750,0.500  1.500,0.500
+
+    Tiles to fetch: 1 of 2 checked
+      3/1/0.pbf  missing  blank
+
+    """
+  scenarios.run(main, autostart: false, files: [("route", "0.5 0.5\n1.5 0.5\n")], () => {
+    for tile in ["2/0/0", "3/0/0"] { write_file("map/{tile}.pbf", "hills\n") }
+    expect run_command("map route -z 3 -m 0.25 --suffix .pbf --max-overzoom 0")
+      == CommandResult { exit_code: 1, stdout: expected }
+  })
+}
+
+test "the limit is given even for a sharp route, unless every zoom counts" with scenarios {
+  limit = each(0..=4)
+  with_map(() => {
+    result = run_command("map - -z 3 -m 0 -e error.png --max-overzoom {limit}", input: "0.5 0.5")
+    expect result.exit_code == 0
+    expect result.stdout.lines()[2]
+      == if limit < 3 { "Tiles coarser than zoom {3 - limit} don't count as cover." } else { "" }
+  })
+}
+
 test "input that can't be checked ends with 2, and no report" with scenarios {
   (arguments, message) = each(
     ("nothing route -z 3", "nothing: no such file or folder"),
@@ -245,12 +299,16 @@ test "a wrong option ends with 2" with scenarios {
   (options, message) = each(
     ("", "--zoom is needed"),
     ("-z 31", "has to be from 0 to 30"),
+    ("-z 3 --max-overzoom 31", "--max-overzoom: has to be from 0 to 30"),
+    ("-z 3 --max-overzoom -1", "--max-overzoom: has to be from 0 to 30"),
+    ("-z 3 --max-overzoom 1.5", "--max-overzoom has to be an integer"),
+    ("-z 3 --max-overzoom four", "--max-overzoom has to be an integer"),
     ("-z 3 --suffix /tile.png", "can't contain a slash"),
   )
 
   with_map(() => {
     result = run_command("map route {options}")
-    expect result.exit_code == 2 and result.stderr.contains(message)
+    expect result.exit_code == 2 and result.stdout == "" and result.stderr.contains(message)
   })
 }
 
@@ -285,13 +343,18 @@ fn write_trail(trail: trails.Trail) {
   }
 }
 
+fn arguments_for(trail: trails.Trail) -> Text {
+  margin = in_tile_widths(trail.margin)
+  "map route -z {trail.zoom} -m {margin} --max-overzoom {trail.max_overzoom} -e error.png"
+}
+
 test "the verdict, the exit code and the tiles to fetch are as in the model" (seed: u64)
     with scenarios {
   trail = trails.from_seed(seed)
   touched = trail.touched_tiles()
   absent = touched.filter(tile => not trail.usable.has(tile))
   exit_code: u8 = if absent.is_empty() { 0 } else { 1 }
-  arguments = "map route -z {trail.zoom} -m {in_tile_widths(trail.margin)} -e error.png"
+  arguments = arguments_for(trail)
   rows = absent.map(tile => {
     effect = trail.shown_zoom(tile).map(zoom => "blurry, from zoom {zoom}") else "blank"
     "{tile_name(tile)} {flaw_of(tile).reason} {effect}"
@@ -309,6 +372,20 @@ test "the verdict, the exit code and the tiles to fetch are as in the model" (se
     expect lines[0].ends_with(" 0 blank.") == (trail.worst_of(touched) == :blurry)
     expect lines.last_items(rows.size + 1)
       == ["Tiles to fetch: {absent.size} of {touched.size} checked"] + rows
+  })
+}
+
+test "the limit on cover changes neither the tiles to fetch nor the exit code" (
+  seed: u64,
+  max_overzoom: grid.Zoom,
+) with scenarios {
+  trail = trails.from_seed(seed)
+  other = arguments_for(trails.Trail { ..trail, max_overzoom })
+  scenarios.run(main, autostart: false, files: [("error.png", "error"), ("map/README", "")], () => {
+    write_trail(trail)
+    result = run_command("{arguments_for(trail)} --fetch-list")
+    expect run_command("{other} --fetch-list") == result
+    expect run_command(other).exit_code == result.exit_code
   })
 }
 
@@ -357,9 +434,9 @@ test "the report counts and lists every stretch" (seed: u64) with scenarios {
   blank = rows.count(row => row.starts_with("blank"))
   scenarios.run(main, autostart: false, files: [("error.png", "error"), ("map/README", "")], () => {
     write_trail(trail)
-    result = run_command("map route -z {trail.zoom} -m {in_tile_widths(trail.margin)} -e error.png")
+    result = run_command(arguments_for(trail))
     lines = result.stdout.lines().map(line => line.words().list().join(" "))
-    top = if trail.zoom > 4 { 5 } else { 4 }
+    top = if trail.zoom > trail.max_overzoom { 5 } else { 4 }
     expect lines[top..top + rows.size + 1] == rows + [""]
     expect blurry + blank == 0 or lines[0] == "Weak stretches: {blurry} blurry, {blank} blank."
   })

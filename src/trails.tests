@@ -10,7 +10,13 @@ import ./survey { Quality, Survey }
 
 const width = 1_000_000_000
 
-pub data Trail { zoom: Zoom, margin: Int, points: List<Point>, usable: Set<Tile> }
+pub data Trail {
+  zoom: Zoom,
+  margin: Int,
+  max_overzoom: Int,
+  points: List<Point>,
+  usable: Set<Tile>,
+}
 
 // A walk around one corner of a tile, on a map with gaps.
 pub fn from_seed(seed: u64) -> Trail {
@@ -30,7 +36,9 @@ pub fn from_seed(seed: u64) -> Trail {
     points.push(Point { x, y })
   }
 
-  var trail = Trail { zoom, margin, points, usable: Set() }
+  // The limit on cover is often just enough for the zoom that has most of it, or just too little.
+  max_overzoom = [0, 4, 30, depth, depth - 1, rng.between(0, 30)][rng.below(6)]
+  var trail = Trail { zoom, margin, max_overzoom, points, usable: Set() }
   var chances = List.filled(zoom + 1, 0.02)
   chances[1] = 0.2
   chances[depth] = 0.5
@@ -89,14 +97,15 @@ fn covers_of(tile: Tile) -> List<Tile> {
 }
 
 pub fn Trail.shown_zoom(self, tile: Tile) -> Zoom? {
-  covers_of(tile).first_where(cover => @usable.has(cover) and cover.zoom >= @zoom - 4)?.zoom
+  covers_of(tile)
+    .first_where(cover => @usable.has(cover) and cover.zoom >= @zoom - @max_overzoom)?.zoom
 }
 
 // Not part of the model: this gives the map to the program's own survey.
 pub fn Trail.survey(self) -> Survey {
   Survey.gather(
     @tiles_around(@points),
-    max(@zoom - 4, 0),
+    max(@zoom - @max_overzoom, 0),
     tiles => tiles.map(tile => if @usable.has(tile) { :usable } else { :missing }),
   )
 }
