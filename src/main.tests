@@ -295,6 +295,14 @@ test "input that can't be checked ends with 2, and no report" with scenarios {
   })
 }
 
+const too_wide = "trailtiles: --margin is in tiles, and can be 100 at most\n"
+
+test "a margin that was given in metres is refused" with scenarios {
+  with_map(() => {
+    expect run_command("map route -z 3 -m 1000") == CommandResult { exit_code: 2, stderr: too_wide }
+  })
+}
+
 test "a wrong option ends with 2" with scenarios {
   (options, message) = each(
     ("", "--zoom is needed"),
