@@ -303,6 +303,39 @@ test "a margin that was given in metres is refused" with scenarios {
   })
 }
 
+test "a margin is refused just when it's above 100, as read to nine places" with scenarios {
+  whole = each("99", "100", "0100", "101", "1073741824", "1073741825", "9".repeat(40))
+  fraction = each("", ".", ".0000000009", ".000000001", ".999999999")
+  is_allowed = whole == "99" or (whole is "100" | "0100" and fraction is "" | "." | ".0000000009")
+  with_map(() => {
+    result = run_command("map - -z 0 -m {whole}{fraction} --fetch-list", input: "0.5 0.5")
+    expect result
+      == if is_allowed {
+        CommandResult { exit_code: 1, stdout: "0/0/0.png\n" }
+      } else {
+        CommandResult { exit_code: 2, stderr: too_wide }
+      }
+  })
+}
+
+test "a margin of 100 is checked, and another format is taken on trust" with scenarios {
+  expected = """
+    The whole route is sharp.
+    Checked at zoom 0 with a margin of 100. Distances are in tiles.
+    No --error-tile was given, so copies of one would pass as usable.
+
+    Stretch   From     To  Starts at    Ends at
+    sharp    0.000  0.000  0.500,0.500  0.500,0.500
+
+    Tiles to fetch: 0 of 1 checked
+
+    """
+  scenarios.run(main, autostart: false, files: [("map/0/0/0.pbf", web_page)], () => {
+    expect run_command("map - -z 0 -m 100 --suffix .pbf", input: "0.5 0.5\n")
+      == CommandResult { stdout: expected }
+  })
+}
+
 test "a wrong option ends with 2" with scenarios {
   (options, message) = each(
     ("", "--zoom is needed"),
