@@ -8,8 +8,6 @@
   only zeros. The price is that every tile along the route is read in full.
 - **Does the grid wrap from east to west?** Taken as no: a margin stops at all four edges, and a
   leg across the date line goes the long way round.
-- **Should a very wide margin be refused?** The spec has no limit, so it isn't. But a margin that's
-  given in metres by mistake is costly: 1000 takes 13 s and 1 GB, and that grows with its square.
 
 ## Rules that must always hold
 1. Every tile that my route's margin touches is checked, even if it's only clipped at a corner.

@@ -16,7 +16,7 @@ Build it with `stet release -o out/trailtiles`, and put out/ on your PATH.
   zoom (0 to 30), with a space or a comma between them, so `2.5 0.5` is the middle of the tile in
   column 2 and row 0. Nine decimal places are read, and `#` starts a comment.
 - **`--margin`** is how far to check on each side, in tile widths and not in metres. It's 0.5 by
-  default.
+  default, and one above 100 is refused.
 - **`--max-overzoom`** is the limit on cover: how many zooms coarser a tile may be, and still make an
   absent one blurry and not blank. It's from 0 to 30, and 4 by default. With 0 nothing is blurry, and
   with 30 every zoom counts. The report names the coarsest zoom that counts, if that's above 0.
@@ -59,7 +59,7 @@ Tiles to fetch: 3 of 6 checked
 From and To are distances along the route. Each tile along it is read in full, which sets the pace
 on a slow card. Apart from that, a track of a million points over 60,000 tiles takes a second or
 two, and so does a day's track with a margin of 50 tiles. A million absent tiles take about 7 s and
-400 MB, so a margin of thousands of tiles can run out of memory.
+400 MB.
 
 ## What's proved
 The proofs start from the route's points and the margin, as they were read. They stop at the lists
@@ -69,6 +69,7 @@ of stretches and of tiles, before those are put into words. They cover runs that
 - The tiles that are checked are exactly those that the margin touches, each once, even if only a
   corner is clipped. Each is looked up, and the ones to fetch are exactly those not found usable,
   whatever the limit on cover is.
+- No search for tiles starts with a margin above 100.
 - A file that was opened is usable exactly if it isn't empty, isn't a copy of an error tile and
   wasn't judged to be cut short or not a picture, provided that it doesn't change as it's read. One
   that begins with `<` or `{` never passes under a suffix that's taken for a picture's. A lookup

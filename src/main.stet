@@ -19,7 +19,7 @@ data Options {
   map: cli.File,                // the folder that holds ZOOM/COLUMN/ROW.png
   route: cli.FileOrDash,        // a column and a row on each line, such as 12.5 7.25
   zoom: Zoom,                   // the zoom to check, at which the route's coordinates are given
-  margin: Text = "0.5",         // how far to check on each side of the route, in tiles
+  margin: Text = "0.5",         // how far to check on each side of the route, up to 100 tiles
   max_overzoom: Zoom = 4,       // how many zooms coarser a tile may be, and count as cover
   error_tiles: List<cli.File>,  // a copy of the server's error tile
   suffix: Suffix = ".png",      // what follows the row in a tile's file name
@@ -37,6 +37,9 @@ Options is cli.Cli {
 
 type Suffix = Text where not it.has('/'), "can't contain a slash"
 
+// The work grows with the square of the margin, so one in metres would run away.
+const max_margin_tiles = 100
+
 // No search for tiles starts with a margin of over 100 tiles, wherever that margin came from.
 claim before corridor.section_at(_, _, margin, _) { margin <= 100 * grid.tile_width }
 
@@ -44,8 +47,16 @@ claim before corridor.section_at(_, _, margin, _) { margin <= 100 * grid.tile_wi
 type BadInput { message: Text }
 
 fn read_margin(text: Str) -> Coordinate {
-  grid.parse_coordinate(text)
-    else fail BadInput { message: "--margin has to be a number of tiles, such as 0.5" }
+  if not grid.is_number(text) {
+    fail BadInput { message: "--margin has to be a number of tiles, such as 0.5" }
+  }
+
+  // A number that isn't a Coordinate is wider than any grid.
+  if grid.parse_coordinate(text) is some(margin) and margin <= max_margin_tiles * grid.tile_width {
+    return margin
+  }
+
+  fail BadInput { message: "--margin is in tiles, and can be {max_margin_tiles} at most" }
 }
 
 fn read_route(file: cli.FileOrDash, zoom: Zoom) -> List<Leg> {
