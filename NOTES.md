@@ -1,13 +1,7 @@
 # Notes
 
 ## Open questions about the spec
-- **What are "grid coordinates"?** Taken as a column and a row, with fractions, at the zoom that is
-  checked. The margin is in the same unit, tile widths.
-- **Is a half-written tile absent?** The spec doesn't list it, but it's what an interrupted download
-  leaves. Taken as yes, where that shows: a PNG, a JPEG or a WebP that lacks its end, or a file of
-  only zeros. The price is that every tile along the route is read in full.
-- **Does the grid wrap from east to west?** Taken as no: a margin stops at all four edges, and a
-  leg across the date line goes the long way round.
+None.
 
 ## Rules that must always hold
 1. Every tile that my route's margin touches is checked, even if it's only clipped at a corner.
@@ -23,15 +17,21 @@
 9. The limit on cover never changes which tiles I'm told to fetch, or the exit code of a check.
 
 ## Other rules
+- Coordinates and the margin are in tiles at the checked zoom.
+- The grid doesn't wrap: a margin stops at all four edges.
+- A tile that was cut short is absent under any suffix. That's a PNG, a JPEG or a WebP that lacks
+  its end, or a file of only zeros.
 - A tile includes its edges and corners, so a route along a border needs the tiles on both sides.
 - The margin is round at the route's ends and bends.
-- Finer tiles never stand in for a coarser one.
+- Finer tiles never stand in for a coarser one. Of the tiles that count as cover, the finest usable
+  one is named.
 - A link that works is judged by the file that it leads to, even outside the map folder.
 - A folder, a pipe or a device in a tile's place counts as absent, and so does a file that can't be
   read or is over 256 MiB.
+- An unreadable tile gets a warning on standard error, unless it's too coarse to count as cover.
 - A file's reason is the first that fits of `empty file`, `error tile`, `cut short` and
   `not a picture`.
-- A WebP begins with `RIFF`, a size and `WEBP`, so another RIFF file, such as a sound, isn't a picture.
+- A WebP begins with `RIFF`, a size and `WEBP`, so another kind of RIFF file isn't a picture.
 - The map has to be an existing folder, and an error tile mustn't be empty or cut short. Otherwise
   nothing is checked, and the exit code is 2.
 - A route's lines may end with LF, CR LF or CR.

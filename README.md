@@ -14,12 +14,13 @@ Build it with `stet release -o out/trailtiles`, and put out/ on your PATH.
   is absent as `not a picture`.
 - **ROUTE** is a file, or `-` for standard input. Each line has a column and a row at the checked
   zoom (0 to 30), with a space or a comma between them, so `2.5 0.5` is the middle of the tile in
-  column 2 and row 0. Nine decimal places are read, and `#` starts a comment.
+  column 2 and row 0. Nine decimal places are read, and `#` starts a comment. The grid doesn't wrap,
+  so a leg across the date line goes the long way round.
 - **`--margin`** is how far to check on each side, in tile widths and not in metres. It's 0.5 by
   default, and one above 100 is refused.
-- **`--max-overzoom`** is the limit on cover: how many zooms coarser a tile may be, and still make an
-  absent one blurry and not blank. It's from 0 to 30, and 4 by default. With 0 nothing is blurry, and
-  with 30 every zoom counts. The report names the coarsest zoom that counts, if that's above 0.
+- **`--max-overzoom`** is the limit on cover: how many zooms coarser a tile may be, and still make
+  an absent one blurry and not blank. It's from 0 to 30, and 4 by default. With 0 nothing is blurry,
+  and with 30 every zoom counts. The report names the coarsest zoom that counts, if that's above 0.
 - **`--error-tile`** names a copy of the server's error tile, and can be repeated. Files with the
   same bytes count as absent, as do empty files, broken links and PNG, JPEG or WebP pictures that
   were cut short. The error tile needn't be a picture.

@@ -95,6 +95,13 @@ test "the route may come from standard input, and the margin is half a tile" wit
   })
 }
 
+test "a leg across the date line goes the long way round" with scenarios {
+  with_map(() => {
+    expect run_command("map - -z 2 -m 0.25 --fetch-list", input: "3.9 1.5\n0.1 1.5")
+      == CommandResult { exit_code: 1, stdout: "2/0/1.png\n2/1/1.png\n2/2/1.png\n2/3/1.png\n" }
+  })
+}
+
 test "a comment doesn't hide the rest of a route whose lines end with CR" with scenarios {
   with_map(() => {
     write_file("route", "0.5 0.5 # car park\r5.5 0.5 # summit\r")
