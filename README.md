@@ -100,7 +100,8 @@ The program has no way to change a file.
 - Judging whether a suffix is a picture's, and whether a file begins as one. Every mix of capitals
   is tried, and so is every wrong value in each byte that marks a format.
 - Which reason is given for an absent tile, and which unreadable tiles get a warning.
-- Reading the route, the options and the error tiles, and handing those tiles to the lookup.
+- Reading the route, the options and the error tiles, and handing those tiles and the suffix to the
+  lookup.
 - A leg's length, which is worked out in floating point. It sets the distances and the steps' size.
 - The rest of the report, and `--fetch-list`: that they show those lists, with the right numbers.
 

@@ -81,7 +81,7 @@ fn Folder.examine_file(self, file: io.File) -> Finding {
     }
   }
 
-  // No web page, XML or JSON passes for a picture, whatever it says.
+  // Nothing that opens with a tag or a brace, as a server's refusal does, passes for a picture.
   claim every contents: List<u8> {
     if succeeds and io.holds(file.name, contents) and contents.first() is some('<' | '{') {
       result != :usable or not picture.is_promised_by(@suffix)
