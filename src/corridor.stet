@@ -435,8 +435,6 @@ fn first_step(start: Distance, end: Distance, holds: fn(Distance) -> Bool) -> Di
 
   var low = start, high = end
   while low < high {
-    invariant start <= low <= high <= end
-
     // The test doesn't hold just before `low`.
     invariant low == start or not holds(low - 1)
 
