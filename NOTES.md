@@ -1,7 +1,12 @@
 # Notes
 
 ## Open questions about the spec
-None.
+- Is white space before a GPX file's `<?xml …?>` a reason to refuse it? XML forbids it, but the
+  ticket lets white space come first. It's accepted.
+- Is a `trkpt` or `rtept` that's out of place, such as one straight in a `trk`, to be ignored? It's
+  in no part, but a pass would say nothing of it. The file is refused, unless it's in an extension.
+- How far may a file's own entities expand? A few lines of them can fill any memory, and the ticket
+  gives no limit. The file is refused if they come to over 100 MB, or nest over 100 deep.
 
 ## Rules that must always hold
 1. Every tile that my route's margin touches is checked, even if it's only clipped at a corner.
@@ -9,15 +14,20 @@ None.
    never passes for a tile.
 3. A stretch is sharp only if every tile within its margin is usable. An absent tile is blurry
    exactly when a usable coarser tile within my limit covers it, and blank otherwise.
-4. Every part of my route is in exactly one stretch, and no gap is too short to be reported.
+4. Every bit of my route is in exactly one stretch, and no gap is too short to be reported.
 5. I'm told to fetch each absent tile that the margin touches, once, and no others.
 6. Checking a map never changes it.
 7. The report's first line, the exit code and the tiles to fetch agree on whether my route is sharp.
 8. A tile that's named as a picture, and doesn't begin as one, never makes a stretch sharp or blurry.
 9. The limit on cover never changes which tiles I'm told to fetch, or the exit code of a check.
+10. Every tile within my margin in metres of any part, measured on the ground without crossing the
+    grid's edge, is checked.
+11. Every part of a GPX file is reported from end to end, and no tile is asked for because of the gap
+    between two parts.
+12. A GPX file is checked whole or refused. No point of a part is ever skipped.
 
 ## Other rules
-- Coordinates and the margin are in tiles at the checked zoom.
+- Grid coordinates, and a margin that's a bare number, are in tiles at the checked zoom.
 - The grid doesn't wrap: a margin stops at all four edges.
 - A tile that was cut short is absent under any suffix. That's a PNG, a JPEG or a WebP that lacks
   its end, or a file of only zeros.
@@ -40,3 +50,12 @@ None.
 - The route is judged in steps of a billionth of a tile, each as bad as its worst point. A repeated
   point counts as one step. So a tile that's only clipped gives a stretch of a step or two, which
   prints with no length, and it's still listed.
+- A file is GPX if its root is `gpx`, in the namespace of GPX 1.0 or 1.1 or in none, whatever its
+  `version` says. An element of any other namespace is an extension, with all that's in it.
+- Entities that a GPX file declares in its DOCTYPE are expanded. No other file is read, so one that
+  uses an entity from elsewhere is refused. A DOCTYPE's defaults for attributes aren't applied.
+- A `lat` or `lon` may have a sign, an exponent and white space around it. 24 decimal places are
+  read, and the point goes to the nearest billionth of a tile.
+- A GPX report's positions and distances are those of the points as they lie on the grid.
+- If a `trk` or `rte` has several names, the first that isn't empty counts. White space in a name is
+  Unicode's, and a character that could control a terminal is shown as U+FFFD.
