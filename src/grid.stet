@@ -61,7 +61,7 @@ pub fn parse_coordinate(text: Str) -> Coordinate? {
 pub fn is_number(text: Str) -> Bool { split_number(text) is not none }
 
 // The digits before and after the point.
-fn split_number(text: Str) -> (Str, Str)? {
+pub fn split_number(text: Str) -> (Str, Str)? {
   (whole, after_point) = text.cut('.')
   fraction = after_point else ""
   if whole.is_empty() and fraction.is_empty() { return none }

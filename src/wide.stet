@@ -35,3 +35,16 @@ pub fn Wide.exceeds(self, other: Wide) -> Bool {
 
   (@high, @low) > (other.high, other.low)
 }
+
+// A number with 90 bits after the point, so that 1 is written as `fixed_one`.
+pub type Fixed = Factor
+
+pub const fixed_one: i128 = 1 << 90
+
+// The product, rounded down. It's a Fixed if both are, and a whole number if one is.
+pub fn fixed_product(a: Factor, b: Fixed) -> i128 {
+  claim result * fixed_one <= a * b < (result + 1) * fixed_one
+
+  exact = product(a, b)
+  exact.high * (base / fixed_one) + exact.low / fixed_one
+}

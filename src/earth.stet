@@ -1,0 +1,90 @@
+// Places on the earth, and where they lie on the grid.
+//
+// At zoom 30 a coordinate has 60 bits, and an F64 only 53. So degrees are read exactly, and are put
+// on the grid in wider arithmetic.
+import ./grid { Coordinate, Point, Zoom }
+import ./wide { Fixed, fixed_one, fixed_product }
+
+// Angles are counted in units of the 24th decimal place of a degree.
+const degree_places = 24
+pub const degree: i128 = 1_000_000_000_000_000_000_000_000
+
+pub type Latitude = i128 where -8505 * (degree / 100) <= it <= 8505 * (degree / 100)
+pub type Longitude = i128 where -180 * degree <= it <= 180 * degree
+
+pub data Location { latitude: Latitude, longitude: Longitude }
+
+pub type DegreesError = not_a_number | too_large
+
+// Reads a number of degrees up to a full turn, such as -121.76 or 1.0E-4.
+pub fn parse_degrees(text: Str) -> i128 {
+  (mantissa, exponent_text) = if text.has('E') { text.cut('E') } else { text.cut('e') }
+  exponent = (exponent_text else "0").to_int() else fail DegreesError.not_a_number
+  unsigned = mantissa.strip_prefix("-") else mantissa.trim_prefix("+")
+  (whole, fraction) = grid.split_number(unsigned) else fail DegreesError.not_a_number
+
+  digits = whole + fraction
+  end = i128(exponent) + whole.size + degree_places
+  var units: i128 = 0, at = 0
+
+  // Zeros follow the digits, and a huge exponent may ask for any number of them.
+  while at < end and (at < digits.size or units > 0) {
+    units = units * 10 + ((digits.get(at) else '0') - '0')
+    if units > 360 * degree { fail DegreesError.too_large }
+    at += 1
+  }
+
+  if mantissa.starts_with("-") { -units } else { units }
+}
+
+// The nearest point of the grid.
+pub fn Location.point(self, zoom: Zoom) -> Point {
+  Point { x: x_of(@longitude, zoom), y: y_of(@latitude, zoom) }
+}
+
+fn x_of(longitude: Longitude, zoom: Zoom) -> Coordinate {
+  // It's within half a billionth of a tile of (longitude + 180) / 360 × 2^zoom.
+  claim -180 * degree
+    <= result * 360 * degree - (longitude + 180 * degree) * grid.tiles_across(zoom) * 1_000_000_000
+    <= 180 * degree
+
+  turn = 360 * degree / grid.tile_width
+  Int(((longitude + 180 * degree) * grid.tiles_across(zoom) + turn / 2) / turn)
+}
+
+const inverse_pi: Fixed = 394_048_553_007_286_747_913_539_248
+
+// The radians in one unit of an angle, times `fixed_one` twice over.
+const radians_per_unit: Fixed = 26_747_092_960_241_073_353_944_408_317
+
+fn y_of(latitude: Latitude, zoom: Zoom) -> Coordinate {
+  height = grid.tiles_across(zoom) * grid.tile_width
+  northing = northing_of(fixed_product(latitude, radians_per_unit))
+  doubled = fixed_product(height, fixed_one - fixed_product(northing, inverse_pi))
+  Int((doubled + 1) / 2)
+}
+
+// Returns asinh(tan angle). An F64 gives half of the digits, and a step of Newton's method the
+// rest. That solves sinh(x) × cos(angle) = sin(angle), whose slope at the answer is 1.
+fn northing_of(angle: Fixed) -> Fixed {
+  rough = F64(Int(angle >> 30)).ldexp(-60).tan().asinh()
+  guess = i128(rough.ldexp(60).to_int() else panic("a northing is less than pi")) << 30
+  minus_square = -fixed_product(angle, angle)
+  sin = series(angle, 1, minus_square)
+  cos = series(fixed_one, 0, minus_square)
+  sinh = series(guess, 1, fixed_product(guess, guess))
+  guess + sin - fixed_product(sinh, cos)
+}
+
+// Sums a Taylor series that has every other power of x, from the term `first`, which is x^power.
+// `step` is x squared, and is negated if the terms' signs alternate.
+fn series(first: Fixed, power: Int, step: Fixed) -> Fixed {
+  var sum: i128 = 0, term: i128 = first, n = power
+  while term != 0 {
+    sum += term
+    term = fixed_product(term, step) / ((n + 1) * (n + 2))
+    n += 2
+  }
+
+  sum
+}

@@ -1,0 +1,61 @@
+import math { pi }
+
+fn location(latitude: Str, longitude: Str) -> Location {
+  Location { latitude: parse_degrees(latitude), longitude: parse_degrees(longitude) }
+}
+
+test "degrees are read exactly, however they're written" {
+  text = each("12.5", "+12.5", "0012.500", "1.25e1", "1.25E+1", "125E-1", ".125e2", "125.e-1")
+  expect parse_degrees(text) == 25 * degree / 2
+  expect parse_degrees("-" + text.trim_prefix("+")) == -25 * degree / 2
+}
+
+test "digits past the 24th place are dropped" {
+  expect parse_degrees("0.{"0".repeat(23)}1{"9".repeat(400)}") == 1
+  expect parse_degrees(each("-0", "0e9223372036854775807", "1e-9223372036854775808")) == 0
+}
+
+test "what isn't a number of degrees is refused" {
+  text = each("", "-", ".", "e1", "1e", "1e1E1", "-+1", "1,5", "1 2", "NaN", "INF", "0x10", "46°")
+  expect parse_degrees(text) fails :not_a_number
+}
+
+test "a number of more than a full turn is too large" {
+  text = each("360.1", "-361", "9".repeat(400), "1e9223372036854775807")
+  expect parse_degrees(text) fails :too_large
+}
+
+// These were worked out to 80 digits by Python's decimal module.
+test "a location goes to the nearest billionth of a tile, even at zoom 30" {
+  (latitude, longitude, zoom, x, y) = each(
+    ("0", "0", 0, 500_000_000, 500_000_000),
+    ("46.85", "-121.76", 16, 10_602_268_444_444, 23_090_712_918_254),
+    ("46.85", "-121.76", 30, 173_707_566_193_777_778, 378_318_240_452_679_355),
+    ("-41.295", "174.795", 30, 1_058_217_306_794_666_667, 672_336_534_331_988_782),
+    ("0", "180", 30, 1_073_741_824_000_000_000, 536_870_912_000_000_000),
+    ("85.05", "-180", 30, 0, 39_022_386_107_032),
+    ("-85.05", "179.999999999999999", 30, 1_073_741_823_999_999_997, 1_073_702_801_613_892_968),
+    ("1e-15", "-1e-15", 30, 536_870_911_999_999_997, 536_870_911_999_999_997),
+    ("66.513260443111861234", "0.1", 30, 537_169_173_617_777_778, 268_435_455_999_999_967),
+  )
+
+  expect location(latitude, longitude).point(zoom) == Point { x, y }
+}
+
+fn roughly(angle: i128) -> F64 { F64(Int(angle / 100_000_000)) / 1e16 }
+
+test "any location is where the formulas put it, as far as an F64 can tell" (
+  place: Location,
+  zoom: Zoom,
+) {
+  width = F64(1 << zoom) * 1e9
+  x = (roughly(place.longitude) + 180.0) / 360.0 * width
+  y = (1.0 - roughly(place.latitude).to_radians().tan().asinh() / pi) / 2.0 * width
+  point = place.point(zoom)
+  expect (F64(point.x) - x).abs() <= 0.5 + width * 1e-15
+  expect (F64(point.y) - y).abs() <= 0.5 + width * 1e-15
+}
+
+test "the south is the north's mirror image, to the last billionth" (latitude: Latitude) {
+  expect y_of(latitude, 30) + y_of(-latitude, 30) == grid.max_coordinate
+}
