@@ -14,14 +14,16 @@ pub type Longitude = i128 where -180 * degree <= it <= 180 * degree
 
 pub data Location { latitude: Latitude, longitude: Longitude }
 
-pub type DegreesError = not_a_number | too_large
+pub fn parse_latitude(text: Str) -> Latitude? { Latitude.of(try parse_degrees(text)) }
+
+pub fn parse_longitude(text: Str) -> Longitude? { Longitude.of(try parse_degrees(text)) }
 
 // Reads a number of degrees up to a full turn, such as -121.76 or 1.0E-4.
-pub fn parse_degrees(text: Str) -> i128 {
+fn parse_degrees(text: Str) -> i128? {
   (mantissa, exponent_text) = if text.has('E') { text.cut('E') } else { text.cut('e') }
-  exponent = (exponent_text else "0").to_int() else fail DegreesError.not_a_number
+  exponent = try (exponent_text else "0").to_int()
   unsigned = mantissa.strip_prefix("-") else mantissa.trim_prefix("+")
-  (whole, fraction) = grid.split_number(unsigned) else fail DegreesError.not_a_number
+  (whole, fraction) = try grid.split_number(unsigned)
 
   digits = whole + fraction
   end = i128(exponent) + whole.size + degree_places
@@ -30,7 +32,7 @@ pub fn parse_degrees(text: Str) -> i128 {
   // Zeros follow the digits, and a huge exponent may ask for any number of them.
   while at < end and (at < digits.size or units > 0) {
     units = units * 10 + ((digits.get(at) else '0') - '0')
-    if units > 360 * degree { fail DegreesError.too_large }
+    if units > 360 * degree { return none }
     at += 1
   }
 

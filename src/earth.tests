@@ -1,7 +1,10 @@
 import math { pi }
 
 fn location(latitude: Str, longitude: Str) -> Location {
-  Location { latitude: parse_degrees(latitude), longitude: parse_degrees(longitude) }
+  Location {
+    latitude: parse_latitude(latitude) else panic("the test's latitude is in range"),
+    longitude: parse_longitude(longitude) else panic("the test's longitude is in range"),
+  }
 }
 
 test "degrees are read exactly, however they're written" {
@@ -17,12 +20,12 @@ test "digits past the 24th place are dropped" {
 
 test "what isn't a number of degrees is refused" {
   text = each("", "-", ".", "e1", "1e", "1e1E1", "-+1", "1,5", "1 2", "NaN", "INF", "0x10", "46°")
-  expect parse_degrees(text) fails :not_a_number
+  expect parse_degrees(text) is none
 }
 
 test "a number of more than a full turn is too large" {
   text = each("360.1", "-361", "9".repeat(400), "1e9223372036854775807")
-  expect parse_degrees(text) fails :too_large
+  expect parse_degrees(text) is none
 }
 
 // These were worked out to 80 digits by Python's decimal module.

@@ -1,0 +1,135 @@
+// Reads the tracks and routes of a GPX file.
+import unicode
+import xml
+import ./earth { Location, degree }
+
+// A `trkseg` or an `rte` that has points, with the name of its `trk` or `rte`.
+pub data Segment { name: Text, points: List<Location> }
+
+pub table Flaw  | text: Str {
+  no_latitude   | "lat is missing"
+  no_longitude  | "lon is missing"
+  bad_latitude  | "lat has to be a number from -85.05 to 85.05"
+  bad_longitude | "lon has to be a number from -180 to 180"
+  leap          | "it's over 180 degrees of longitude from the point before it"
+}
+
+pub type Error =
+  | not_utf8
+  | malformed(reason: Text)
+  | not_gpx
+  | no_parts
+  | stray_point(line: Int)
+  | bad_point(part: Int, point: Int, flaw: Flaw)
+
+pub Error is Shown {
+  fn text(self) -> Text {
+    match self {
+      :not_utf8 => "not well-formed: it isn't UTF-8"
+      :malformed(reason) => "not well-formed: {reason}"
+      :not_gpx => "not GPX: the root isn't the gpx element of GPX 1.0 or 1.1"
+      :no_parts => "no trkseg or rte has any points"
+      :stray_point(line) =>
+        "line {line}: a trkpt has to be in a trk's trkseg, and an rtept in an rte"
+      :bad_point(part, point, flaw) => "part {part}, point {point}: {flaw.text}"
+    }
+  }
+}
+
+// Whether a route's file is to be read as GPX.
+pub fn is_markup(file: [u8]) -> Bool {
+  (file.strip_prefix("\u{feff}") else file).trim_start().starts_with("<")
+}
+
+// What an element is to us. Points are sought in `other` elements too, only to refuse them.
+type Element = gpx | trk | rte | trkseg | name | point | stray_point | extension | other
+
+table child_of(parent: Element, name: Str) -> Element {
+  :extension   | _                  => :extension
+  _            | "extensions"       => :extension
+  :gpx         | "trk"              => :trk
+  :gpx         | "rte"              => :rte
+  :trk         | "trkseg"           => :trkseg
+  :trk or :rte | "name"             => :name
+  :trkseg      | "trkpt"            => :point
+  :rte         | "rtept"            => :point
+  _            | "trkpt" or "rtept" => :stray_point
+  _            | _                  => :other
+}
+
+// What the element that was just opened is. The root has no parent.
+fn element_at(reader: xml.Reader, parent: Element?) -> Element {
+  is_ours =
+    reader.uri is "" | "http://www.topografix.com/GPX/1/0" | "http://www.topografix.com/GPX/1/1"
+  match parent {
+    none => if is_ours and reader.local_name == "gpx" { :gpx } else { fail Error.not_gpx }
+    some(outer) => if is_ours { child_of(outer, reader.local_name) } else { :extension }
+  }
+}
+
+// Returns the parts, in the file's order.
+pub fn parse(file: [u8]) -> List<Segment> {
+  text = file.utf8() else fail Error.not_utf8
+  segments = read_segments(text) catch xml.ParseError(e) { fail Error.malformed("{e}") }
+  if segments.is_empty() { fail Error.no_parts }
+  segments
+}
+
+fn read_segments(text: Str) -> List<Segment> {
+  // No document has more levels or attributes than bytes.
+  var reader = xml.new_reader(text, xml.Limits { max_depth: text.size, max_attributes: text.size })
+  var segments = List<Segment>(), open = List<Element>()
+
+  // These are of the `trk` or `rte` that's open. Its name may come after its points.
+  var name = "", first_segment = 0, points = List<Location>()
+  while reader.next() is some(event) {
+    match event {
+      :open => {
+        element = element_at(reader, open.last())
+        open.push(element)
+        if element == :stray_point {
+          fail Error.stray_point(text[..reader.tag_offset()].count("\n") + 1)
+        }
+
+        if element == :point {
+          point = read_point(reader, points.last()) catch flaw {
+            fail Error.bad_point(segments.size + 1, points.size + 1, flaw)
+          }
+
+          points.push(point)
+        }
+      }
+      :text => if open.last() == some(:name) and name.is_empty() {
+        name = unicode.words(reader.text()).join(" ")
+      }
+      :close => {
+        element = open.pop() else panic("only an open element is closed")
+        if element is :trkseg | :rte and not points.is_empty() {
+          segments.push(Segment { name: "", points: replace(edit points, []) })
+        }
+
+        if element is :trk | :rte {
+          for edit segment in segments[first_segment..] { segment.name = name }
+          name = ""
+          first_segment = segments.size
+        }
+      }
+    }
+  }
+
+  segments
+}
+
+fn read_point(reader: xml.Reader, previous: Location?) -> Location {
+  lat = reader.attribute("lat") else fail Flaw.no_latitude
+  lon = reader.attribute("lon") else fail Flaw.no_longitude
+  latitude = earth.parse_latitude(lat.trim()) else fail Flaw.bad_latitude
+  longitude = earth.parse_longitude(lon.trim()) else fail Flaw.bad_longitude
+
+  // The grid doesn't wrap, so such a leg would be checked the wrong way round the earth.
+  if previous is some(before) and (longitude - before.longitude).abs() > 180 * degree {
+    fail Flaw.leap
+  }
+
+  Location { latitude, longitude }
+}
