@@ -1,9 +1,13 @@
-// Places on the earth, and where they lie on the grid.
+// Places on the earth, where they lie on the grid, and how far apart they are on the ground.
 //
 // At zoom 30 a coordinate has 60 bits, and an F64 only 53. So degrees are read exactly, and are put
 // on the grid in wider arithmetic.
+import math { pi }
 import ./grid { Coordinate, Point, Zoom }
+import ./route { Leg }
 import ./wide { Fixed, fixed_one, fixed_product }
+
+const radius_metres = 6_378_137.0
 
 // Angles are counted in units of the 24th decimal place of a degree.
 const degree_places = 24
@@ -89,4 +93,32 @@ fn series(first: Fixed, power: Int, step: Fixed) -> Fixed {
   }
 
   sum
+}
+
+// A distance on the grid, in radians at the equator.
+fn in_radians(distance: Int, zoom: Zoom) -> F64 {
+  2.0 * pi * F64(distance) / F64(grid.tiles_across(zoom) * grid.tile_width)
+}
+
+// A point's latitude and longitude, in degrees.
+pub fn degrees_of(point: Point, zoom: Zoom) -> (F64, F64) {
+  latitude = (pi - in_radians(point.y, zoom)).sinh().atan()
+  (latitude.to_degrees(), (in_radians(point.x, zoom) - pi).to_degrees())
+}
+
+// The distance on the ground from a leg's start to a fraction of the way along it on the grid.
+pub fn metres_along(leg: Leg, fraction: F64, zoom: Zoom) -> F64 {
+  east = in_radians(leg.to.x - leg.from.x, zoom) * fraction
+  north = in_radians(leg.from.y - leg.to.y, zoom) * fraction
+  middle = pi - in_radians(leg.from.y, zoom) + north / 2.0
+
+  // The ground is smaller than the grid by the change in latitude over the change in northing. The
+  // two latitudes aren't subtracted, as that loses every digit on a leg that runs nearly east.
+  scale = if north == 0.0 {
+    1.0 / middle.cosh()
+  } else {
+    2.0 * ((north / 2.0).sinh() / middle.cosh()).atan() / north
+  }
+
+  radius_metres * scale * east.hypot(north)
 }

@@ -1,5 +1,3 @@
-import math { pi }
-
 fn location(latitude: Str, longitude: Str) -> Location {
   Location {
     latitude: parse_latitude(latitude) else panic("the test's latitude is in range"),
@@ -61,4 +59,49 @@ test "any location is where the formulas put it, as far as an F64 can tell" (
 
 test "the south is the north's mirror image, to the last billionth" (latitude: Latitude) {
   expect y_of(latitude, 30) + y_of(-latitude, 30) == grid.max_coordinate
+}
+
+test "a point gives back the degrees that it came from" (place: Location) {
+  (latitude, longitude) = degrees_of(place.point(18), 18)
+  expect (latitude - roughly(place.latitude)).abs() < 1e-11
+  expect (longitude - roughly(place.longitude)).abs() < 1e-11
+}
+
+fn leg_between(from: Location, to: Location, zoom: Zoom) -> Leg {
+  Leg { from: from.point(zoom), to: to.point(zoom) }
+}
+
+test "a degree is 111,319.49 m along a meridian, and half of that along the 60th parallel" {
+  (from, to, metres) = each(
+    (location("0", "10"), location("0", "11"), 111_319.490_8),
+    (location("-84", "10"), location("-85", "10"), 111_319.490_8),
+    (location("60", "11"), location("60", "10"), 55_659.745_4),
+    (location("60", "11"), location("60.000000000000001", "10"), 55_659.745_4),
+    (location("60", "11"), location("60", "11"), 0.0),
+  )
+
+  expect (metres_along(leg_between(from, to, 30), 1.0, 30) - metres).abs() < 0.001
+}
+
+// The shortest way over the ground between two points, by the haversine formula.
+fn metres_between(a: Point, b: Point, zoom: Zoom) -> F64 {
+  ((a_lat, a_lon), (b_lat, b_lon)) = (degrees_of(a, zoom), degrees_of(b, zoom))
+  across = ((a_lon - b_lon).to_radians() / 2.0).sin().powi(2)
+  along = ((a_lat - b_lat).to_radians() / 2.0).sin().powi(2)
+  2.0 * 6_378_137.0
+    * (along + a_lat.to_radians().cos() * b_lat.to_radians().cos() * across).sqrt().asin()
+}
+
+type Thousandths = Int where 0 <= it <= 1000
+
+test "the distance along a leg is the sum of many short hops" (
+  from: Location,
+  to: Location,
+  hops: Thousandths,
+) {
+  leg = leg_between(from, to, 20)
+  stops = List.filled_by(hops + 1, hop => leg.point_at(leg.length() * hop / 1000, leg.length()))
+  var sum = 0.0
+  for hop in 0..hops { sum += metres_between(stops[hop], stops[hop + 1], 20) }
+  expect (metres_along(leg, F64(hops) / 1000.0, 20) - sum).abs() <= 1e-4 + sum * 1e-5
 }
