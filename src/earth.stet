@@ -106,8 +106,31 @@ pub fn degrees_of(point: Point, zoom: Zoom) -> (F64, F64) {
   (latitude.to_degrees(), (in_radians(point.x, zoom) - pi).to_degrees())
 }
 
+// Turns distances along a route on the grid into metres on the ground.
+pub type Odometer { legs: [Leg], zoom: Zoom, starts: List<Reading> }
+
+// How far along the route a leg starts.
+data Reading { distance: Int, metres: F64 }
+
+pub fn Odometer.along(legs: [Leg], zoom: Zoom) -> Odometer {
+  var starts = List<Reading>(), distance = 0, metres = 0.0
+  for leg in legs {
+    starts.push(Reading { distance, metres })
+    distance += leg.length()
+    metres += metres_along(leg, 1.0, zoom)
+  }
+
+  Odometer { legs, zoom, starts }
+}
+
+pub fn Odometer.metres_at(self, distance: Int) -> F64 {
+  at = @starts.partition_point(start => start.distance <= distance) - 1
+  fraction = F64(distance - @starts[at].distance) / F64(@legs[at].length())
+  @starts[at].metres + metres_along(@legs[at], fraction, @zoom)
+}
+
 // The distance on the ground from a leg's start to a fraction of the way along it on the grid.
-pub fn metres_along(leg: Leg, fraction: F64, zoom: Zoom) -> F64 {
+fn metres_along(leg: Leg, fraction: F64, zoom: Zoom) -> F64 {
   east = in_radians(leg.to.x - leg.from.x, zoom) * fraction
   north = in_radians(leg.from.y - leg.to.y, zoom) * fraction
   middle = pi - in_radians(leg.from.y, zoom) + north / 2.0

@@ -2,9 +2,15 @@
 import unicode
 import xml
 import ./earth { Location, degree }
+import ./grid { Zoom }
+import ./route { Part }
 
 // A `trkseg` or an `rte` that has points, with the name of its `trk` or `rte`.
-pub data Segment { name: Text, points: List<Location> }
+pub data Segment { name: Text, points: List<Location> } where points.size > 0
+
+pub fn Segment.on_grid(self, zoom: Zoom) -> Part {
+  Part { name: @name, legs: route.legs_through(@points.map(location => location.point(zoom))) }
+}
 
 pub table Flaw  | text: Str {
   no_latitude   | "lat is missing"

@@ -6,10 +6,11 @@ import io
 import system
 import ./corridor
 import ./folder { Folder }
+import ./gpx
 import ./grid { Coordinate, Tile, Zoom }
 import ./picture
 import ./report
-import ./route { Leg }
+import ./route { Part }
 import ./stretches
 import ./survey { Survey }
 
@@ -17,8 +18,8 @@ import ./survey { Survey }
 // tiles to fetch. Exits with 0 if all of it is sharp, 1 if not, and 2 if it couldn't be checked.
 data Options {
   map: cli.File,                // the folder that holds ZOOM/COLUMN/ROW.png
-  route: cli.FileOrDash,        // a column and a row on each line, such as 12.5 7.25
-  zoom: Zoom,                   // the zoom to check, at which the route's coordinates are given
+  route: cli.FileOrDash,        // a GPX file, or a column and a row on each line, as in 12.5 7.25
+  zoom: Zoom,                   // the zoom to check, at which any columns and rows are given
   margin: Text = "0.5",         // how far to check on each side of the route, up to 100 tiles
   max_overzoom: Zoom = 4,       // how many zooms coarser a tile may be, and count as cover
   error_tiles: List<cli.File>,  // a copy of the server's error tile
@@ -59,10 +60,20 @@ fn read_margin(text: Str) -> Coordinate {
   fail BadInput { message: "--margin is in tiles, and can be {max_margin_tiles} at most" }
 }
 
-fn read_route(file: cli.FileOrDash, zoom: Zoom) -> List<Leg> {
+// A route in grid coordinates has one part.
+data Route { parts: List<Part>, is_gpx: Bool }
+
+fn read_route(file: cli.FileOrDash, zoom: Zoom) -> Route {
+  contents = io.reader_or_stdin(file.path()).read_all()
+  if gpx.is_markup(contents) {
+    segments = gpx.parse(contents) catch e { fail BadInput { message: "{file.text()}: {e}" } }
+    return Route { parts: segments.map(segment => segment.on_grid(zoom)), is_gpx: true }
+  }
+
   // Only a comment can hold other characters than ASCII, so its encoding doesn't matter.
-  text = io.reader_or_stdin(file.path()).read_all().utf8_lossy()
-  route.parse(text, zoom) catch e { fail BadInput { message: "{file.text()}: {e}" } }
+  text = contents.utf8_lossy()
+  legs = route.parse(text, zoom) catch e { fail BadInput { message: "{file.text()}: {e}" } }
+  Route { parts: [Part { name: "", legs }], is_gpx: false }
 }
 
 fn read_error_tile(file: cli.File) -> List<u8> {
@@ -89,20 +100,22 @@ fn warn_of_unreadable(survey: Survey, folder: Folder) {
   }
 }
 
-spec fn is_needed(tile: Tile, legs: [Leg], margin: Coordinate, zoom: Zoom) -> Bool {
-  any leg in legs { corridor.is_touched(tile, leg, margin, zoom) }
+spec fn is_needed(tile: Tile, parts: [Part], margin: Coordinate, zoom: Zoom) -> Bool {
+  any part in parts {
+    any leg in part.legs { corridor.is_touched(tile, leg, margin, zoom) }
+  }
 }
 
 // Whether each tile that the margin touches was looked up, and those not usable are `absent`.
 spec fn are_gaps(
   absent: [Tile],
-  legs: [Leg],
+  parts: [Part],
   margin: Coordinate,
   zoom: Zoom,
   survey: Survey,
 ) -> Bool {
   every tile: Tile {
-    if is_needed(tile, legs, margin, zoom) {
+    if is_needed(tile, parts, margin, zoom) {
       survey.findings.get(tile) is some(finding) and absent.has(tile) == (finding != :usable)
     } else {
       not absent.has(tile)
@@ -114,14 +127,14 @@ spec fn are_gaps(
 fn check(options: Options) -> Bool {
   // The answer is about the route, margin and zoom that were asked for.
   claim if succeeds {
-    any read_route(file, zoom) returned legs {
+    any read_route(file, zoom) returned trail {
       any read_margin(text) returned margin {
         any Survey.absent_among(survey, _) returned absent {
           file == options.route
             and zoom == options.zoom
             and text == options.margin
             and survey.coarsest == max(zoom - options.max_overzoom, 0)
-            and are_gaps(absent, legs, margin, zoom, survey)
+            and are_gaps(absent, trail.parts, margin, zoom, survey)
             and result == absent.is_empty()
         }
       }
@@ -134,11 +147,11 @@ fn check(options: Options) -> Bool {
   }
 
   margin = read_margin(options.margin)
-  legs = read_route(options.route, options.zoom)
+  trail = read_route(options.route, options.zoom)
   error_tiles = options.error_tiles.map(file => read_error_tile(file))
   folder = Folder.open(options.map.path(), options.suffix, error_tiles)
 
-  touched = corridor.route_tiles(legs, margin, options.zoom)
+  touched = corridor.route_tiles(trail.parts.flat_map(part => part.legs), margin, options.zoom)
   coarsest = max(options.zoom - options.max_overzoom, 0)
   survey = Survey.gather(touched, coarsest, tiles => folder.examine_all(tiles))
   absent = survey.absent_among(touched)
@@ -147,7 +160,8 @@ fn check(options: Options) -> Bool {
   output = if options.fetch_list {
     report.fetch_list(absent, folder)
   } else {
-    walk = stretches.trace_route(legs, margin, options.zoom, survey)
+    walks = stretches.trace_parts(trail.parts, margin, options.zoom, survey)
+    walk = walks.flat_map(each_walk => each_walk)
     prove (every stretch in walk { stretch.quality == :sharp }) == absent.is_empty() by {
       if absent.is_empty() {
         prove every tile in touched { survey.looks(tile) == :sharp }
@@ -158,8 +172,12 @@ fn check(options: Options) -> Bool {
     }
 
     sections = [
-      report.summary(walk, options.zoom, margin, survey.coarsest, folder),
-      report.stretch_table(walk),
+      report.summary(walk, options.zoom, margin, trail.is_gpx, survey.coarsest, folder),
+      if trail.is_gpx {
+        report.part_tables(trail.parts, walks, options.zoom)
+      } else {
+        report.stretch_table(walk)
+      },
       report.absent_tiles(absent, touched.size, survey, folder),
     ]
     prove sections.join("\n").starts_with(sections[0])

@@ -489,3 +489,114 @@ test "the report counts and lists every stretch" (seed: u64) with scenarios {
     expect blurry + blank == 0 or lines[0] == "Weak stretches: {blurry} blurry, {blank} blank."
   })
 }
+
+const ridge: [u8] = embed "samples/ridge.gpx"
+
+fn with_tiles(tiles: Str, scene: fn()) {
+  scenarios.run(main, autostart: false, files: [("map/README", "")], () => {
+    for tile in tiles.words() { write_file("map/{tile}.pbf", "hills\n") }
+    write_file("ridge.gpx", ridge)
+    scene()
+  })
+}
+
+const ridge_tiles = """
+  16/10602/23090 16/10604/23090 16/10604/23089 16/10604/23088
+  15/5301/11545 15/5300/11544 15/5300/11545 15/5301/11544 15/5302/11545
+  """
+
+// A GPX file of one track. Each segment is written as in "46.85,-121.76 46.9,-121.7".
+fn gpx_of(segments: [Str]) -> Text {
+  var text = "<gpx version='1.0' creator='hand'><trk>\n"
+  for segment in segments {
+    points = segment.words().map(point => "<trkpt lat='{point.replace(",", "' lon='")}'/>")
+    text.add("<trkseg>{points.join("")}</trkseg>\n")
+  }
+
+  text + "</trk></gpx>\n"
+}
+
+test "a GPX file is reported in kilometres and degrees" with scenarios {
+  expected = """
+    The whole route is sharp.
+    Checked at zoom 15 with a margin of 0.5 tiles. Distances are in km.
+    Tiles coarser than zoom 11 don't count as cover.
+    No --error-tile was given, so copies of one would pass as usable.
+
+    Part 1: Ridge Trail
+    Stretch   From     To  Starts at            Ends at
+    sharp    0.000  1.508  46.85000,-121.76000  46.85610,-121.74550
+
+    In all: 1.508 km, 0.000 blurry, 0.000 blank.
+
+    Tiles to fetch: 0 of 6 checked
+
+    """
+  with_tiles("{ridge_tiles} 15/5302/11544", () => {
+    expect run_command("map ridge.gpx -z 15 --suffix .pbf") == CommandResult { stdout: expected }
+  })
+}
+
+test "a long leg is measured on the ground as it lies on the grid" with scenarios {
+  expected = """
+    Weak stretches: 0 blurry, 1 blank.
+    Checked at zoom 7 with a margin of 0 tiles. Distances are in km.
+    Tiles coarser than zoom 3 don't count as cover.
+    No --error-tile was given, so copies of one would pass as usable.
+
+    Part 1
+    Stretch     From       To  Starts at          Ends at
+    sharp      0.000  212.197  60.00000,10.00000  61.60640,12.10420
+    blank    212.197  385.089  61.60640,12.10420  62.91523,13.90089
+    sharp    385.089  396.286  62.91523,13.90089  63.00000,14.02000
+
+    In all: 396.286 km, 0.000 blurry, 172.891 blank.
+
+    Tiles to fetch: 1 of 5 checked
+      7/68/35.pbf  missing  blank
+
+    """
+  with_tiles("7/67/37 7/67/36 7/68/36 7/68/34", () => {
+    expect run_command("map - -z 7 -m 0 --suffix .pbf", input: gpx_of(["60,10 63,14.02"]))
+      == CommandResult { exit_code: 1, stdout: expected }
+  })
+}
+
+test "the weak stretches of all parts are counted, and summed before rounding" with scenarios {
+  // Each part is 0.4 m long, and the first ends where the second starts.
+  input = gpx_of(["1,0.1 1.0000036,0.1", "1.0000036,0.1 1.0000072,0.1", "1,100 1.0000036,100"])
+  with_tiles("", () => {
+    lines = run_command("map - -z 10 -m 0", input: input).stdout.lines()
+    expect lines[0] == "Weak stretches: 0 blurry, 3 blank."
+    expect lines.count(line => line.starts_with("blank    0.000  0.000  ")) == 3
+    expect lines.has("In all: 0.001 km, 0.000 blurry, 0.001 blank.")
+    expect lines.has("Tiles to fetch: 2 of 2 checked")
+  })
+}
+
+test "a position has no minus before zero, and a name can't control the terminal" with scenarios {
+  input = "<gpx><rte><name>A&#x9b;2J</name><rtept lat='-0.000001' lon='-0.000004'/></rte></gpx>"
+  with_tiles("", () => {
+    lines = run_command("map - -z 10", input: input).stdout.lines()
+    expect lines.has("Part 1: A\u{fffd}2J")
+    expect lines.has("blank    0.000  0.000  0.00000,0.00000  0.00000,0.00000")
+  })
+}
+
+test "a GPX file that can't be checked whole ends with 2, and is named" with scenarios {
+  (contents, message) = each(
+    (
+      gpx_of(["1,1"]).replace("</gpx>", ""),
+      "not well-formed: the document ends too soon, on line 4, column 1",
+    ),
+    (" <kml/>", "not GPX: the root isn't the gpx element of GPX 1.0 or 1.1"),
+    (gpx_of([""]), "no trkseg or rte has any points"),
+    (gpx_of(["1,1 86,1"]), "part 1, point 2: lat has to be a number from -85.05 to 85.05"),
+  )
+
+  with_tiles("", () => {
+    write_file("bad.gpx", contents)
+    expect run_command("map bad.gpx -z 3")
+      == CommandResult { exit_code: 2, stderr: "trailtiles: bad.gpx: {message}\n" }
+  })
+}

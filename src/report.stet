@@ -1,7 +1,9 @@
 // Words the result of a check.
 import unicode
+import ./earth
 import ./folder { Folder }
 import ./grid { Coordinate, Point, Tile, Zoom }
+import ./route { Part }
 import ./stretches { Stretch }
 import ./survey { Survey }
 
@@ -17,6 +19,7 @@ pub fn summary(
   stretches: [Stretch],
   zoom: Zoom,
   margin: Coordinate,
+  is_gpx: Bool,
   coarsest: Zoom,
   folder: Folder,
 ) -> Text {
@@ -32,7 +35,10 @@ pub fn summary(
   }
 
   width = grid.TileWidths.units(margin).text().without_trailing_zeros()
-  text.add("Checked at zoom {zoom} with a margin of {width}. Distances are in tiles.\n")
+  (margin_unit, unit) = if is_gpx { (" tiles", "km") } else { ("", "tiles") }
+  text.add(
+    "Checked at zoom {zoom} with a margin of {width}{margin_unit}. Distances are in {unit}.\n"
+  )
   if coarsest > 0 {
     text.add("Tiles coarser than zoom {coarsest} don't count as cover.\n")
   }
@@ -46,26 +52,68 @@ pub fn summary(
 
 // A table of the whole route, in the order that it's walked.
 pub fn stretch_table(stretches: [Stretch]) -> Text {
+  table_of(stretches, distance => in_tiles(distance), point => position(point))
+}
+
+fn table_of(stretches: [Stretch], distance: fn(Int) -> Text, place: fn(Point) -> Text) -> Text {
   var rows: List<List<Text>> = [["Stretch", "From", "To", "Starts at", "Ends at"]]
   for stretch in stretches {
     rows.push([
       stretch.quality.name,
-      in_tiles(stretch.from.distance),
-      in_tiles(stretch.to.distance),
-      position(stretch.from.point),
-      position(stretch.to.point),
+      distance(stretch.from.distance),
+      distance(stretch.to.distance),
+      place(stretch.from.point),
+      place(stretch.to.point),
     ])
   }
 
   unicode.format_table(rows, [:left, :right, :right])
 }
 
+// A table for each part of a GPX file, given each one's stretches, and then their totals.
+pub fn part_tables(parts: [Part], walks: [List<Stretch>], zoom: Zoom) -> Text {
+  var text = "", total = 0.0, blurry = 0.0, blank = 0.0
+  for index, part in parts {
+    odometer = earth.Odometer.along(part.legs, zoom)
+    text.add(part_heading(index + 1, part.name))
+    text.add(
+      table_of(walks[index], at => in_km(odometer.metres_at(at)), point => in_degrees(point, zoom))
+    )
+    text.add("\n")
+
+    for stretch in walks[index] {
+      metres = odometer.metres_at(stretch.to.distance) - odometer.metres_at(stretch.from.distance)
+      total += metres
+      if stretch.quality == :blurry { blurry += metres }
+      if stretch.quality == :blank { blank += metres }
+    }
+  }
+
+  text + "In all: {in_km(total)} km, {in_km(blurry)} blurry, {in_km(blank)} blank.\n"
+}
+
+// As a table's cell, someone else's name can't control the terminal.
+fn part_heading(number: Int, name: Str) -> Text {
+  heading = if name.is_empty() { "Part {number}" } else { "Part {number}: {name}" }
+  unicode.format_table([[heading]], [])
+}
+
+fn in_km(metres: F64) -> Text { rounded(metres / 1000.0, 3) }
+
+fn in_degrees(point: Point, zoom: Zoom) -> Text {
+  (latitude, longitude) = earth.degrees_of(point, zoom)
+  "{rounded(latitude, 5)},{rounded(longitude, 5)}"
+}
+
+// `to_fixed` alone would print -0.000 for a tiny negative number.
+fn rounded(number: F64, places: Int) -> Text { number.round_to(places).to_fixed(places) }
+
 type Thousandths = Decimal(3)
 
 fn in_tiles(distance: Int) -> Text {
-  rounded = Thousandths.from_decimal(grid.TileWidths.units(distance), :half_up)
+  widths = Thousandths.from_decimal(grid.TileWidths.units(distance), :half_up)
     else panic("a number with fewer places fits")
-  rounded.text()
+  widths.text()
 }
 
 fn position(point: Point) -> Text { "{in_tiles(point.x)},{in_tiles(point.y)}" }

@@ -19,6 +19,18 @@ pub spec fn is_route(legs: [Leg]) -> Bool {
   legs.size > 0 and every i in 1..legs.size { legs[i].from == legs[i - 1].to }
 }
 
+// Nothing joins one part of a route to the next. The name may be empty.
+pub data Part { name: Text, legs: List<Leg> }
+
+// A route of one point has one leg, of no length.
+pub fn legs_through(points: [Point]) -> List<Leg> {
+  require points.size > 0
+  claim is_route(result)
+
+  if points is [only] { return [Leg { from: only, to: only }] }
+  List.filled_by(points.size - 1, at => Leg { from: points[at], to: points[at + 1] })
+}
+
 pub type Error = no_points | not_a_point(line: Int) | off_grid(line: Int, zoom: Zoom)
 
 pub Error is Shown {
@@ -32,8 +44,7 @@ pub Error is Shown {
   }
 }
 
-// Reads one point from each line, and returns the legs between them. A route of one point has one
-// leg, of no length.
+// Reads one point from each line, and returns the legs between them.
 pub fn parse(text: Str, zoom: Zoom) -> List<Leg> {
   claim if succeeds { is_route(result) }
 
@@ -48,11 +59,8 @@ pub fn parse(text: Str, zoom: Zoom) -> List<Leg> {
     points.push(point)
   }
 
-  match points {
-    [] => fail Error.no_points
-    [only] => [Leg { from: only, to: only }]
-    else => List.filled_by(points.size - 1, at => Leg { from: points[at], to: points[at + 1] })
-  }
+  if points.is_empty() { fail Error.no_points }
+  legs_through(points)
 }
 
 // `lines` doesn't split at a bare CR, and a comment would then hide the points after it.

@@ -3,7 +3,7 @@ part proofs/stretches
 
 import ./corridor { is_on_grid, is_touched, is_touched_during }
 import ./grid { Coordinate, Point, Tile, Zoom }
-import ./route { Distance, Leg, Length, is_point_at, is_route, length_of }
+import ./route { Distance, Leg, Length, Part, is_point_at, is_route, length_of }
 import ./survey { Quality, Survey, is_as_bad }
 
 // A point on a route, and how far along the route it is.
@@ -93,6 +93,16 @@ pub spec fn has_cause(quality: Quality, leg: Leg, margin: Int, zoom: Zoom, surve
   any tile: Tile {
     is_touched(tile, leg, margin, zoom) and survey.looks(tile) == quality
   }
+}
+
+// Returns each part's stretches.
+pub fn trace_parts(
+  parts: [Part],
+  margin: Coordinate,
+  zoom: Zoom,
+  survey: Survey,
+) -> List<List<Stretch>> {
+  parts.map(part => trace_route(part.legs, margin, zoom, survey))
 }
 
 // Returns the stretches in the order that they're walked.
