@@ -73,7 +73,7 @@ fn y_of(latitude: Latitude, zoom: Zoom) -> Coordinate {
 // Returns asinh(tan angle). An F64 gives half of the digits, and a step of Newton's method the
 // rest. That solves sinh(x) × cos(angle) = sin(angle), whose slope at the answer is 1.
 fn northing_of(angle: Fixed) -> Fixed {
-  rough = F64(Int(angle >> 30)).ldexp(-60).tan().asinh()
+  rough = to_float(angle).tan().asinh()
   guess = i128(rough.ldexp(60).to_int() else panic("a northing is less than pi")) << 30
   minus_square = -fixed_product(angle, angle)
   sin = series(angle, 1, minus_square)
@@ -81,6 +81,8 @@ fn northing_of(angle: Fixed) -> Fixed {
   sinh = series(guess, 1, fixed_product(guess, guess))
   guess + sin - fixed_product(sinh, cos)
 }
+
+fn to_float(angle: Fixed) -> F64 { F64(Int(angle >> 30)).ldexp(-60) }
 
 // Sums a Taylor series that has every other power of x, from the term `first`, which is x^power.
 // `step` is x squared, and is negated if the terms' signs alternate.
@@ -104,6 +106,13 @@ fn in_radians(distance: Int, zoom: Zoom) -> F64 {
 pub fn degrees_of(point: Point, zoom: Zoom) -> (F64, F64) {
   latitude = (pi - in_radians(point.y, zoom)).sinh().atan()
   (latitude.to_degrees(), (in_radians(point.x, zoom) - pi).to_degrees())
+}
+
+// The width in metres of the narrowest tile within some metres of a latitude, or none if a pole is.
+pub fn narrowest_tile(latitude: Latitude, metres: F64, zoom: Zoom) -> F64? {
+  poleward = to_float(fixed_product(latitude.abs(), radians_per_unit)) + metres / radius_metres
+  if poleward >= pi / 2.0 { return none }
+  radius_metres * poleward.cos() * in_radians(grid.tile_width, zoom)
 }
 
 // Turns distances along a route on the grid into metres on the ground.

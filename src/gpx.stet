@@ -1,7 +1,7 @@
 // Reads the tracks and routes of a GPX file.
 import unicode
 import xml
-import ./earth { Location, degree }
+import ./earth { Latitude, Location, degree }
 import ./grid { Zoom }
 import ./route { Part }
 
@@ -10,6 +10,25 @@ pub data Segment { name: Text, points: List<Location> } where points.size > 0
 
 pub fn Segment.on_grid(self, zoom: Zoom) -> Part {
   Part { name: @name, legs: route.legs_through(@points.map(location => location.point(zoom))) }
+}
+
+// How far the parts get from the equator, to the north or the south. A leg stays between the
+// latitudes of its ends.
+pub fn farthest_latitude(segments: [Segment]) -> Latitude {
+  claim every segment in segments {
+    every point in segment.points { point.latitude.abs() <= result }
+  }
+
+  claim result == 0 or any segment in segments {
+    any point in segment.points { point.latitude.abs() == result }
+  }
+
+  var farthest: Latitude = 0
+  for segment in segments {
+    for point in segment.points { farthest = max(farthest, point.latitude.abs()) }
+  }
+
+  farthest
 }
 
 pub table Flaw  | text: Str {

@@ -5,9 +5,11 @@ import cli
 import io
 import system
 import ./corridor
+import ./earth { Latitude }
 import ./folder { Folder }
 import ./gpx
 import ./grid { Coordinate, Tile, Zoom }
+import ./margin { Margin }
 import ./picture
 import ./report
 import ./route { Part }
@@ -17,29 +19,26 @@ import ./survey { Survey }
 // Tells which stretches of a route will be sharp, blurry or blank on an offline map, and which
 // tiles to fetch. Exits with 0 if all of it is sharp, 1 if not, and 2 if it couldn't be checked.
 data Options {
-  map: cli.File,                // the folder that holds ZOOM/COLUMN/ROW.png
-  route: cli.FileOrDash,        // a GPX file, or a column and a row on each line, as in 12.5 7.25
-  zoom: Zoom,                   // the zoom to check, at which any columns and rows are given
-  margin: Text = "0.5",         // how far to check on each side of the route, up to 100 tiles
-  max_overzoom: Zoom = 4,       // how many zooms coarser a tile may be, and count as cover
+  map: cli.File,  // the folder that holds ZOOM/COLUMN/ROW.png
+  route: cli.FileOrDash,  // a GPX file, or a column and a row on each line, as in 12.5 7.25
+  zoom: Zoom,  // the zoom to check, at which any columns and rows are given
+  margin: Text = "0.5",  // how far to check on each side: up to 100 tiles, or metres as in 200m
+  max_overzoom: Zoom = 4,  // how many zooms coarser a tile may be, and count as cover
   error_tiles: List<cli.File>,  // a copy of the server's error tile
-  suffix: Suffix = ".png",      // what follows the row in a tile's file name
-  fetch_list: Bool,             // print only the paths of the tiles to fetch
+  suffix: Suffix = ".png",  // what follows the row in a tile's file name
+  fetch_list: Bool,  // print only the paths of the tiles to fetch
 }
 
 Options is cli.Cli {
   map as "MAP",
   route as "ROUTE",
   zoom as "-z --zoom ZOOM",
-  margin as "-m --margin TILES",
+  margin as "-m --margin WIDTH",
   max_overzoom as "--max-overzoom ZOOMS",
   error_tiles as "-e --error-tile FILE"
 }
 
 type Suffix = Text where not it.has('/'), "can't contain a slash"
-
-// The work grows with the square of the margin, so one in metres would run away.
-const max_margin_tiles = 100
 
 // No search for tiles starts with a margin of over 100 tiles, wherever that margin came from.
 claim before corridor.section_at(_, _, margin, _) { margin <= 100 * grid.tile_width }
@@ -47,33 +46,23 @@ claim before corridor.section_at(_, _, margin, _) { margin <= 100 * grid.tile_wi
 // Input that can't be checked, with the message for the user.
 type BadInput { message: Text }
 
-fn read_margin(text: Str) -> Coordinate {
-  if not grid.is_number(text) {
-    fail BadInput { message: "--margin has to be a number of tiles, such as 0.5" }
-  }
+// A route in grid coordinates has one part, and no latitude.
+data Route { parts: List<Part>, farthest_latitude: Latitude? }
 
-  // A number that isn't a Coordinate is wider than any grid.
-  if grid.parse_coordinate(text) is some(margin) and margin <= max_margin_tiles * grid.tile_width {
-    return margin
-  }
-
-  fail BadInput { message: "--margin is in tiles, and can be {max_margin_tiles} at most" }
-}
-
-// A route in grid coordinates has one part.
-data Route { parts: List<Part>, is_gpx: Bool }
+fn Route.is_gpx(self) -> Bool { @farthest_latitude is not none }
 
 fn read_route(file: cli.FileOrDash, zoom: Zoom) -> Route {
   contents = io.reader_or_stdin(file.path()).read_all()
   if gpx.is_markup(contents) {
     segments = gpx.parse(contents) catch e { fail BadInput { message: "{file.text()}: {e}" } }
-    return Route { parts: segments.map(segment => segment.on_grid(zoom)), is_gpx: true }
+    parts = segments.map(segment => segment.on_grid(zoom))
+    return Route { parts, farthest_latitude: gpx.farthest_latitude(segments) }
   }
 
   // Only a comment can hold other characters than ASCII, so its encoding doesn't matter.
   text = contents.utf8_lossy()
   legs = route.parse(text, zoom) catch e { fail BadInput { message: "{file.text()}: {e}" } }
-  Route { parts: [Part { name: "", legs }], is_gpx: false }
+  Route { parts: [Part { name: "", legs }], farthest_latitude: none }
 }
 
 fn read_error_tile(file: cli.File) -> List<u8> {
@@ -128,13 +117,19 @@ fn check(options: Options) -> Bool {
   // The answer is about the route, margin and zoom that were asked for.
   claim if succeeds {
     any read_route(file, zoom) returned trail {
-      any read_margin(text) returned margin {
+      any Margin.parse(text) returned asked {
         any Survey.absent_among(survey, _) returned absent {
           file == options.route
             and zoom == options.zoom
             and text == options.margin
             and survey.coarsest == max(zoom - options.max_overzoom, 0)
-            and are_gaps(absent, trail.parts, margin, zoom, survey)
+            and are_gaps(
+              absent,
+              trail.parts,
+              asked.width(trail.farthest_latitude, zoom),
+              zoom,
+              survey,
+            )
             and result == absent.is_empty()
         }
       }
@@ -146,12 +141,13 @@ fn check(options: Options) -> Bool {
     io.printed() is some(output) and output.starts_with(report.all_sharp) == result
   }
 
-  margin = read_margin(options.margin)
+  asked = Margin.parse(options.margin)
   trail = read_route(options.route, options.zoom)
+  width = asked.width(trail.farthest_latitude, options.zoom)
   error_tiles = options.error_tiles.map(file => read_error_tile(file))
   folder = Folder.open(options.map.path(), options.suffix, error_tiles)
 
-  touched = corridor.route_tiles(trail.parts.flat_map(part => part.legs), margin, options.zoom)
+  touched = corridor.route_tiles(trail.parts.flat_map(part => part.legs), width, options.zoom)
   coarsest = max(options.zoom - options.max_overzoom, 0)
   survey = Survey.gather(touched, coarsest, tiles => folder.examine_all(tiles))
   absent = survey.absent_among(touched)
@@ -160,7 +156,7 @@ fn check(options: Options) -> Bool {
   output = if options.fetch_list {
     report.fetch_list(absent, folder)
   } else {
-    walks = stretches.trace_parts(trail.parts, margin, options.zoom, survey)
+    walks = stretches.trace_parts(trail.parts, width, options.zoom, survey)
     walk = walks.flat_map(each_walk => each_walk)
     prove (every stretch in walk { stretch.quality == :sharp }) == absent.is_empty() by {
       if absent.is_empty() {
@@ -172,8 +168,8 @@ fn check(options: Options) -> Bool {
     }
 
     sections = [
-      report.summary(walk, options.zoom, margin, trail.is_gpx, survey.coarsest, folder),
-      if trail.is_gpx {
+      report.summary(walk, options.zoom, asked, trail.is_gpx(), survey.coarsest, folder),
+      if trail.is_gpx() {
         report.part_tables(trail.parts, walks, options.zoom)
       } else {
         report.stretch_table(walk)
@@ -203,6 +199,7 @@ fn main() -> u8 {
   is_sharp = check(options) catch e {
     message = match e {
       BadInput(bad) => bad.message
+      margin.Error(error) => "{error}"
       io.Error(error) => error.unquoted()
     }
 

@@ -293,7 +293,11 @@ test "input that can't be checked ends with 2, and no report" with scenarios {
     ("map route -z 2", "route: line 2: off the grid, which runs from 0 to 4 at zoom 2"),
     ("map error.png -z 3", "error.png: line 1: expected a column and a row, such as 12.5 7.25"),
     ("map - -z 3", "-: the route has no points"),
-    ("map route -z 3 -m -1", "--margin has to be a number of tiles, such as 0.5"),
+    (
+      "map route -z 3 -m -1",
+      "--margin has to be a number of tiles, such as 0.5, or of metres, such as 200m",
+    ),
+    ("map route -z 3 -m 200m", "--margin can be in metres only for a GPX route"),
   )
 
   with_map(() => {
@@ -304,7 +308,7 @@ test "input that can't be checked ends with 2, and no report" with scenarios {
 
 const too_wide = "trailtiles: --margin is in tiles, and can be 100 at most\n"
 
-test "a margin that was given in metres is refused" with scenarios {
+test "a margin that was meant as metres, and lacks its m, is refused" with scenarios {
   with_map(() => {
     expect run_command("map route -z 3 -m 1000") == CommandResult { exit_code: 2, stderr: too_wide }
   })
@@ -598,5 +602,115 @@ test "a GPX file that can't be checked whole ends with 2, and is named" with sce
     write_file("bad.gpx", contents)
     expect run_command("map bad.gpx -z 3")
       == CommandResult { exit_code: 2, stderr: "trailtiles: bad.gpx: {message}\n" }
+  })
+}
+
+test "a margin may be in metres" with scenarios {
+  expected = """
+    Weak stretches: 1 blurry, 1 blank.
+    Checked at zoom 16 with a margin of 50 m. Distances are in km.
+    Tiles coarser than zoom 12 don't count as cover.
+    No --error-tile was given, so copies of one would pass as usable.
+
+    Part 1: Ridge Trail
+    Stretch   From     To  Starts at            Ends at
+    sharp    0.000  0.264  46.85000,-121.76000  46.85058,-121.75664
+    blurry   0.264  0.798  46.85058,-121.75664  46.85172,-121.74983
+    sharp    0.798  1.415  46.85172,-121.74983  46.85528,-121.74565
+    blank    1.415  1.508  46.85528,-121.74565  46.85610,-121.74550
+
+    In all: 1.508 km, 0.533 blurry, 0.093 blank.
+
+    Tiles to fetch: 2 of 6 checked
+      16/10603/23090.pbf  missing  blurry, from zoom 15
+      16/10605/23089.pbf  missing  blank
+
+    """
+  with_tiles(ridge_tiles, () => {
+    expect run_command("map ridge.gpx -z 16 -m {each("50m", "050.0m", "50.m")} --suffix .pbf")
+      == CommandResult { exit_code: 1, stdout: expected }
+  })
+}
+
+const bay: Str = embed "samples/bay.gpx"
+
+test "each part has its own table, and nothing joins one to the next" with scenarios {
+  expected = """
+    Weak stretches: 2 blurry, 0 blank.
+    Checked at zoom 14 with a margin of 250.5 m. Distances are in km.
+    Tiles coarser than zoom 10 don't count as cover.
+    No --error-tile was given, so copies of one would pass as usable.
+
+    Part 1
+    Stretch   From     To  Starts at            Ends at
+    blurry   0.000  0.000  -41.29500,174.79500  -41.29500,174.79500
+
+    Part 2: Bay & <Bluff> Tāne
+    Stretch   From     To  Starts at            Ends at
+    sharp    0.000  1.630  -41.29000,174.77000  -41.29000,174.78948
+    blurry   1.630  1.673  -41.29000,174.78948  -41.29000,174.79000
+
+    Part 3: Bay & <Bluff> Tāne
+    Stretch   From     To  Starts at            Ends at
+    sharp    0.000  1.670  -41.29000,174.86300  -41.30500,174.86300
+
+    In all: 3.343 km, 0.043 blurry, 0.000 blank.
+
+    Tiles to fetch: 1 of 7 checked
+      14/16147/10258.pbf  empty file  blurry, from zoom 12
+
+    """
+  tiles = "14/16145/10258 14/16146/10258 14/16146/10259 14/16147/10259 14/16150/10258"
+  with_tiles("{tiles} 14/16150/10259 12/4036/2564", () => {
+    write_file("map/14/16147/10258.pbf", "")
+    expect run_command("map - -z 14 -m 250.5m --suffix .pbf", input: "\u{feff}{bay}")
+      == CommandResult { exit_code: 1, stdout: expected }
+  })
+}
+
+test "metres are as many tiles everywhere as they are nearest the pole" with scenarios {
+  expected = """
+    10/317/694.pbf
+    10/318/695.pbf
+    10/318/696.pbf
+    10/318/697.pbf
+    10/318/698.pbf
+    10/318/699.pbf
+
+    """
+  input = gpx_of(["-54,-68.3 -54.9,-68.3"])
+  with_tiles("10/317/695 10/317/696 10/317/697 10/317/698 10/317/699", () => {
+    expect run_command("map - -z 10 -m 6200m --suffix .pbf --fetch-list", input: input)
+      == CommandResult { exit_code: 1, stdout: expected }
+  })
+}
+
+test "a GPX file that was cut short after a point is refused" with scenarios {
+  with_tiles(ridge_tiles, () => {
+    write_file("ridge.gpx", ridge.cut_bytes("   <trkpt lat=\"46.8512\"").0)
+    result = run_command("map ridge.gpx -z 16 -m 50m --suffix .pbf")
+    expect result.exit_code == 2 and result.stdout == ""
+    expect result.stderr.starts_with("trailtiles: ridge.gpx: not well-formed: ")
+  })
+}
+
+test "a part that crosses the date line is refused" with scenarios {
+  input = gpx_of(["-16.8,179.9", "-16.8,-179.99 -16.8,-179.999 -16.8,179.999"])
+  message = "part 2, point 3: it's over 180 degrees of longitude from the point before it"
+  with_tiles("0/0/0", () => {
+    expect run_command("map - -z 12 -m 50m --suffix .pbf", input: input)
+      == CommandResult { exit_code: 2, stderr: "trailtiles: -: {message}\n" }
+  })
+}
+
+test "a margin in metres that's too wide is refused, with the limit" with scenarios {
+  (options, message) = each(
+    ("-z 18 -m 11000m", "comes to over 100 tiles at this zoom, which is the limit"),
+    ("-z 0 -m 5000000m", "reaches a pole, and can come to 100 tiles at most"),
+  )
+
+  with_tiles(ridge_tiles, () => {
+    expect run_command("map ridge.gpx {options} --suffix .pbf")
+      == CommandResult { exit_code: 2, stderr: "trailtiles: --margin {message}\n" }
   })
 }

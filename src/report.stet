@@ -2,7 +2,8 @@
 import unicode
 import ./earth
 import ./folder { Folder }
-import ./grid { Coordinate, Point, Tile, Zoom }
+import ./grid { Point, Tile, Zoom }
+import ./margin { Margin }
 import ./route { Part }
 import ./stretches { Stretch }
 import ./survey { Survey }
@@ -18,7 +19,7 @@ pub const all_sharp = "The whole route is sharp.\n"
 pub fn summary(
   stretches: [Stretch],
   zoom: Zoom,
-  margin: Coordinate,
+  margin: Margin,
   is_gpx: Bool,
   coarsest: Zoom,
   folder: Folder,
@@ -34,11 +35,9 @@ pub fn summary(
     "Weak stretches: {blurry} blurry, {blank} blank.\n"
   }
 
-  width = grid.TileWidths.units(margin).text().without_trailing_zeros()
-  (margin_unit, unit) = if is_gpx { (" tiles", "km") } else { ("", "tiles") }
-  text.add(
-    "Checked at zoom {zoom} with a margin of {width}{margin_unit}. Distances are in {unit}.\n"
-  )
+  width = margin_text(margin, is_gpx)
+  unit = if is_gpx { "km" } else { "tiles" }
+  text.add("Checked at zoom {zoom} with a margin of {width}. Distances are in {unit}.\n")
   if coarsest > 0 {
     text.add("Tiles coarser than zoom {coarsest} don't count as cover.\n")
   }
@@ -48,6 +47,16 @@ pub fn summary(
   }
 
   text
+}
+
+fn margin_text(margin: Margin, is_gpx: Bool) -> Text {
+  match margin {
+    :metres(metres) => "{metres.without_exponent()} m"
+    :tiles(width) => {
+      number = grid.TileWidths.units(width).text().without_trailing_zeros()
+      if is_gpx { "{number} tiles" } else { "{number}" }
+    }
+  }
 }
 
 // A table of the whole route, in the order that it's walked.
