@@ -1,5 +1,6 @@
 // These tests run the real main on a simulated machine.
 import server/scenarios { CommandResult, main_host, run_command, write_file }
+import ./hikes
 import ./trails
 
 const png: [u8] = embed "samples/hills.png"
@@ -713,4 +714,55 @@ test "a margin in metres that's too wide is refused, with the limit" with scenar
     expect run_command("map ridge.gpx {options} --suffix .pbf")
       == CommandResult { exit_code: 2, stderr: "trailtiles: --margin {message}\n" }
   })
+}
+
+test "every tile that's within the margin on the ground is checked" (seed: u64) with scenarios {
+  hike = hikes.from_seed(seed)
+  arguments = "map - -z {hike.zoom} -m {hike.metres}m --max-overzoom 0 --fetch-list"
+  with_tiles("", () => {
+    listed = run_command(arguments, input: hikes.gpx_of(hike.parts)).stdout.lines()
+    for tile in hike.tiles_reached() { expect listed.has(tile) }
+  })
+}
+
+test "parts have the tiles and the tables that they'd have alone" (seed: u64) with scenarios {
+  hike = hikes.from_seed(seed)
+  arguments = "map - -z {hike.zoom} -m 0.3 --max-overzoom 1"
+  with_tiles("", () => {
+    whole = hikes.gpx_of(hike.parts)
+    tiles =
+      run_command("{arguments} --fetch-list", input: whole).stdout.lines().map(line => copy line)
+    for at, tile in tiles {
+      if at % 3 > 0 { write_file("map/{tile}", png) }
+    }
+
+    report = run_command(arguments, input: whole).stdout
+    var needed = Set<Text>()
+    for index, part in hike.parts {
+      alone = hikes.gpx_of([part])
+      for tile in run_command("{arguments} --fetch-list", input: alone).stdout.lines() {
+        needed.add(tile)
+      }
+
+      rows = table_under("Part {index + 1}", report)
+      expect rows == table_under("Part 1", run_command(arguments, input: alone).stdout)
+      expect rows[0][1] == "0.000" and is_at(rows[0][3], part[0])
+      expect is_at(rows[rows.size - 1][4], part[part.size - 1])
+      for at in 1..rows.size { expect rows[at][1] == rows[at - 1][2] }
+    }
+
+    listed = run_command("{arguments} --fetch-list", input: whole).stdout
+    expect listed.lines().map(line => copy line).sorted() == needed.keys().sorted()
+  })
+}
+
+// The cells of each stretch in a part's table.
+fn table_under(heading: Str, report: Str) -> List<List<Text>> {
+  rest = report.cut_text("\n{heading}\n").1 else panic("the report has no {heading}")
+  rest.cut_text("\n\n").0.lines()[1..].map(line => line.words().map(cell => copy cell))
+}
+
+fn is_at(position: Str, spot: hikes.Spot) -> Bool {
+  [lat, lon] = position.split(',').filter_map(number => number.to_float()) else return false
+  lat.is_near(spot.lat, 0.000_005_1) and lon.is_near(spot.lon, 0.000_005_1)
 }
