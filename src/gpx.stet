@@ -2,6 +2,7 @@
 import unicode
 import xml
 import ./earth { Latitude, Location, degree }
+import ./entities
 import ./grid { Zoom }
 import ./route { Part }
 
@@ -42,6 +43,7 @@ pub table Flaw  | text: Str {
 pub type Error =
   | not_utf8
   | malformed(reason: Text)
+  | bad_entities(entities.Error)
   | not_gpx
   | no_parts
   | stray_point(line: Int)
@@ -52,6 +54,7 @@ pub Error is Shown {
     match self {
       :not_utf8 => "not well-formed: it isn't UTF-8"
       :malformed(reason) => "not well-formed: {reason}"
+      :bad_entities(error) => error.text
       :not_gpx => "not GPX: the root isn't the gpx element of GPX 1.0 or 1.1"
       :no_parts => "no trkseg or rte has any points"
       :stray_point(line) =>
@@ -95,7 +98,8 @@ fn element_at(reader: xml.Reader, parent: Element?) -> Element {
 // Returns the parts, in the file's order.
 pub fn parse(file: [u8]) -> List<Segment> {
   text = file.utf8() else fail Error.not_utf8
-  segments = read_segments(text) catch xml.ParseError(e) { fail Error.malformed("{e}") }
+  expanded = entities.expand(text) catch e { fail Error.bad_entities(e) }
+  segments = read_segments(expanded) catch xml.ParseError(e) { fail Error.malformed("{e}") }
   if segments.is_empty() { fail Error.no_parts }
   segments
 }

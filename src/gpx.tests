@@ -45,8 +45,39 @@ test "each trkseg or rte with points is a part, and all else is ignored" {
   expect outline(sample) == "[1] Bay & <Bluff> Tāne[2, 3] Bay & <Bluff> Tāne[4]"
 }
 
+const with_entities = `
+  <?xml version="1.0"?><!-- <!DOCTYPE decoy [ -->
+  <!DOCTYPE gpx PUBLIC "[>" "gpx.dtd" [
+    <!ELEMENT gpx ANY> <!ATTLIST gpx creator CDATA "]>"> <!-- <!ENTITY lat "9"> -->
+    <!ENTITY lat "&#50;"> <!ENTITY lat "9"> <!ENTITY % lat "9"> <!ENTITY unused SYSTEM "other.xml">
+    <!ENTITY peak 'The "Nose" &amp; &#x26;#60;Chin>'>
+    <!ENTITY point "<rtept lat='&lat;' lon='0'/>"> <!ENTITY two "&point;&point;">
+  ]>
+  <gpx creator="&peak;"><rte>
+    <name>&peak; <![CDATA[&peak;]]></name><!-- &two; -->
+    <rtept lat='1&lat;' lon="0"/>&two;
+  </rte></gpx>
+  `
+
+test "the file's own entities may hold names, numbers and points" {
+  expect outline(with_entities) == `The "Nose" & <Chin> &peak;[12, 2, 2]`
+}
+
+test "points aren't skipped for being in an entity that isn't read" {
+  declarations = each(
+    "<!ENTITY more SYSTEM 'more.xml'><!ENTITY more ''>",
+    "<!ENTITY % other SYSTEM 'other.dtd'>%other;<!ENTITY more ''>",
+    "<!ENTITY other ''>",
+  )
+
+  expect parse("<!DOCTYPE gpx [{declarations}]>{track("{trkpt(1)}&more;")}") fails :malformed(_)
+}
+
 test "a file that's cut short anywhere is refused" {
-  for size in 0..sample.size { expect parse(sample.bytes[..size]) fails :malformed(_) }
+  file = each(sample, with_entities)
+  for size in 0..file.size {
+    expect parse(file.bytes[..size]) fails :malformed(_) | :bad_entities(_)
+  }
 }
 
 test "a file that isn't well-formed is refused, even after its last part" {
