@@ -10,6 +10,15 @@ import ./route { Part }
 pub data Segment { name: Text, points: List<Location> } where points.size > 0
 
 pub fn Segment.on_grid(self, zoom: Zoom) -> Part {
+  claim route.is_route(result.legs)
+
+  // The legs join each point to the next, so none is skipped and none leads to another part.
+  claim result.legs.size == max(@points.size - 1, 1)
+  claim every i, leg in result.legs {
+    leg.from == @points[i].point(zoom)
+      and leg.to == @points[min(i + 1, @points.size - 1)].point(zoom)
+  }
+
   Part { name: @name, legs: route.legs_through(@points.map(location => location.point(zoom))) }
 }
 

@@ -52,6 +52,10 @@ data Route { parts: List<Part>, farthest_latitude: Latitude? }
 fn Route.is_gpx(self) -> Bool { @farthest_latitude is not none }
 
 fn read_route(file: cli.FileOrDash, zoom: Zoom) -> Route {
+  claim if succeeds {
+    every part in result.parts { route.is_route(part.legs) }
+  }
+
   contents = io.reader_or_stdin(file.path()).read_all()
   if gpx.is_markup(contents) {
     segments = gpx.parse(contents) catch e { fail BadInput { message: "{file.text()}: {e}" } }
@@ -118,19 +122,18 @@ fn check(options: Options) -> Bool {
   claim if succeeds {
     any read_route(file, zoom) returned trail {
       any Margin.parse(text) returned asked {
-        any Survey.absent_among(survey, _) returned absent {
-          file == options.route
-            and zoom == options.zoom
-            and text == options.margin
-            and survey.coarsest == max(zoom - options.max_overzoom, 0)
-            and are_gaps(
-              absent,
-              trail.parts,
-              asked.width(trail.farthest_latitude, zoom),
-              zoom,
-              survey,
-            )
-            and result == absent.is_empty()
+        any Margin.width(converted, latitude, width_zoom) returned width {
+          any Survey.absent_among(survey, _) returned absent {
+            file == options.route
+              and zoom == options.zoom
+              and text == options.margin
+              and identical(converted, asked)
+              and latitude == trail.farthest_latitude
+              and width_zoom == zoom
+              and survey.coarsest == max(zoom - options.max_overzoom, 0)
+              and are_gaps(absent, trail.parts, width, zoom, survey)
+              and result == absent.is_empty()
+          }
         }
       }
     }
@@ -147,32 +150,38 @@ fn check(options: Options) -> Bool {
   error_tiles = options.error_tiles.map(file => read_error_tile(file))
   folder = Folder.open(options.map.path(), options.suffix, error_tiles)
 
-  touched = corridor.route_tiles(trail.parts.flat_map(part => part.legs), width, options.zoom)
+  touched = corridor.route_tiles(route.all_legs(trail.parts), width, options.zoom)
   coarsest = max(options.zoom - options.max_overzoom, 0)
   survey = Survey.gather(touched, coarsest, tiles => folder.examine_all(tiles))
   absent = survey.absent_among(touched)
+  prove are_gaps(absent, trail.parts, width, options.zoom, survey)
   warn_of_unreadable(survey, folder)
 
   output = if options.fetch_list {
     report.fetch_list(absent, folder)
   } else {
     walks = stretches.trace_parts(trail.parts, width, options.zoom, survey)
-    walk = walks.flat_map(each_walk => each_walk)
-    prove (every stretch in walk { stretch.quality == :sharp }) == absent.is_empty() by {
+    prove (every walk in walks { stretches.is_all_sharp(walk) }) == absent.is_empty() by {
       if absent.is_empty() {
         prove every tile in touched { survey.looks(tile) == :sharp }
+        prove every part in trail.parts {
+          stretches.has_no_gap(part.legs, width, options.zoom, survey)
+        }
       } else {
         prove absent.has(absent[0]) and touched.has(absent[0])
-        prove stretches.warns_of(walk, survey.quality(absent[0]))
+        prove is_needed(absent[0], trail.parts, width, options.zoom)
+        prove any part in trail.parts {
+          not stretches.has_no_gap(part.legs, width, options.zoom, survey)
+        }
       }
     }
 
     sections = [
-      report.summary(walk, options.zoom, asked, trail.is_gpx(), survey.coarsest, folder),
+      report.summary(walks, options.zoom, asked, trail.is_gpx(), survey.coarsest, folder),
       if trail.is_gpx() {
         report.part_tables(trail.parts, walks, options.zoom)
       } else {
-        report.stretch_table(walk)
+        report.stretch_table(walks[0])
       },
       report.absent_tiles(absent, touched.size, survey, folder),
     ]

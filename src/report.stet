@@ -5,8 +5,8 @@ import ./folder { Folder }
 import ./grid { Point, Tile, Zoom }
 import ./margin { Margin }
 import ./route { Part }
-import ./stretches { Stretch }
-import ./survey { Survey }
+import ./stretches { Stretch, is_all_sharp }
+import ./survey { Quality, Survey }
 
 // One path on each line, for a program that downloads them.
 pub fn fetch_list(absent: [Tile], folder: Folder) -> Text {
@@ -15,9 +15,9 @@ pub fn fetch_list(absent: [Tile], folder: Folder) -> Text {
 
 pub const all_sharp = "The whole route is sharp.\n"
 
-// The verdict, and what it rests on.
+// The verdict on the stretches of all parts, and what it rests on.
 pub fn summary(
-  stretches: [Stretch],
+  walks: [List<Stretch>],
   zoom: Zoom,
   margin: Margin,
   is_gpx: Bool,
@@ -25,10 +25,11 @@ pub fn summary(
   folder: Folder,
 ) -> Text {
   claim result.size >= all_sharp.size
-  claim result.starts_with(all_sharp) == every stretch in stretches { stretch.quality == :sharp }
+  claim result.starts_with(all_sharp) == every walk in walks { is_all_sharp(walk) }
 
-  blurry = stretches.count(stretch => stretch.quality == :blurry)
-  blank = stretches.count(stretch => stretch.quality == :blank)
+  blurry = count_of(:blurry, walks)
+  blank = count_of(:blank, walks)
+  prove (blurry + blank == 0) == every walk in walks { is_all_sharp(walk) }
   var text = if blurry + blank == 0 {
     "{all_sharp}"
   } else {
@@ -47,6 +48,15 @@ pub fn summary(
   }
 
   text
+}
+
+fn count_of(quality: Quality, walks: [List<Stretch>]) -> Int {
+  claim result >= 0
+  claim (result == 0) == every walk in walks {
+    every stretch in walk { stretch.quality != quality }
+  }
+
+  walks.sum(walk => walk.count(stretch => stretch.quality == quality))
 }
 
 fn margin_text(margin: Margin, is_gpx: Bool) -> Text {

@@ -22,10 +22,26 @@ pub spec fn is_route(legs: [Leg]) -> Bool {
 // Nothing joins one part of a route to the next. The name may be empty.
 pub data Part { name: Text, legs: List<Leg> }
 
+pub fn all_legs(parts: [Part]) -> List<Leg> {
+  claim every part in parts {
+    every leg in part.legs { result.has(leg) }
+  }
+
+  claim every leg in result {
+    any part in parts { part.legs.has(leg) }
+  }
+
+  parts.flat_map(part => part.legs)
+}
+
 // A route of one point has one leg, of no length.
 pub fn legs_through(points: [Point]) -> List<Leg> {
   require points.size > 0
   claim is_route(result)
+  claim result.size == max(points.size - 1, 1)
+  claim every i, leg in result {
+    leg.from == points[i] and leg.to == points[min(i + 1, points.size - 1)]
+  }
 
   if points is [only] { return [Leg { from: only, to: only }] }
   List.filled_by(points.size - 1, at => Leg { from: points[at], to: points[at + 1] })

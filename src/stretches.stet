@@ -95,6 +95,28 @@ pub spec fn has_cause(quality: Quality, leg: Leg, margin: Int, zoom: Zoom, surve
   }
 }
 
+pub spec fn spans_route(stretches: [Stretch], legs: [Leg]) -> Bool {
+  legs.size > 0
+    and lead(
+      stretches,
+      Place { distance: 0, point: legs[0].from },
+      length_of(legs),
+      legs[legs.size - 1].to,
+    )
+}
+
+pub spec fn is_all_sharp(stretches: [Stretch]) -> Bool {
+  every stretch in stretches { stretch.quality == :sharp }
+}
+
+pub spec fn has_no_gap(legs: [Leg], margin: Int, zoom: Zoom, survey: Survey) -> Bool {
+  every leg in legs {
+    every tile: Tile {
+      if is_touched(tile, leg, margin, zoom) { survey.quality(tile) == :sharp }
+    }
+  }
+}
+
 // Returns each part's stretches.
 pub fn trace_parts(
   parts: [Part],
@@ -102,7 +124,32 @@ pub fn trace_parts(
   zoom: Zoom,
   survey: Survey,
 ) -> List<List<Stretch>> {
-  parts.map(part => trace_route(part.legs, margin, zoom, survey))
+  proved require every part in parts { is_route(part.legs) }
+
+  // Each part is traced by itself, so all that's claimed of a route holds of it.
+  claim result.size == parts.size
+  claim every i, part in parts { result[i] == trace_route(part.legs, margin, zoom, survey) }
+
+  // Every part is covered from end to end.
+  claim every i, part in parts { spans_route(result[i], part.legs) }
+
+  claim every i, part in parts {
+    is_all_sharp(result[i]) == has_no_gap(part.legs, margin, zoom, survey)
+  }
+
+  var walks = List<List<Stretch>>()
+  for done, part in parts {
+    invariant walks.size == done
+    invariant every i in 0..done {
+      walks[i] == trace_route(parts[i].legs, margin, zoom, survey)
+        and spans_route(walks[i], parts[i].legs)
+        and is_all_sharp(walks[i]) == has_no_gap(parts[i].legs, margin, zoom, survey)
+    }
+
+    walks.push(trace_route(part.legs, margin, zoom, survey))
+  }
+
+  walks
 }
 
 // Returns the stretches in the order that they're walked.
