@@ -45,15 +45,16 @@ fn parse_degrees(text: Str) -> i128? {
 
 // The nearest point of the grid.
 pub fn Location.point(self, zoom: Zoom) -> Point {
+  // x is within half a billionth of a tile of (longitude + 180) / 360 × 2^zoom.
+  claim -180 * degree
+    <= result.x * 360 * degree
+      - (@longitude + 180 * degree) * grid.tiles_across(zoom) * 1_000_000_000
+    <= 180 * degree
+
   Point { x: x_of(@longitude, zoom), y: y_of(@latitude, zoom) }
 }
 
 fn x_of(longitude: Longitude, zoom: Zoom) -> Coordinate {
-  // It's within half a billionth of a tile of (longitude + 180) / 360 × 2^zoom.
-  claim -180 * degree
-    <= result * 360 * degree - (longitude + 180 * degree) * grid.tiles_across(zoom) * 1_000_000_000
-    <= 180 * degree
-
   turn = 360 * degree / grid.tile_width
   Int(((longitude + 180 * degree) * grid.tiles_across(zoom) + turn / 2) / turn)
 }

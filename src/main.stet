@@ -56,6 +56,15 @@ fn read_route(file: cli.FileOrDash, zoom: Zoom) -> Route {
     every part in result.parts { route.is_route(part.legs) }
   }
 
+  // Every part that was read is passed on, and counts toward the margin's latitude.
+  claim if succeeds {
+    every gpx.parse(_) returned segments {
+      result.parts.size == segments.size
+        and (every i, segment in segments { result.parts[i] == segment.on_grid(zoom) })
+        and result.farthest_latitude == gpx.farthest_latitude(segments)
+    }
+  }
+
   contents = io.reader_or_stdin(file.path()).read_all()
   if gpx.is_markup(contents) {
     segments = gpx.parse(contents) catch e { fail BadInput { message: "{file.text()}: {e}" } }
