@@ -5,19 +5,28 @@ and which tiles to fetch. It only reads.
 
 Build it with `stet release -o out/trailtiles`, and put out/ on your PATH.
 
-    trailtiles MAP ROUTE --zoom ZOOM [--margin TILES] [--max-overzoom ZOOMS]
+    trailtiles MAP ROUTE --zoom ZOOM [--margin WIDTH] [--max-overzoom ZOOMS]
                [--error-tile FILE]... [--suffix TEXT] [--fetch-list]
 
 - **MAP** holds tiles named `ZOOM/COLUMN/ROW.png`. For another ending, give `--suffix .jpg`.
   If the suffix ends in `.png`, `.jpg`, `.jpeg` or `.webp`, in any mix of capitals, a tile has to
   begin as a PNG, a JPEG or a WebP, and any of the three will do. Anything else, such as a web page,
   is absent as `not a picture`.
-- **ROUTE** is a file, or `-` for standard input. Each line has a column and a row at the checked
-  zoom (0 to 30), with a space or a comma between them, so `2.5 0.5` is the middle of the tile in
-  column 2 and row 0. Nine decimal places are read, and `#` starts a comment. The grid doesn't wrap,
-  so a leg across the date line goes the long way round.
-- **`--margin`** is how far to check on each side, in tile widths and not in metres. It's 0.5 by
-  default, and one above 100 is refused.
+- **ROUTE** is a file, or `-` for standard input. It's GPX if it begins with `<`, after any byte
+  order mark and white space, and otherwise it's in grid coordinates.
+  - **GPX** is version 1.0 or 1.1, in UTF-8. Each `trkseg` or `rte` that has points is a part, with
+    a table of its own, and nothing joins one part to the next. Waypoints, heights, times and
+    extensions are ignored. The file is refused if it isn't well-formed or has no parts, or if a
+    point lacks a latitude within ±85.05 or a longitude within ±180, or is over 180 degrees of
+    longitude from the one before it in its part. So split a trail where it crosses the date line.
+  - **In grid coordinates,** each line has a column and a row at the checked zoom (0 to 30), with a
+    space or a comma between them, so `2.5 0.5` is the middle of the tile in column 2 and row 0.
+    Nine decimal places are read, and `#` starts a comment. The grid doesn't wrap, so a leg across
+    the date line goes the long way round.
+- **`--margin`** is how far to check on each side. A bare number is in tile widths, and the default
+  is 0.5. For GPX it may be in metres, as in `200m` or `12.5m`. Those become one width in tiles for
+  the whole file, taken where tiles are narrowest: at the parts' farthest latitude from the equator,
+  moved poleward by the margin. A margin that's over 100 tiles, or reaches a pole, is refused.
 - **`--max-overzoom`** is the limit on cover: how many zooms coarser a tile may be, and still make
   an absent one blurry and not blank. It's from 0 to 30, and 4 by default. With 0 nothing is blurry,
   and with 30 every zoom counts. The report names the coarsest zoom that counts, if that's above 0.
@@ -28,7 +37,50 @@ Build it with `stet release -o out/trailtiles`, and put out/ on your PATH.
 
 The exit code is 0 if the whole route is sharp, 1 if it isn't, and 2 if it couldn't be checked.
 
-## An example
+## An example with GPX
+
+```sh
+for tile in 16/10602/23090 16/10604/23088 16/10604/23089 16/10604/23090 15/5301/11545; do
+  mkdir -p "hills/${tile%/*}" && echo hills > "hills/$tile.pbf"
+done
+cat > ridge.gpx <<'END'
+<gpx version="1.1" creator="handheld" xmlns="http://www.topografix.com/GPX/1/1">
+  <trk><name>Ridge Trail</name><trkseg>
+    <trkpt lat="46.8500" lon="-121.7600"/>
+    <trkpt lat="46.8512" lon="-121.7531"/>
+    <trkpt lat="46.8523" lon="-121.7462"/>
+    <trkpt lat="46.8561" lon="-121.7455"/>
+  </trkseg></trk>
+</gpx>
+END
+trailtiles hills ridge.gpx --zoom 16 --margin 50m --suffix .pbf
+```
+
+```text
+Weak stretches: 1 blurry, 1 blank.
+Checked at zoom 16 with a margin of 50 m. Distances are in km.
+Tiles coarser than zoom 12 don't count as cover.
+No --error-tile was given, so copies of one would pass as usable.
+
+Part 1: Ridge Trail
+Stretch   From     To  Starts at            Ends at
+sharp    0.000  0.264  46.85000,-121.76000  46.85058,-121.75664
+blurry   0.264  0.798  46.85058,-121.75664  46.85172,-121.74983
+sharp    0.798  1.415  46.85172,-121.74983  46.85528,-121.74565
+blank    1.415  1.508  46.85528,-121.74565  46.85610,-121.74550
+
+In all: 1.508 km, 0.533 blurry, 0.093 blank.
+
+Tiles to fetch: 2 of 6 checked
+  16/10603/23090.pbf  missing  blurry, from zoom 15
+  16/10605/23089.pbf  missing  blank
+```
+
+From and To are kilometres from the part's start, on a sphere of radius 6,378,137 m, along legs that
+are straight on the grid. Positions are `latitude,longitude`. A track of 200,000 points takes about
+a second.
+
+## An example in grid coordinates
 
 ```sh
 mkdir -p map/3/0 map/3/1 map/3/2 map/3/3 map/3/4 map/2/1
@@ -63,8 +115,15 @@ two, and so does a day's track with a margin of 50 tiles. A million absent tiles
 400 MB.
 
 ## What's proved
-The proofs start from the route's points and the margin, as they were read. They stop at the lists
-of stretches and of tiles, before those are put into words. They cover runs that finish.
+The proofs start from the route's points and the margin, as they were read and put on the grid. They
+stop at the lists of stretches and of tiles, before those are put into words. They cover runs that
+finish.
+
+**Parts.** All that's said below of a route's stretches holds for each part of a GPX file.
+- A part's legs join each point that was read to the next, and there are no others. So no point is
+  dropped, and no tile is checked for the gap between two parts.
+- A longitude that was read becomes the nearest billionth of a column.
+- The latitude that's found to be farthest from the equator is that, among the points of all parts.
 
 **Tiles**
 - The tiles that are checked are exactly those that the margin touches, each once, even if only a
@@ -102,6 +161,13 @@ The program has no way to change a file.
 - Which reason is given for an absent tile, and which unreadable tiles get a warning.
 - Reading the route, the options and the error tiles, and handing those tiles and the suffix to the
   lookup.
+- Reading GPX: that each point is found, in its own part, and that a bad file is refused. Samples are
+  cut at every byte, and generated files have decoy points in comments, CDATA and extensions. What a
+  DOCTYPE says of anything but entities is skipped, and its grammar isn't checked.
+- A latitude's row, which is compared with values worked out to 80 digits.
+- That a margin in metres is wide enough. Tests walk that far over the ground from generated routes,
+  in 24 directions, and expect each tile that they reach to be checked.
+- Kilometres and the degrees of positions, which are worked out in floating point.
 - A leg's length, which is worked out in floating point. It sets the distances and the steps' size.
 - The rest of the report, and `--fetch-list`: that they show those lists, with the right numbers.
 
