@@ -53,7 +53,10 @@
 - A file is GPX if its root is `gpx`, in the namespace of GPX 1.0 or 1.1 or in none, whatever its
   `version` says. An element of any other namespace is an extension, with all that's in it.
 - Entities that a GPX file declares in its DOCTYPE are expanded. No other file is read, so one that
-  uses an entity from elsewhere is refused. A DOCTYPE's defaults for attributes aren't applied.
+  uses an entity from elsewhere is refused.
+- The rest of a DOCTYPE is skipped. Its defaults for attributes aren't applied, and a slip inside a
+  declaration may go unnoticed if nothing uses it.
+- A GPX file is read as UTF-8 whatever encoding it declares, and is refused if it isn't that.
 - A `lat` or `lon` may have a sign, an exponent and white space around it. 24 decimal places are
   read, and the point goes to the nearest billionth of a tile.
 - A GPX report's positions and distances are those of the points as they lie on the grid.

@@ -47,7 +47,7 @@ test "each trkseg or rte with points is a part, and all else is ignored" {
 
 const with_entities = `
   <?xml version="1.0"?><!-- <!DOCTYPE decoy [ -->
-  <!DOCTYPE gpx PUBLIC "[>" "gpx.dtd" [
+  <!DOCTYPE gpx PUBLIC "gpx" "[>.dtd" [
     <!ELEMENT gpx ANY> <!ATTLIST gpx creator CDATA "]>"> <!-- <!ENTITY lat "9"> -->
     <!ENTITY lat "&#50;"> <!ENTITY lat "9"> <!ENTITY % lat "9"> <!ENTITY unused SYSTEM "other.xml">
     <!ENTITY peak 'The "Nose" &amp; &#x26;#60;Chin>'>
