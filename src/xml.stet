@@ -1,5 +1,5 @@
 // Reads an XML document with namespaces, and fails unless it's well-formed.
-part xml/tokens
+part xml/doctype, xml/tokens
 
 import scan { Scanner }
 
@@ -25,6 +25,8 @@ pub table Problem | text: Str {
   repeated        | "not well-formed: a repeated attribute"
   mismatched      | "not well-formed: tags that don't match"
   outside_root    | "not well-formed: content outside the root element"
+  not_read        | "an entity is kept in another file, which isn't read"
+  runaway         | "its DOCTYPE adds over 100 MB, or has entities nested over 100 deep"
 }
 
 pub data Error { line: Int, problem: Problem }
@@ -40,7 +42,8 @@ pub fn read<E>(document: Str, handle: fn(Event) fails E) {
 data OpenElement { name: Text, declared_prefixes: List<Text> }
 
 type Reader {
-  offset: Size = 0,  // where the markup that's being read starts
+  offset: Size = 0,      // where the markup that's being read starts, or the entity that holds it
+  added_bytes: Int = 0,  // by entities and defaults
   open: List<OpenElement> = [],
 
   // What each prefix stands for, with the innermost declaration last. The default's prefix is "".
@@ -53,6 +56,9 @@ type Reader {
 
 const xml_namespace = "http://www.w3.org/XML/1998/namespace"
 
+// A few lines of entities that double each other would otherwise fill any memory.
+const max_added_bytes = 100_000_000
+
 fn Reader.read_document<E>(edit self, document: Str, handle: fn(Event) fails E) {
   var input = scan.new(document)
   _ = input.eat_chars_while(char => is_allowed(char))
@@ -64,9 +70,16 @@ fn Reader.read_document<E>(edit self, document: Str, handle: fn(Event) fails E) 
   _ = input.eat("\u{feff}")
   skip_declaration(edit input)
   @skip_filler(edit input)
+  doctype = @read_doctype(edit input)
+  @skip_filler(edit input)
   need(edit input, "<")
-  @open_element(edit input, handle)
-  @read_content(edit input, handle)
+  {
+    @open_element(edit input, doctype, handle)
+    @read_content(edit input, doctype, is_entity: false, handle)
+  } catch TooDeep(_) {
+    fail Problem.runaway
+  }
+
   @skip_filler(edit input)
   if not input.is_at_end() { fail Problem.outside_root }
 }
@@ -80,15 +93,23 @@ fn Reader.skip_filler(edit self, edit input: Scanner) {
   }
 }
 
-// Reads up to the end of the root element.
-fn Reader.read_content<E>(edit self, edit input: Scanner, handle: fn(Event) fails E) {
-  while not @open.is_empty() {
-    @offset = input.offset()
+// Reads up to the end of the root element, or of an entity, which has to close just what it opens.
+fn Reader.read_content<E>(
+  edit self,
+  edit input: Scanner,
+  doctype: Doctype,
+  is_entity: Bool,
+  handle: fn(Event) fails E,
+) {
+  max_depth 101
+
+  outer = if is_entity { @open.size } else { 0 }
+  while @open.size > outer or (is_entity and not input.is_at_end()) {
+    if not is_entity { @offset = input.offset() }
     if input.eat("</") {
       name = read_name(edit input)
-      input.skip_while(spaces)
-      need(edit input, ">")
-      if name != @open[@open.size - 1].name { fail Problem.mismatched }
+      end_markup(edit input)
+      if @open.size == outer or name != @open[@open.size - 1].name { fail Problem.mismatched }
       @close_element(handle)
     } else if input.eat("<![CDATA[") {
       handle(:text(input.eat_until_text("]]>")))
@@ -96,10 +117,16 @@ fn Reader.read_content<E>(edit self, edit input: Scanner, handle: fn(Event) fail
     } else if skip_note(edit input) {
       continue
     } else if input.eat("<") {
-      @open_element(edit input, handle)
+      @open_element(edit input, doctype, handle)
     } else if input.eat("&") {
-      :character(char) = read_reference(edit input) else fail Problem.bad_reference
-      handle(:text("{char}"))
+      match read_reference(edit input) {
+        :character(char) => handle(:text("{char}"))
+        :entity(name) => {
+          text = @expand(name, doctype)
+          var inner = scan.new(text)
+          @read_content(edit inner, doctype, is_entity: true, handle)
+        }
+      }
     } else {
       text = input.eat_until_one_of(ascii_set("<&"))
       if text.is_empty() or text.contains("]]>") { fail stuck_at(input) }
@@ -109,16 +136,22 @@ fn Reader.read_content<E>(edit self, edit input: Scanner, handle: fn(Event) fail
 }
 
 // Reads a start tag or an empty element, from after its bracket.
-fn Reader.open_element<E>(edit self, edit input: Scanner, handle: fn(Event) fails E) {
+fn Reader.open_element<E>(
+  edit self,
+  edit input: Scanner,
+  doctype: Doctype,
+  handle: fn(Event) fails E,
+) {
   name = read_name(edit input)
   var attributes = List<Attribute>()
   while eat_spaces(edit input) and input.peek_byte() is not some('>' | '/') {
     (key, written) = read_pair(edit input)
-    attributes.push(Attribute { name: key, value: value_of(written) })
+    attributes.push(Attribute { name: key, value: @value_of(written, doctype) })
   }
 
   is_empty = input.eat("/")
   need(edit input, ">")
+  @add_defaults(edit attributes, name, doctype)
   declared_prefixes = @declare(attributes)
   var seen = Set<(Text, Text)>()
   for attribute in attributes {
@@ -168,14 +201,46 @@ fn Reader.resolve(self, name: Str) -> (Text, Text) {
 }
 
 // An attribute's value, with its references replaced.
-fn value_of(written: Str) -> Text {
+fn Reader.value_of(edit self, written: Str, doctype: Doctype) -> Text {
+  max_depth 101
+
   var input = scan.new(written), value = ""
   loop {
     value.add(input.eat_until_one_of(ascii_set("<&")))
     if input.is_at_end() { return value }
 
     need(edit input, "&")
-    :character(char) = read_reference(edit input) else fail Problem.bad_reference
-    value.push_char(char)
+    match read_reference(edit input) {
+      :character(char) => value.push_char(char)
+      :entity(name) => value.add(@value_of(@expand(name, doctype), doctype))
+    }
   }
+}
+
+fn Reader.expand(edit self, entity: Str, doctype: Doctype) -> Text {
+  declared = doctype.entities.get(entity) else fail Problem.bad_reference
+  text = declared else fail Problem.not_read
+  @count_added(text.size)
+  text
+}
+
+fn Reader.add_defaults(
+  edit self,
+  edit attributes: List<Attribute>,
+  element: Str,
+  doctype: Doctype,
+) {
+  defaults = doctype.defaults.get(element) else return
+  given = Set.of(attributes.map(attribute => copy attribute.name))
+  for name, default in defaults {
+    if default is some(written) and not given.has(name) {
+      @count_added(name.size + written.size)
+      attributes.push(Attribute { name, value: @value_of(written, doctype) })
+    }
+  }
+}
+
+fn Reader.count_added(edit self, bytes: Size) {
+  @added_bytes += bytes
+  if @added_bytes > max_added_bytes { fail Problem.runaway }
 }

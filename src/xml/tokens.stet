@@ -32,6 +32,11 @@ fn need(edit input: Scanner, text: Str) {
   if not input.eat(text) { fail stuck_at(input) }
 }
 
+fn end_markup(edit input: Scanner) {
+  input.skip_while(spaces)
+  need(edit input, ">")
+}
+
 fn eat_spaces(edit input: Scanner) -> Bool { not input.eat_while(spaces).is_empty() }
 
 fn read_name(edit input: Scanner) -> Text {
