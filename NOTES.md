@@ -6,7 +6,7 @@
 - Is a `trkpt` or `rtept` that's out of place, such as one straight in a `trk`, to be ignored? It's
   in no part, but a pass would say nothing of it. The file is refused, unless it's in an extension.
 - How far may a file's own entities expand? A few lines of them can fill any memory, and the ticket
-  gives no limit. The file is refused if they come to over 100 MB, or nest over 100 deep.
+  gives no limit. The file is refused if its DOCTYPE adds over 100 MB, or they nest over 100 deep.
 
 ## Rules that must always hold
 1. Every tile that my route's margin touches is checked, even if it's only clipped at a corner.
@@ -18,12 +18,13 @@
 5. I'm told to fetch each absent tile that the margin touches, once, and no others.
 6. Checking a map never changes it.
 7. The report's first line, the exit code and the tiles to fetch agree on whether my route is sharp.
-8. A tile that's named as a picture, and doesn't begin as one, never makes a stretch sharp or blurry.
+8. A tile that's named as a picture, and doesn't begin as one, never makes a stretch sharp or
+   blurry.
 9. The limit on cover never changes which tiles I'm told to fetch, or the exit code of a check.
 10. Every tile within my margin in metres of any part, measured on the ground without crossing the
     grid's edge, is checked.
-11. Every part of a GPX file is reported from end to end, and no tile is asked for because of the gap
-    between two parts.
+11. Every part of a GPX file is reported from end to end, and no tile is asked for because of the
+    gap between two parts.
 12. A GPX file is checked whole or refused. No point of a part is ever skipped.
 
 ## Other rules
@@ -46,16 +47,18 @@
   nothing is checked, and the exit code is 2.
 - A route's lines may end with LF, CR LF or CR.
 - Tiles to fetch are listed by column, and then by row.
-- A point of the route is as bad as the worst tile within its margin, and blank is worse than blurry.
+- A point of the route is as bad as the worst tile within its margin, and blank is worse than
+  blurry.
 - The route is judged in steps of a billionth of a tile, each as bad as its worst point. A repeated
   point counts as one step. So a tile that's only clipped gives a stretch of a step or two, which
   prints with no length, and it's still listed.
 - A file is GPX if its root is `gpx`, in the namespace of GPX 1.0 or 1.1 or in none, whatever its
   `version` says. An element of any other namespace is an extension, with all that's in it.
-- Entities that a GPX file declares in its DOCTYPE are expanded. No other file is read, so one that
-  uses an entity from elsewhere is refused.
-- The rest of a DOCTYPE is skipped. Its defaults for attributes aren't applied, and a slip inside a
-  declaration may go unnoticed if nothing uses it.
+- A GPX file's DOCTYPE is obeyed, with its entities and its defaults for attributes, as far as the
+  first use of a parameter entity. No other file is read, so using an entity from one is refused.
+- A few slips that can't affect a point pass in a DOCTYPE: a character that's out of place in a
+  public identifier or an unused default, or a wrong mix of `,` and `|` in a list of elements.
+- A prefix that isn't declared is a reason to refuse a GPX file, even in an extension.
 - A GPX file is read as UTF-8 whatever encoding it declares, and is refused if it isn't that.
 - A `lat` or `lon` may have a sign, an exponent and white space around it. 24 decimal places are
   read, and the point goes to the nearest billionth of a tile.

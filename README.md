@@ -161,8 +161,8 @@ The program has no way to change a file.
 - Which reason is given for an absent tile, and which unreadable tiles get a warning.
 - Reading the route, the options and the error tiles, and handing those tiles and the suffix to the
   lookup.
-- Reading GPX: that each point is found, in its own part, and that a bad file is refused. Samples are
-  cut at every byte, and generated files have decoy points in comments, CDATA and extensions.
+- Reading GPX: that each point is found, in its own part, and that a bad file is refused. Samples
+  are cut at every byte, and generated files have decoy points in comments, CDATA and extensions.
 - A latitude's row, which is compared with values worked out to 80 digits.
 - That a margin in metres is wide enough. Tests walk that far over the ground from generated routes,
   in 24 directions, and expect each tile that they reach to be checked.

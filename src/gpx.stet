@@ -1,10 +1,10 @@
 // Reads the tracks and routes of a GPX file.
+import scan
 import unicode
-import xml
 import ./earth { Latitude, Location, degree }
-import ./entities
 import ./grid { Zoom }
 import ./route { Part }
+import ./xml { Tag }
 
 // A `trkseg` or an `rte` that has points, with the name of its `trk` or `rte`.
 pub data Segment { name: Text, points: List<Location> } where points.size > 0
@@ -51,8 +51,7 @@ pub table Flaw  | text: Str {
 
 pub type Error =
   | not_utf8
-  | malformed(reason: Text)
-  | bad_entities(entities.Error)
+  | malformed(xml.Error)
   | not_gpx
   | no_parts
   | stray_point(line: Int)
@@ -62,8 +61,7 @@ pub Error is Shown {
   fn text(self) -> Text {
     match self {
       :not_utf8 => "not well-formed: it isn't UTF-8"
-      :malformed(reason) => "not well-formed: {reason}"
-      :bad_entities(error) => error.text
+      :malformed(error) => "line {error.line}: {error.problem.text}"
       :not_gpx => "not GPX: the root isn't the gpx element of GPX 1.0 or 1.1"
       :no_parts => "no trkseg or rte has any points"
       :stray_point(line) =>
@@ -94,73 +92,71 @@ table child_of(parent: Element, name: Str) -> Element {
   _            | _                  => :other
 }
 
-// What the element that was just opened is. The root has no parent.
-fn element_at(reader: xml.Reader, parent: Element?) -> Element {
+// The root has no parent.
+fn element_of(tag: Tag, parent: Element?) -> Element {
   is_ours =
-    reader.uri is "" | "http://www.topografix.com/GPX/1/0" | "http://www.topografix.com/GPX/1/1"
+    tag.namespace is "" | "http://www.topografix.com/GPX/1/0" | "http://www.topografix.com/GPX/1/1"
   match parent {
-    none => if is_ours and reader.local_name == "gpx" { :gpx } else { fail Error.not_gpx }
-    some(outer) => if is_ours { child_of(outer, reader.local_name) } else { :extension }
+    none => if is_ours and tag.name == "gpx" { :gpx } else { fail Error.not_gpx }
+    some(outer) => if is_ours { child_of(outer, tag.name) } else { :extension }
   }
 }
 
 // Returns the parts, in the file's order.
 pub fn parse(file: [u8]) -> List<Segment> {
   text = file.utf8() else fail Error.not_utf8
-  expanded = entities.expand(text) catch e { fail Error.bad_entities(e) }
-  segments = read_segments(expanded) catch xml.ParseError(e) { fail Error.malformed("{e}") }
+  segments = read_segments(text) catch xml.Error(e) { fail Error.malformed(e) }
   if segments.is_empty() { fail Error.no_parts }
   segments
 }
 
-fn read_segments(text: Str) -> List<Segment> {
-  // No document has more levels or attributes than bytes.
-  var reader = xml.new_reader(text, xml.Limits { max_depth: text.size, max_attributes: text.size })
+fn read_segments(document: Str) -> List<Segment> {
   var segments = List<Segment>(), open = List<Element>()
 
   // These are of the `trk` or `rte` that's open. Its name may come after its points.
-  var name = "", first_segment = 0, points = List<Location>()
-  while reader.next() is some(event) {
-    match event {
-      :open => {
-        element = element_at(reader, open.last())
-        open.push(element)
-        if element == :stray_point {
-          fail Error.stray_point(text[..reader.tag_offset()].count("\n") + 1)
-        }
-
-        if element == :point {
-          point = read_point(reader, points.last()) catch flaw {
-            fail Error.bad_point(segments.size + 1, points.size + 1, flaw)
-          }
-
-          points.push(point)
-        }
+  var name = "", name_text = "", first_segment = 0, points = List<Location>()
+  xml.read(document, event => match event {
+    :open(tag) => {
+      element = element_of(tag, open.last())
+      open.push(element)
+      if element == :stray_point {
+        fail Error.stray_point(scan.position(document, tag.offset).line)
       }
-      :text => if open.last() == some(:name) and name.is_empty() {
-        name = unicode.words(reader.text()).join(" ")
-      }
-      :close => {
-        element = open.pop() else panic("only an open element is closed")
-        if element is :trkseg | :rte and not points.is_empty() {
-          segments.push(Segment { name: "", points: replace(edit points, []) })
+
+      if element == :point {
+        point = read_point(tag, points.last()) catch flaw {
+          fail Error.bad_point(segments.size + 1, points.size + 1, flaw)
         }
 
-        if element is :trk | :rte {
-          for edit segment in segments[first_segment..] { segment.name = name }
-          name = ""
-          first_segment = segments.size
-        }
+        points.push(point)
       }
     }
-  }
+    :text(text) => if open.last() == some(:name) and name.is_empty() { name_text.add(text) }
+    :close => {
+      element = open.pop() else panic("only an open element is closed")
+      if element == :name and name.is_empty() {
+        name = unicode.words(name_text).join(" ")
+        name_text.clear()
+      }
+
+      if element is :trkseg | :rte and not points.is_empty() {
+        segments.push(Segment { name: "", points: replace(edit points, []) })
+      }
+
+      if element is :trk | :rte {
+        for edit segment in segments[first_segment..] { segment.name = name }
+        name = ""
+        first_segment = segments.size
+      }
+    }
+  })
 
   segments
 }
 
-fn read_point(reader: xml.Reader, previous: Location?) -> Location {
-  lat = reader.attribute("lat") else fail Flaw.no_latitude
-  lon = reader.attribute("lon") else fail Flaw.no_longitude
+fn read_point(tag: Tag, previous: Location?) -> Location {
+  lat = tag.attribute("lat") else fail Flaw.no_latitude
+  lon = tag.attribute("lon") else fail Flaw.no_longitude
   latitude = earth.parse_latitude(lat.trim()) else fail Flaw.bad_latitude
   longitude = earth.parse_longitude(lon.trim()) else fail Flaw.bad_longitude
 

@@ -75,9 +75,7 @@ test "points aren't skipped for being in an entity that isn't read" {
 
 test "a file that's cut short anywhere is refused" {
   file = each(sample, with_entities)
-  for size in 0..file.size {
-    expect parse(file.bytes[..size]) fails :malformed(_) | :bad_entities(_)
-  }
+  for size in 0..file.size { expect parse(file.bytes[..size]) fails :malformed(_) }
 }
 
 test "a file that isn't well-formed is refused, even after its last part" {

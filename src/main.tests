@@ -590,10 +590,7 @@ test "a position has no minus before zero, and a name can't control the terminal
 
 test "a GPX file that can't be checked whole ends with 2, and is named" with scenarios {
   (contents, message) = each(
-    (
-      gpx_of(["1,1"]).replace("</gpx>", ""),
-      "not well-formed: the document ends too soon, on line 4, column 1",
-    ),
+    (gpx_of(["1,1"]).replace("</gpx>", ""), "line 4: not well-formed: it's cut short"),
     (" <kml/>", "not GPX: the root isn't the gpx element of GPX 1.0 or 1.1"),
     (gpx_of([""]), "no trkseg or rte has any points"),
     (gpx_of(["1,1 86,1"]), "part 1, point 2: lat has to be a number from -85.05 to 85.05"),
@@ -691,7 +688,7 @@ test "a GPX file that was cut short after a point is refused" with scenarios {
     write_file("ridge.gpx", ridge.cut_bytes("   <trkpt lat=\"46.8512\"").0)
     result = run_command("map ridge.gpx -z 16 -m 50m --suffix .pbf")
     expect result.exit_code == 2 and result.stdout == ""
-    expect result.stderr.starts_with("trailtiles: ridge.gpx: not well-formed: ")
+    expect result.stderr.starts_with("trailtiles: ridge.gpx: line 9: not well-formed: ")
   })
 }
 
