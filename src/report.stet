@@ -27,15 +27,7 @@ pub fn summary(
   claim result.size >= all_sharp.size
   claim result.starts_with(all_sharp) == every walk in walks { is_all_sharp(walk) }
 
-  blurry = count_of(:blurry, walks)
-  blank = count_of(:blank, walks)
-  prove (blurry + blank == 0) == every walk in walks { is_all_sharp(walk) }
-  var text = if blurry + blank == 0 {
-    "{all_sharp}"
-  } else {
-    "Weak stretches: {blurry} blurry, {blank} blank.\n"
-  }
-
+  var text = verdict(walks)
   width = margin_text(margin, is_gpx)
   unit = if is_gpx { "km" } else { "tiles" }
   text.add("Checked at zoom {zoom} with a margin of {width}. Distances are in {unit}.\n")
@@ -47,6 +39,19 @@ pub fn summary(
     text.add("No --error-tile was given, so copies of one would pass as usable.\n")
   }
 
+  text
+}
+
+fn verdict(walks: [List<Stretch>]) -> Text {
+  claim result.size >= all_sharp.size
+  claim result.starts_with(all_sharp) == every walk in walks { is_all_sharp(walk) }
+
+  blurry = count_of(:blurry, walks)
+  blank = count_of(:blank, walks)
+  if blurry + blank == 0 { return all_sharp }
+
+  text = "Weak stretches: {blurry} blurry, {blank} blank.\n"
+  prove text[0] != all_sharp[0]
   text
 }
 
