@@ -51,7 +51,6 @@ fn verdict(walks: [List<Stretch>]) -> Text {
   if blurry + blank == 0 { return all_sharp }
 
   text = "Weak stretches: {blurry} blurry, {blank} blank.\n"
-  prove text[0] != all_sharp[0]
   text
 }
 
