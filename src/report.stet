@@ -49,9 +49,7 @@ fn verdict(walks: [List<Stretch>]) -> Text {
   blurry = count_of(:blurry, walks)
   blank = count_of(:blank, walks)
   if blurry + blank == 0 { return all_sharp }
-
-  text = "Weak stretches: {blurry} blurry, {blank} blank.\n"
-  text
+  "Weak stretches: {blurry} blurry, {blank} blank.\n"
 }
 
 fn count_of(quality: Quality, walks: [List<Stretch>]) -> Int {

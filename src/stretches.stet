@@ -146,7 +146,11 @@ pub fn trace_parts(
         and is_all_sharp(walks[i]) == has_no_gap(parts[i].legs, margin, zoom, survey)
     }
 
-    walks.push(trace_route(part.legs, margin, zoom, survey))
+    walk = trace_route(part.legs, margin, zoom, survey)
+
+    // Each weak stretch has a tile to blame, and each absent tile is warned of.
+    prove is_all_sharp(walk) == has_no_gap(part.legs, margin, zoom, survey)
+    walks.push(walk)
   }
 
   walks
