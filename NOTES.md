@@ -1,12 +1,10 @@
 # Notes
 
 ## Open questions about the spec
-- Is white space before a GPX file's `<?xml …?>` a reason to refuse it? XML forbids it, but the
-  ticket lets white space come first. It's accepted.
-- Is a `trkpt` or `rtept` that's out of place, such as one straight in a `trk`, to be ignored? It's
-  in no part, but a pass would say nothing of it. The file is refused, unless it's in an extension.
-- How far may a file's own entities expand? A few lines of them can fill any memory, and the ticket
-  gives no limit. The file is refused if its DOCTYPE adds over 100 MB, or they nest over 100 deep.
+- Should `--fold` fold a sliver that's worse than its neighbours? The ticket's words take in every
+  sliver, but then a short gap would be shown as sharp, or a blank one as blurry. That breaks rules
+  3 and 4 and the spec's rule on blurry stretches, and can break rule 7. So such a sliver keeps its
+  row, and only one that's better than its neighbours is folded.
 
 ## Rules that must always hold
 1. Every tile that my route's margin touches is checked, even if it's only clipped at a corner.
@@ -26,6 +24,7 @@
 11. Every part of a GPX file is reported from end to end, and no tile is asked for because of the
     gap between two parts.
 12. A GPX file is checked whole or refused. No point of a part is ever skipped.
+13. Folding never changes the tiles to fetch, the totals or the exit code.
 
 ## Other rules
 - Grid coordinates, and a margin that's a bare number, are in tiles at the checked zoom.
@@ -52,6 +51,14 @@
 - The route is judged in steps of a billionth of a tile, each as bad as its worst point. A repeated
   point counts as one step. So a tile that's only clipped gives a stretch of a step or two, which
   prints with no length, and it's still listed.
+- A sliver's length is counted in those steps, and a step that touches a gap is weak. So a sharp
+  stretch that prints as 0.500 may be a step or two shorter, and then `--fold 0.5` folds it.
+- `--fold` has no upper limit, and its length is read to about 16 significant digits. A wrong one is
+  refused even with `--fetch-list`, and 0 needs the route's unit like any other length.
+- White space may come before a GPX file's `<?xml …?>`, though XML forbids it.
+- A `trkpt` or `rtept` that's out of place, such as one straight in a `trk`, refuses the file,
+  unless it's in an extension.
+- A GPX file is refused if its DOCTYPE adds over 100 MB, or its entities nest over 100 deep.
 - A file is GPX if its root is `gpx`, in the namespace of GPX 1.0 or 1.1 or in none, whatever its
   `version` says. An element of any other namespace is an extension, with all that's in it.
 - A GPX file's DOCTYPE is obeyed, with its entities and its defaults for attributes, as far as the
