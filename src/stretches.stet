@@ -282,7 +282,8 @@ fn add_leg(edit stretches: List<Stretch>, leg: Leg, walked: Int, weak: [Span]) {
   }
 }
 
-fn add_or_extend(edit stretches: List<Stretch>, stretch: Stretch) {
+// Adds a stretch, or makes it part of the last one if that has its quality.
+pub fn add_or_extend(edit stretches: List<Stretch>, stretch: Stretch) {
   proved require end_at(stretches, stretch.from.distance)
   proved require stretch.from.distance < stretch.to.distance
   claim end_at(stretches, stretch.to.distance)

@@ -13,7 +13,7 @@ proof fn filling_has_each_step(spans: [Span], end: Int, step: Int) {
 }
 
 // Whether the last stretch ends at this distance, and none goes past it.
-spec fn end_at(stretches: [Stretch], distance: Int) -> Bool {
+pub spec fn end_at(stretches: [Stretch], distance: Int) -> Bool {
   (stretches.is_empty() or stretches[stretches.size - 1].to.distance == distance)
     and every stretch in stretches { stretch.from.distance < stretch.to.distance <= distance }
 }

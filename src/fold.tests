@@ -1,0 +1,88 @@
+import ./grid { Point }
+import ./stretches { Place }
+import ./survey { Quality }
+
+fn place(distance: Int) -> Place { Place { distance, point: Point { x: distance, y: 0 } } }
+
+// Stretches of these qualities, each one step long.
+fn walk_of(qualities: [Quality]) -> List<Stretch> {
+  List.filled_by(qualities.size, at => Stretch {
+    quality: qualities[at],
+    from: place(at),
+    to: place(at + 1),
+  })
+}
+
+// The rows for some stretches, of which those with a * are short.
+fn outline(text: Str) -> Text {
+  words = text.words().list()
+  qualities =
+    words.map(word => Quality.from_name(word.trim_suffix("*")) else panic("it's a quality"))
+  rows_of(walk_of(qualities), words.map(word => word.ends_with("*")))
+    .map(row => "{row.quality.name} {row.from.distance}-{row.to.distance}")
+    .join(", ")
+}
+
+test "a sliver makes one row with its neighbours, and a row may take in several" {
+  expect outline("blurry sharp* blurry") == "blurry 0-3"
+  expect outline("blank sharp* blank blurry* blank sharp blank")
+    == "blank 0-5, sharp 5-6, blank 6-7"
+}
+
+test "a short stretch stays if it's first or last, or its neighbours differ" {
+  expect outline("sharp*") == "sharp 0-1"
+  expect outline("sharp* blank sharp*") == "sharp 0-1, blank 1-2, sharp 2-3"
+  expect outline("blurry sharp* blank") == "blurry 0-1, sharp 1-2, blank 2-3"
+}
+
+test "a sliver that's worse than its neighbours keeps its row" {
+  (outer, inner) = each(("sharp", "blurry"), ("sharp", "blank"), ("blurry", "blank"))
+  expect outline("{outer} {inner}* {outer}") == "{outer} 0-1, {inner} 1-2, {outer} 2-3"
+}
+
+test "a flicker becomes one weak row" {
+  expect outline("sharp blank* sharp* blank* sharp* blank* sharp")
+    == "sharp 0-1, blank 1-6, sharp 6-7"
+}
+
+test "a row that folding made isn't a sliver, and makes no other stretch one" {
+  expect outline("blank blurry* sharp* blurry* blank") == "blank 0-1, blurry 1-4, blank 4-5"
+}
+
+// A slow model, which tries every choice of slivers to fold and returns the shortest table.
+fn fewest_rows(walk: [Stretch], is_short: [Bool]) -> List<Stretch> {
+  var best = copy walk
+  for choice in 0..1 << walk.size {
+    if rows_for(choice, walk, is_short) is some(rows) and rows.size < best.size { best = rows }
+  }
+
+  best
+}
+
+// Folds the stretches whose bits are set, or returns none if that isn't allowed.
+fn rows_for(choice: Int, walk: [Stretch], is_short: [Bool]) -> List<Stretch>? {
+  var rows = copy walk
+  for at in reverse 0..walk.size {
+    if ((choice >> at) & 1) == 0 { continue }
+    if at == 0 or at == walk.size - 1 or not is_short[at] { return none }
+
+    (before, sliver, after) = (walk[at - 1].quality, walk[at].quality, walk[at + 1].quality)
+    hides_a_gap = before == :sharp or sliver == :blank
+    if before != after or hides_a_gap { return none }
+
+    rows[at - 1].to = rows[at + 1].to
+    rows.remove_range(at, at + 2)
+  }
+
+  rows
+}
+
+test "folding leaves as few rows as any choice of slivers that hides no gap" (
+  steps: [(Quality, Bool); 12],
+) {
+  var distinct = steps.map(step => step)
+  distinct.dedup_by(step => step.0)
+  walk = walk_of(distinct.map(step => step.0))
+  is_short = distinct.map(step => step.1)
+  expect rows_of(walk, is_short) == fewest_rows(walk, is_short)
+}
