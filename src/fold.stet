@@ -1,8 +1,73 @@
 // Folds the slivers of a table into their neighbours. A row is a stretch that may hold several.
+import ./earth { Odometer }
+import ./grid { Zoom }
+import ./route { Leg, Part }
 import ./stretches { Stretch }
 
+// A sliver is shorter than this.
+pub type Limit = tiles(F64) | metres(F64)
+
+pub type Error = needs_tiles | needs_metres
+
+pub Error is Shown {
+  fn text(self) -> LogLine {
+    match self {
+      :needs_tiles => "--fold has to be a number of tiles for grid coordinates, such as 0.5"
+      :needs_metres => "--fold has to be a number of metres for a GPX route, such as 50m"
+    }
+  }
+}
+
+pub fn Limit.parse(text: Str, is_gpx: Bool) -> Limit {
+  if not is_gpx {
+    return :tiles(parse_length(text) else fail Error.needs_tiles)
+  }
+
+  number = text.strip_suffix("m") else fail Error.needs_metres
+  :metres(parse_length(number) else fail Error.needs_metres)
+}
+
+fn parse_length(text: Str) -> F64? {
+  if not grid.is_number(text) { return none }
+
+  // A number that isn't an F64 is longer than any route.
+  text.to_float() else F64.infinity()
+}
+
+// Which of the stretches along these legs are shorter than the limit.
+fn Limit.find_short(self, walk: [Stretch], legs: [Leg], zoom: Zoom) -> List<Bool> {
+  match self {
+    :tiles(tiles) =>
+      walk.map(each => F64(each.to.distance - each.from.distance) / F64(grid.tile_width) < tiles)
+    :metres(metres) => {
+      odometer = Odometer.along(legs, zoom)
+
+      // Far along a route, rounding can put two readings that are a step apart in either order.
+      walk.map(each => {
+        (odometer.metres_at(each.to.distance) - odometer.metres_at(each.from.distance)).abs()
+          < metres
+      })
+    }
+  }
+}
+
+// Returns each part's rows, given each one's stretches.
+pub fn fold_parts(
+  parts: [Part],
+  walks: [List<Stretch>],
+  limit: Limit,
+  zoom: Zoom,
+) -> List<List<Stretch>> {
+  require walks.size == parts.size
+
+  List.filled_by(
+    parts.size,
+    i => rows_of(walks[i], limit.find_short(walks[i], parts[i].legs, zoom)),
+  )
+}
+
 // Returns one part's rows, given its stretches and which of them are short.
-pub fn rows_of(walk: [Stretch], is_short: [Bool]) -> List<Stretch> {
+fn rows_of(walk: [Stretch], is_short: [Bool]) -> List<Stretch> {
   require is_short.size == walk.size
 
   var rows = List<Stretch>()

@@ -86,3 +86,24 @@ test "folding leaves as few rows as any choice of slivers that hides no gap" (
   is_short = distinct.map(step => step.1)
   expect rows_of(walk, is_short) == fewest_rows(walk, is_short)
 }
+
+test "a limit is a bare number for grid coordinates, and is in metres for GPX" {
+  (text, number) = each(("0", 0.0), ("050", 50.0), ("12.5", 12.5), (".5", 0.5), ("5.", 5.0))
+  expect Limit.parse(text, is_gpx: false) == :tiles(number)
+  expect Limit.parse("{text}m", is_gpx: true) == :metres(number)
+  expect Limit.parse("{text}m", is_gpx: false) fails :needs_tiles
+  expect Limit.parse(text, is_gpx: true) fails :needs_metres
+}
+
+test "any other limit is refused" {
+  text =
+    each("", ".", "-1", "-0", "+1", "1e3", "1,5", "1.2.3", " 1", "1 ", "inf", "nan", "1k", "1m")
+  expect Limit.parse("{text}m", is_gpx: true) fails :needs_metres
+  expect Limit.parse(text, is_gpx: false) fails :needs_tiles
+}
+
+test "a stretch that's just as long as the limit isn't short" {
+  (text, is_short) = each(("0.3", false), ("0.300000001", true), ("0.3000000000001", true))
+  stretch = Stretch { quality: :sharp, from: place(100_000_000), to: place(400_000_000) }
+  expect Limit.parse(text, is_gpx: false).find_short([stretch], [], 3) == [is_short]
+}

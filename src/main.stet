@@ -6,6 +6,7 @@ import io
 import system
 import ./corridor
 import ./earth { Latitude }
+import ./fold
 import ./folder { Folder }
 import ./gpx
 import ./grid { Coordinate, Tile, Zoom }
@@ -13,7 +14,7 @@ import ./margin { Margin }
 import ./picture
 import ./report
 import ./route { Part }
-import ./stretches
+import ./stretches { Stretch }
 import ./survey { Survey }
 
 // Tells which stretches of a route will be sharp, blurry or blank on an offline map, and which
@@ -26,6 +27,7 @@ data Options {
   max_overzoom: Zoom = 4,  // how many zooms coarser a tile may be, and count as cover
   error_tiles: List<cli.File>,  // a copy of the server's error tile
   suffix: Suffix = ".png",  // what follows the row in a tile's file name
+  fold: Text?,  // fold stretches shorter than this into worse neighbours: tiles, or 50m for GPX
   fetch_list: Bool,  // print only the paths of the tiles to fetch
 }
 
@@ -35,7 +37,8 @@ Options is cli.Cli {
   zoom as "-z --zoom ZOOM",
   margin as "-m --margin WIDTH",
   max_overzoom as "--max-overzoom ZOOMS",
-  error_tiles as "-e --error-tile FILE"
+  error_tiles as "-e --error-tile FILE",
+  fold as "--fold LENGTH"
 }
 
 type Suffix = Text where not it.has('/'), "can't contain a slash"
@@ -156,6 +159,7 @@ fn check(options: Options) -> Bool {
   asked = Margin.parse(options.margin)
   trail = read_route(options.route, options.zoom)
   width = asked.width(trail.farthest_latitude, options.zoom)
+  fold_limit = options.fold.map(text => fold.Limit.parse(text, trail.is_gpx()))
   error_tiles = options.error_tiles.map(file => read_error_tile(file))
   folder = Folder.open(options.map.path(), options.suffix, error_tiles)
 
@@ -185,12 +189,23 @@ fn check(options: Options) -> Bool {
       }
     }
 
+    folded = fold_limit.map(limit => fold.fold_parts(trail.parts, walks, limit, options.zoom))
+    saved_rows = folded.map(all => walks.sum(walk => walk.size) - all.sum(rows => rows.size))
+    tables: [List<Stretch>] = folded else walks
     sections = [
-      report.summary(walks, options.zoom, asked, trail.is_gpx(), survey.coarsest, folder),
+      report.summary(
+        tables,
+        saved_rows,
+        options.zoom,
+        asked,
+        trail.is_gpx(),
+        survey.coarsest,
+        folder,
+      ),
       if trail.is_gpx() {
-        report.part_tables(trail.parts, walks, options.zoom)
+        report.part_tables(trail.parts, tables, walks, options.zoom)
       } else {
-        report.stretch_table(walks[0])
+        report.stretch_table(tables[0])
       },
       report.absent_tiles(absent, touched.size, survey, folder),
     ]
@@ -218,6 +233,7 @@ fn main() -> u8 {
     message = match e {
       BadInput(bad) => bad.message
       margin.Error(error) => "{error}"
+      fold.Error(error) => "{error}"
       io.Error(error) => error.unquoted()
     }
 

@@ -763,3 +763,142 @@ fn is_at(position: Str, spot: hikes.Spot) -> Bool {
   [lat, lon] = position.split(',').filter_map(number => number.to_float()) else return false
   lat.is_near(spot.lat, 0.000_005_1) and lon.is_near(spot.lon, 0.000_005_1)
 }
+
+// Every other tile is absent along `dashed_route`, and has cover.
+const dashed_tiles = "3/0/0 3/2/0 3/4/0 3/6/0 3/7/0 1/0/0 2/2/0"
+const dashed_route = "0.5 0.5\n7.5 0.5\n"
+
+fn run_folded(length: Str, route: Str) -> CommandResult {
+  run_command("map - -z 3 -m 0.25 --suffix .pbf --fold {length}", input: route)
+}
+
+test "a row takes in several slivers, and the first line counts the rows" with scenarios {
+  expected = """
+    Weak stretches: 1 blurry, 0 blank.
+    Checked at zoom 3 with a margin of 0.25. Distances are in tiles.
+    Folding saved 4 rows.
+    No --error-tile was given, so copies of one would pass as usable.
+
+    Stretch   From     To  Starts at    Ends at
+    sharp    0.000  0.250  0.500,0.500  0.750,0.500
+    blurry   0.250  5.750  0.750,0.500  6.250,0.500
+    sharp    5.750  7.000  6.250,0.500  7.500,0.500
+
+    Tiles to fetch: 3 of 8 checked
+      3/1/0.pbf  missing  blurry, from zoom 1
+      3/3/0.pbf  missing  blurry, from zoom 1
+      3/5/0.pbf  missing  blurry, from zoom 2
+
+    """
+  with_tiles(dashed_tiles, () => {
+    expect run_folded(each("0.6", "0.5", "9".repeat(400)), dashed_route)
+      == CommandResult { exit_code: 1, stdout: expected }
+  })
+}
+
+test "the rows that folding saved are given even if there are none" with scenarios {
+  expected = """
+    Weak stretches: 3 blurry, 0 blank.
+    Checked at zoom 3 with a margin of 0.25. Distances are in tiles.
+    Folding saved 0 rows.
+    No --error-tile was given, so copies of one would pass as usable.
+
+    Stretch   From     To  Starts at    Ends at
+    sharp    0.000  0.250  0.500,0.500  0.750,0.500
+    blurry   0.250  1.750  0.750,0.500  2.250,0.500
+    sharp    1.750  2.250  2.250,0.500  2.750,0.500
+    blurry   2.250  3.750  2.750,0.500  4.250,0.500
+    sharp    3.750  4.250  4.250,0.500  4.750,0.500
+    blurry   4.250  5.750  4.750,0.500  6.250,0.500
+    sharp    5.750  7.000  6.250,0.500  7.500,0.500
+
+    Tiles to fetch: 3 of 8 checked
+      3/1/0.pbf  missing  blurry, from zoom 1
+      3/3/0.pbf  missing  blurry, from zoom 1
+      3/5/0.pbf  missing  blurry, from zoom 2
+
+    """
+  with_tiles(dashed_tiles, () => {
+    expect run_folded(each("0.49", "0"), dashed_route)
+      == CommandResult { exit_code: 1, stdout: expected }
+  })
+}
+
+test "a short stretch between a blurry and a blank one isn't a sliver" with scenarios {
+  expected = """
+    Weak stretches: 1 blurry, 1 blank.
+    Checked at zoom 3 with a margin of 0.25. Distances are in tiles.
+    Folding saved 2 rows.
+    No --error-tile was given, so copies of one would pass as usable.
+
+    Stretch   From     To  Starts at    Ends at
+    sharp    0.000  0.250  0.500,0.500  0.750,0.500
+    blurry   0.250  1.750  0.750,0.500  2.250,0.500
+    sharp    1.750  2.250  2.250,0.500  2.750,0.500
+    blank    2.250  5.750  2.750,0.500  6.250,0.500
+    sharp    5.750  6.000  6.250,0.500  6.500,0.500
+
+    Tiles to fetch: 3 of 7 checked
+      3/1/0.pbf  missing  blurry, from zoom 2
+      3/3/0.pbf  missing  blank
+      3/5/0.pbf  missing  blank
+
+    """
+  with_tiles("3/0/0 3/2/0 3/4/0 3/6/0 2/0/0", () => {
+    expect run_folded("1", "0.5 0.5\n6.5 0.5\n") == CommandResult { exit_code: 1, stdout: expected }
+  })
+}
+
+const creek: Str = embed "samples/creek.gpx"
+const creek_tiles = "16/10602/23090 15/5301/11545"
+const on_creek = "map - -z 16 -m 50m --suffix .pbf"
+
+test "each part is folded by itself, in metres, and the totals stay" with scenarios {
+  expected = """
+    Weak stretches: 3 blurry, 0 blank.
+    Checked at zoom 16 with a margin of 50 m. Distances are in km.
+    Folding saved 2 rows.
+    Tiles coarser than zoom 12 don't count as cover.
+    No --error-tile was given, so copies of one would pass as usable.
+
+    Part 1: Creek Path
+    Stretch   From     To  Starts at            Ends at
+    sharp    0.000  0.256  46.85100,-121.76000  46.85100,-121.75664
+    blurry   0.256  1.130  46.85100,-121.75664  46.85110,-121.75664
+    sharp    1.130  1.165  46.85110,-121.75664  46.85110,-121.75710
+
+    Part 2: Creek Path
+    Stretch   From     To  Starts at            Ends at
+    sharp    0.000  0.035  46.85120,-121.75710  46.85120,-121.75664
+    blurry   0.035  0.437  46.85120,-121.75664  46.85120,-121.75664
+    sharp    0.437  0.644  46.85120,-121.75664  46.85123,-121.75664
+    blurry   0.644  0.845  46.85123,-121.75664  46.85130,-121.75400
+
+    In all: 2.010 km, 1.406 blurry, 0.000 blank.
+
+    Tiles to fetch: 1 of 2 checked
+      16/10603/23090.pbf  missing  blurry, from zoom 15
+
+    """
+  with_tiles(creek_tiles, () => {
+    expect run_command("{on_creek} --fold 100.5m", input: creek)
+      == CommandResult { exit_code: 1, stdout: expected }
+    expect run_command("{on_creek} --fold 100.5m --fetch-list", input: creek)
+      == CommandResult { exit_code: 1, stdout: "16/10603/23090.pbf\n" }
+  })
+}
+
+test "a length to fold is refused in the other kind of route's unit" with scenarios {
+  (length, input, wanted) = each(
+    ("50", creek, "metres for a GPX route, such as 50m"),
+    ("50m", dashed_route, "tiles for grid coordinates, such as 0.5"),
+  )
+
+  with_tiles(creek_tiles, () => {
+    expect run_command("map - -z 16 --fold {length} {each("", "--fetch-list")}", input: input)
+      == CommandResult {
+        exit_code: 2,
+        stderr: "trailtiles: --fold has to be a number of {wanted}\n",
+      }
+  })
+}

@@ -15,9 +15,10 @@ pub fn fetch_list(absent: [Tile], folder: Folder) -> Text {
 
 pub const all_sharp = "The whole route is sharp.\n"
 
-// The verdict on the stretches of all parts, and what it rests on.
+// The verdict on the rows of all tables, and what it rests on.
 pub fn summary(
-  walks: [List<Stretch>],
+  tables: [List<Stretch>],
+  saved_rows: Int?,  // none without --fold
   zoom: Zoom,
   margin: Margin,
   is_gpx: Bool,
@@ -25,12 +26,13 @@ pub fn summary(
   folder: Folder,
 ) -> Text {
   claim result.size >= all_sharp.size
-  claim result.starts_with(all_sharp) == every walk in walks { is_all_sharp(walk) }
+  claim result.starts_with(all_sharp) == every rows in tables { is_all_sharp(rows) }
 
-  var text = verdict(walks)
+  var text = verdict(tables)
   width = margin_text(margin, is_gpx)
   unit = if is_gpx { "km" } else { "tiles" }
   text.add("Checked at zoom {zoom} with a margin of {width}. Distances are in {unit}.\n")
+  if saved_rows is some(count) { text.add("Folding saved {count} rows.\n") }
   if coarsest > 0 {
     text.add("Tiles coarser than zoom {coarsest} don't count as cover.\n")
   }
@@ -91,14 +93,19 @@ fn table_of(stretches: [Stretch], distance: fn(Int) -> Text, place: fn(Point) ->
   unicode.format_table(rows, [:left, :right, :right])
 }
 
-// A table for each part of a GPX file, given each one's stretches, and then their totals.
-pub fn part_tables(parts: [Part], walks: [List<Stretch>], zoom: Zoom) -> Text {
+// A table of rows for each part of a GPX file, and then the totals of their unfolded stretches.
+pub fn part_tables(
+  parts: [Part],
+  tables: [List<Stretch>],
+  walks: [List<Stretch>],
+  zoom: Zoom,
+) -> Text {
   var text = "", total = 0.0, blurry = 0.0, blank = 0.0
   for index, part in parts {
     odometer = earth.Odometer.along(part.legs, zoom)
     text.add(part_heading(index + 1, part.name))
     text.add(
-      table_of(walks[index], at => in_km(odometer.metres_at(at)), point => in_degrees(point, zoom))
+      table_of(tables[index], at => in_km(odometer.metres_at(at)), point => in_degrees(point, zoom))
     )
     text.add("\n")
 
