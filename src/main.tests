@@ -1,4 +1,5 @@
 // These tests run the real main on a simulated machine.
+import random
 import server/scenarios { CommandResult, main_host, run_command, write_file }
 import ./hikes
 import ./trails
@@ -900,5 +901,90 @@ test "a length to fold is refused in the other kind of route's unit" with scenar
         exit_code: 2,
         stderr: "trailtiles: --fold has to be a number of {wanted}\n",
       }
+  })
+}
+
+test "a short gap is never folded into sharp neighbours, or a blank one into blurry"
+    with scenarios {
+  (tiles, verdict) = each(
+    ("3/0/0 3/1/0 3/3/0 3/4/0", "Weak stretches: 0 blurry, 1 blank."),
+    ("3/0/0 3/1/0 3/3/0 3/4/0 2/1/0", "Weak stretches: 1 blurry, 0 blank."),
+    ("3/3/0 2/0/0 2/2/0", "Weak stretches: 2 blurry, 1 blank."),
+  )
+
+  with_tiles(tiles, () => {
+    result = run_folded("100", "0.5 0.5\n4.5 0.5\n")
+    expect result.exit_code == 1
+    expect result.stdout.lines()[0] == verdict
+  })
+}
+
+// The length of a row of a GPX table, to within a metre.
+fn metres_of(cells: [Text]) -> Int {
+  [from, to] = cells[1..3].filter_map(km => km.replace(".", "").to_int()) else panic("two numbers")
+  to - from
+}
+
+// A plain model of folding, on the cells of a table as it's printed without --fold.
+fn folded_cells(plain: [List<Text>], metres: Int) -> List<List<Text>> {
+  var rows = copy plain
+  for at in reverse 1..plain.size - 1 {
+    (before, sliver, after) = (plain[at - 1][0], plain[at][0], plain[at + 1][0])
+    hides_a_gap = before == "sharp" or sliver == "blank"
+    if before != after or hides_a_gap or metres_of(plain[at]) >= metres { continue }
+
+    (first, last) = (rows[at - 1], rows[at + 1])
+    rows[at - 1] = [before, first[1], last[2], first[3], last[4]]
+    rows.remove_range(at, at + 2)
+  }
+
+  rows
+}
+
+test "folding changes the rows and their counts as in the model, and nothing else" (seed: u64)
+    with scenarios {
+  hike = hikes.from_seed(seed)
+  arguments = "map - -z {hike.zoom} -m 0.1 --max-overzoom 1"
+
+  // Each part is walked there and back twice, so that it passes the same gaps again.
+  input = hikes.gpx_of(hike.parts.map(part => part + part.reversed() + part + part.reversed()))
+  with_tiles("", () => {
+    var rng = random.new(seed)
+    for name in run_command("{arguments} --fetch-list", input: input).stdout.lines() {
+      [_, column, row] = name.trim_suffix(".png").split('/').filter_map(number => number.to_int())
+        else panic("a tile's name has three numbers")
+      if rng.chance(0.5) { write_file("map/{name}", png) }
+      if rng.chance(0.2) {
+        write_file("map/{hike.zoom - 1}/{column / 2}/{row / 2}.png", png)
+      }
+    }
+
+    plain = run_command(arguments, input: input)
+    walks = List.filled_by(hike.parts.size, at => table_under("Part {at + 1}", plain.stdout))
+    lengths = walks.flat_map(walk => walk.map(cells => metres_of(cells)))
+
+    // The model only sees rounded lengths, so the limit keeps clear of them.
+    var metres = lengths[rng.below(lengths.size)]
+    while lengths.any(length => (length - metres).abs() <= 1) { metres += 1 }
+
+    result = run_command("{arguments} --fold {metres}m", input: input)
+    tables = walks.map(walk => folded_cells(walk, metres))
+    for at, rows in tables { expect table_under("Part {at + 1}", result.stdout) == rows }
+
+    shown = tables.flat_map(rows => rows.map(cells => cells[0]))
+    (blurry, blank) = (shown.count(name => name == "blurry"), shown.count(name => name == "blank"))
+    lines = result.stdout.lines()
+    expect lines[0]
+      == if plain.exit_code == 0 {
+        "The whole route is sharp."
+      } else {
+        "Weak stretches: {blurry} blurry, {blank} blank."
+      }
+
+    expect lines[2] == "Folding saved {lengths.size - shown.size} rows."
+    expect result.exit_code == plain.exit_code
+    expect result.stdout.cut_text("\nIn all: ").1 == plain.stdout.cut_text("\nIn all: ").1
+    expect run_command("{arguments} --fold {metres}m --fetch-list", input: input)
+      == run_command("{arguments} --fetch-list", input: input)
   })
 }
