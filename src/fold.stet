@@ -2,7 +2,8 @@
 import ./earth { Odometer }
 import ./grid { Zoom }
 import ./route { Leg, Part }
-import ./stretches { Stretch }
+import ./stretches { Stretch, is_all_sharp, is_called, lead, spans_route }
+import ./survey { Quality, is_as_bad }
 
 // A sliver is shorter than this.
 pub type Limit = tiles(F64) | metres(F64)
@@ -51,6 +52,30 @@ fn Limit.find_short(self, walk: [Stretch], legs: [Leg], zoom: Zoom) -> List<Bool
   }
 }
 
+// The quality of the row that a stretch belongs in.
+spec fn shown_as(walk: [Stretch], is_short: [Bool], at: Int) -> Quality {
+  if at == 0 or at == walk.size - 1 or not is_short[at] { return walk[at].quality }
+  (before, own, after) = (walk[at - 1].quality, walk[at].quality, walk[at + 1].quality)
+  if before == after and is_as_bad(before, own) { before } else { own }
+}
+
+// Whether the rows lead from the walk's start to its end.
+spec fn is_unbroken(rows: [Stretch], walk: [Stretch]) -> Bool {
+  end = walk[walk.size - 1].to
+  lead(rows, walk[0].from, end.distance, end.point)
+}
+
+// Whether each stretch lies within a row that's at least as bad.
+spec fn hide_nothing(rows: [Stretch], walk: [Stretch]) -> Bool {
+  every stretch in walk {
+    any row in rows {
+      row.from.distance <= stretch.from.distance
+        and stretch.to.distance <= row.to.distance
+        and is_as_bad(row.quality, stretch.quality)
+    }
+  }
+}
+
 // Returns each part's rows, given each one's stretches.
 pub fn fold_parts(
   parts: [Part],
@@ -59,6 +84,17 @@ pub fn fold_parts(
   zoom: Zoom,
 ) -> List<List<Stretch>> {
   require walks.size == parts.size
+  proved require every i, part in parts { spans_route(walks[i], part.legs) }
+
+  // Each part is folded by itself, and its rows still cover it from end to end.
+  claim result.size == parts.size
+  claim every i, part in parts {
+    result[i] == rows_of(walks[i], limit.find_short(walks[i], part.legs, zoom))
+  }
+
+  claim every i, part in parts { spans_route(result[i], part.legs) }
+  claim every i, walk in walks { hide_nothing(result[i], walk) }
+  claim every i, walk in walks { is_all_sharp(result[i]) == is_all_sharp(walk) }
 
   List.filled_by(
     parts.size,
@@ -69,9 +105,43 @@ pub fn fold_parts(
 // Returns one part's rows, given its stretches and which of them are short.
 fn rows_of(walk: [Stretch], is_short: [Bool]) -> List<Stretch> {
   require is_short.size == walk.size
+  proved require walk.size > 0 and is_unbroken(walk, walk)
+
+  // The rows cover what the stretches do, and no two in a row have the same quality.
+  claim is_unbroken(result, walk)
+
+  // Every sliver between worse neighbours takes their quality, and all else keeps its own.
+  claim every at, stretch in walk {
+    every distance in stretch.from.distance..stretch.to.distance {
+      every quality: Quality {
+        is_called(quality, distance, result) == (quality == shown_as(walk, is_short, at))
+      }
+    }
+  }
+
+  // No gap is hidden or made to sound better than it is, and a sharp route stays sharp.
+  claim hide_nothing(result, walk)
+  claim is_all_sharp(result) == is_all_sharp(walk)
 
   var rows = List<Stretch>()
   for at, stretch in walk {
+    invariant stretches.end_at(
+      rows,
+      if at == 0 { walk[0].from.distance } else { walk[at - 1].to.distance },
+    )
+    invariant if at == 0 { rows.is_empty() } else { is_unbroken(rows, walk[..at]) }
+    invariant every i in 0..at { walk[i].to.distance <= walk[at - 1].to.distance }
+    invariant every i in 0..at {
+      every distance in walk[i].from.distance..walk[i].to.distance {
+        every quality: Quality {
+          is_called(quality, distance, rows) == (quality == shown_as(walk, is_short, i))
+        }
+      }
+    }
+
+    invariant hide_nothing(rows, walk[..at])
+    invariant if is_all_sharp(walk) { is_all_sharp(rows) }
+
     is_folded = is_short[at] and is_between_worse(walk, at)
     quality = if is_folded { walk[at - 1].quality } else { stretch.quality }
     stretches.add_or_extend(edit rows, Stretch { ..stretch, quality })

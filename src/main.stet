@@ -156,6 +156,8 @@ fn check(options: Options) -> Bool {
     io.printed() is some(output) and output.starts_with(report.all_sharp) == result
   }
 
+  claim if options.fold is none { fold.fold_parts never called }
+
   asked = Margin.parse(options.margin)
   trail = read_route(options.route, options.zoom)
   width = asked.width(trail.farthest_latitude, options.zoom)
