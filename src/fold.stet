@@ -125,12 +125,11 @@ fn rows_of(walk: [Stretch], is_short: [Bool]) -> List<Stretch> {
 
   var rows = List<Stretch>()
   for at, stretch in walk {
-    invariant stretches.end_at(
-      rows,
-      if at == 0 { walk[0].from.distance } else { walk[at - 1].to.distance },
-    )
     invariant if at == 0 { rows.is_empty() } else { is_unbroken(rows, walk[..at]) }
-    invariant every i in 0..at { walk[i].to.distance <= walk[at - 1].to.distance }
+    invariant hide_nothing(rows, walk[..at])
+
+    // Adding a stretch leaves all before it as it was, so the earlier ones keep their rows'
+    // quality.
     invariant every i in 0..at {
       every distance in walk[i].from.distance..walk[i].to.distance {
         every quality: Quality {
@@ -138,9 +137,6 @@ fn rows_of(walk: [Stretch], is_short: [Bool]) -> List<Stretch> {
         }
       }
     }
-
-    invariant hide_nothing(rows, walk[..at])
-    invariant if is_all_sharp(walk) { is_all_sharp(rows) }
 
     is_folded = is_short[at] and is_between_worse(walk, at)
     quality = if is_folded { walk[at - 1].quality } else { stretch.quality }

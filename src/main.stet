@@ -178,7 +178,6 @@ fn check(options: Options) -> Bool {
     walks = stretches.trace_parts(trail.parts, width, options.zoom, survey)
     prove (every walk in walks { stretches.is_all_sharp(walk) }) == absent.is_empty() by {
       if absent.is_empty() {
-        prove every tile in touched { survey.looks(tile) == :sharp }
         prove every part in trail.parts {
           stretches.has_no_gap(part.legs, width, options.zoom, survey)
         }
@@ -211,7 +210,6 @@ fn check(options: Options) -> Bool {
       },
       report.absent_tiles(absent, touched.size, survey, folder),
     ]
-    prove sections.join("\n").starts_with(sections[0])
     sections.join("\n")
   }
 
