@@ -6,7 +6,7 @@ and which tiles to fetch. It only reads.
 Build it with `stet release -o out/trailtiles`, and put out/ on your PATH.
 
     trailtiles MAP ROUTE --zoom ZOOM [--margin WIDTH] [--max-overzoom ZOOMS]
-               [--error-tile FILE]... [--suffix TEXT] [--fetch-list]
+               [--error-tile FILE]... [--suffix TEXT] [--fold LENGTH] [--fetch-list]
 
 - **MAP** holds tiles named `ZOOM/COLUMN/ROW.png`. For another ending, give `--suffix .jpg`.
   If the suffix ends in `.png`, `.jpg`, `.jpeg` or `.webp`, in any mix of capitals, a tile has to
@@ -33,6 +33,17 @@ Build it with `stet release -o out/trailtiles`, and put out/ on your PATH.
 - **`--error-tile`** names a copy of the server's error tile, and can be repeated. Files with the
   same bytes count as absent, as do empty files, broken links and PNG, JPEG or WebP pictures that
   were cut short. The error tile needn't be a picture.
+- **`--fold`** clears slivers out of the tables, such as those that a wobbling track leaves at the
+  edge of a gap. LENGTH is metres on the ground for GPX, as in `50m`, and a bare number of tiles for
+  grid coordinates. It may be 0 or have decimals.
+  - A sliver is a stretch that's shorter than LENGTH before rounding, and lies between two stretches
+    of the same quality in its own part. Folding makes one row of all three, with the neighbours'
+    quality. A row may take in several slivers, but isn't itself folded again.
+  - **A sliver that's worse than its neighbours keeps its row.** So a gap is never shown as sharp,
+    or a blank stretch as blurry, however short it is.
+  - The first line counts the weak rows that are shown, and the third says how many rows were saved.
+    `In all:`, the tiles to fetch and the exit code stay the same, so the weak rows may add up to
+    more than `In all:` says.
 - **`--fetch-list`** prints only the paths of the tiles to fetch, one on each line.
 
 The exit code is 0 if the whole route is sharp, 1 if it isn't, and 2 if it couldn't be checked.
@@ -116,8 +127,8 @@ two, and so does a day's track with a margin of 50 tiles. A million absent tiles
 
 ## What's proved
 The proofs start from the route's points and the margin, as they were read and put on the grid. They
-stop at the lists of stretches and of tiles, before those are put into words. They cover runs that
-finish.
+stop at the lists of stretches, rows and tiles, before those are put into words. They cover runs
+that finish.
 
 **Parts.** All that's said below of a route's stretches holds for each part of a GPX file.
 - A part's legs join each point that was read to the next, and there are no others. So no point is
@@ -146,6 +157,13 @@ finish.
 - The points where a stretch starts and ends are those at its distances along the route, to within
   a billionth of a tile in each coordinate.
 
+**Folding.** These start from which stretches were found to be short. Finding that is only tested.
+- A part's rows run from its first point to its last. Each starts where the one before it ends, and
+  has another quality.
+- Every short stretch between two worse ones of the same quality is in a row of their quality. Every
+  other stretch is in a row of its own quality. So each lies within a row that's at least as bad.
+- Nothing is folded without `--fold`. What's said of tiles and the verdict holds with it too.
+
 **The verdict**
 - Once a check has finished, the exit code is 0 if there's nothing to fetch, and 1 otherwise. The
   report begins "The whole route is sharp." exactly when it's 0. A check that fails exits with 2.
@@ -168,6 +186,8 @@ The program has no way to change a file.
   in 24 directions, and expect each tile that they reach to be checked.
 - Kilometres and the degrees of positions, which are worked out in floating point.
 - A leg's length, which is worked out in floating point. It sets the distances and the steps' size.
+- Reading the length for `--fold` and comparing stretches with it, the count of saved rows, and that
+  `In all:` stays the same. Folded reports are compared with a plain model on generated GPX files.
 - The rest of the report, and `--fetch-list`: that they show those lists, with the right numbers.
 
 Tiles and stretches are also compared with two slow, plain models. One is a small world in which
