@@ -9,8 +9,8 @@ report() { timeout 30 "$PROGRAM" map "$@" -z 16 -m 0 --suffix .pbf || test $? = 
 mkdir -p map/16/32767
 echo hills > map/16/32767/32767.pbf
 
-awk 'BEGIN { for (i = 0; i <= 200000; i++) print (i % 2 ? "32768.01" : "32767.99"), 32767.5 }' > track
-report track --fold 0.05 > out
+awk 'BEGIN { for (i = 0; i <= 200000; i++) print (i % 2 ? "32768.01" : "32767.99"), 32767.5 }' > grid
+report grid --fold 0.05 > out
 grep -qx 'Weak stretches: 0 blurry, 1 blank.' out
 grep -qx 'Folding saved 199998 rows.' out
 
