@@ -126,28 +126,29 @@ two, and so does a day's track with a margin of 50 tiles. A million absent tiles
 400 MB.
 
 ## What's proved
-The proofs start from the route's points and the margin, as they were read and put on the grid. They
-stop at the lists of stretches, rows and tiles, before those are put into words. They cover runs
+The proofs start from the route's points and the margin's width in tiles, once those have been read
+and put on the grid. They stop at the lists of stretches, rows and tiles, before those are printed.
+Reading and printing are only tested, except where it says otherwise here. The proofs cover runs
 that finish.
 
 **Parts.** All that's said below of a route's stretches holds for each part of a GPX file.
-- A part's legs join each point that was read to the next, and there are no others. So no point is
-  dropped, and no tile is checked for the gap between two parts.
+- A straight leg joins each point of a part to the next, and there are no other legs. So no point
+  that was read is dropped, and no tile is checked for the gap between two parts.
 - A longitude that was read becomes the nearest billionth of a column.
-- The latitude that's found to be farthest from the equator is that, among the points of all parts.
+- The latitude that's picked for a margin in metres is the farthest from the equator in any part.
+  Working out the width from it is only tested.
 
 **Tiles**
 - The tiles that are checked are exactly those that the margin touches, each once, even if only a
   corner is clipped. Each is looked up, and the ones to fetch are exactly those not found usable,
   whatever the limit on cover is.
-- No search for tiles starts with a margin above 100.
-- A file that was opened is usable exactly if it isn't empty, isn't a copy of an error tile and
-  wasn't judged to be cut short or not a picture, provided that it doesn't change as it's read. One
-  that begins with `<` or `{` never passes under a suffix that's taken for a picture's. A lookup
-  that opens no file, or fails, never passes.
-- A tile is sharp if it was found usable, and otherwise blurry exactly if a coarser tile that covers
-  it, within the limit on cover, was. It's blank only after every such tile was looked up and found
-  absent.
+- No search for tiles starts with a margin of over 100 tiles.
+- A tile is never usable if its file wasn't found or couldn't be read.
+- A file that was read, and didn't change meanwhile, is absent exactly if it's empty, is a copy of
+  an error tile, or was judged to be cut short or not a picture. That judging is only tested.
+- A file that begins with `<` or `{` is never usable under a suffix that's judged to be a picture's.
+- A usable tile is sharp. An absent one is blurry if a usable coarser tile covers it, within the
+  limit on cover. Otherwise it's blank, and every such coarser tile was looked up and found absent.
 
 **Stretches.** Each leg is cut into equal steps, about a billionth of a tile long.
 - The stretches run from the route's first point to its last. Each starts where the one before it
@@ -157,16 +158,19 @@ that finish.
 - The points where a stretch starts and ends are those at its distances along the route, to within
   a billionth of a tile in each coordinate.
 
-**Folding.** These start from which stretches were found to be short. Finding that is only tested.
+**Folding.** These hold for the rows that folding makes. That `--fold` turns it on, and which
+stretches count as short, are only tested.
 - A part's rows run from its first point to its last. Each starts where the one before it ends, and
   has another quality.
-- Every short stretch between two worse ones of the same quality is in a row of their quality. Every
-  other stretch is in a row of its own quality. So each lies within a row that's at least as bad.
-- Nothing is folded without `--fold`. What's said of tiles and the verdict holds with it too.
+- A short stretch between two worse ones of the same quality takes their quality, and every other
+  stretch keeps its own. So nothing is shown as better than it is.
+- Nothing is folded without `--fold`.
+- The rules for tiles and for the verdict hold with or without `--fold`.
 
 **The verdict**
-- Once a check has finished, the exit code is 0 if there's nothing to fetch, and 1 otherwise. The
-  report begins "The whole route is sharp." exactly when it's 0. A check that fails exits with 2.
+- Once a check has finished, the exit code is 0 if there's nothing to fetch, and 1 otherwise.
+- The printed report begins "The whole route is sharp." exactly when there's nothing to fetch.
+- A check that's stopped by an error, such as a route that can't be read, exits with 2.
 
 The program has no way to change a file.
 
@@ -186,8 +190,9 @@ The program has no way to change a file.
   in 24 directions, and expect each tile that they reach to be checked.
 - Kilometres and the degrees of positions, which are worked out in floating point.
 - A leg's length, which is worked out in floating point. It sets the distances and the steps' size.
-- Reading the length for `--fold` and comparing stretches with it, the count of saved rows, and that
-  `In all:` stays the same. Folded reports are compared with a plain model on generated GPX files.
+- Reading the length for `--fold` and comparing stretches with it, the positions where folded rows
+  meet, the count of saved rows, and that `In all:` stays the same. Folded reports are compared with
+  a plain model on generated GPX files.
 - The rest of the report, and `--fetch-list`: that they show those lists, with the right numbers.
 
 Tiles and stretches are also compared with two slow, plain models. One is a small world in which
