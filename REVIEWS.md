@@ -52,3 +52,61 @@ five, the program says "The whole route is sharp." of a map that may fail a hike
    `0.5 0.5` to `5.5 0.5` with `-z 3 -m 0 --fold 2`, and columns 1 and 4 absent. The two whole sharp
    tiles between them are shown as blank, since that stretch counts as a billionth or two under 2.
    Such ties are common on a hand-written grid route, and err toward a warning.
+
+## 2027-01-07, at 9d51af6 (a second look at the same code)
+**One bug, and it's about time.** No wrong answer was found.
+
+### Bug: a day's track with GPS dropouts takes minutes
+Some loggers write `0,0` when they lose their fix. This makes a walk of 23 km in 30,000 points, of
+which 100 are such dropouts:
+
+```sh
+mkdir map
+awk 'BEGIN { print "<gpx><trk><trkseg>"
+  for (i = 1; i <= 30000; i++)
+    if (i % 300 == 150) print "<trkpt lat=\"0\" lon=\"0\"/>"
+    else printf "<trkpt lat=\"46.85\" lon=\"%.5f\"/>\n", -121.76 + i / 100000
+  print "</trkseg></trk></gpx>" }' > walk.gpx
+trailtiles map walk.gpx -z 16 -m 200m
+trailtiles map walk.gpx -z 18
+```
+
+- **The right answer** is one blank row and the tiles to fetch, in seconds. The GPX ticket says that
+  200,000 points "should take a few seconds at most", and README.md gives about 7 s for a million
+  absent tiles. The first check has 316,597 tiles, which `--fetch-list` lists in 3 s.
+- **What it did.** The first check took 53 s. The second, with 4.4 million tiles, took 244 s. Nothing
+  is printed until the end, so the ranger can't tell that the file is at fault. With just 20
+  dropouts, `-z 18 -m 200m` took 119 s, against 19 s with `--fetch-list` and 0.1 s with none.
+
+### What was tried
+- A tile that can't be read, which the last review left out. `strace` made its lookup, opening or
+  reading fail in 13 ways, among them no permission and a bad disk. It was then absent, unless a
+  second try read it.
+- Signals at 20 moments of a check, a stop and a resume, a leased tile and a cold cache. Each run
+  gave the whole, right report or none.
+- 80 PNGs and JPEGs from Go's test data, with progressive, CMYK and interlaced ones. Only three
+  that are broken on purpose were absent. All 6,400 cut copies were absent, zero-filled or not.
+- 1,500 GPX routes at zooms 0 to 4 and 21 to 30, many on the grid's edges, with and without `--fold`.
+  Totals matched a formula of the review's own, rows met, and fetching the list made each sharp.
+- Odd names for the map and the suffix (not UTF-8, with a newline, `..` after a link), odd and
+  repeated options, a grid route with a byte order mark, and trail names in other scripts.
+- 200,000 points with Garmin's extensions take 1 s, and 200,000 parts 2 s. Files with 500,000
+  waypoints, a million comments or 100,000 prefixes each take under a second.
+- Slow, but unlike a real track: 200,000 points scattered around one spot, with `-m 50` and a map
+  that ends at the margin. A scatter of a tile took 35 s, and one of ten tiles was stopped at 60 s.
+
+### For the owner to decide
+These are in addition to the seven above. In the first three, the exit code is 0 for a map that may
+fail a hiker.
+
+8. **A link out of the map passes, though the tablet may lack what it leads to.** With `3/0/0.png`
+   as a link to a picture elsewhere on the desk's computer, `0.5 0.5` with `-z 3 -m 0` is sharp.
+   NOTES.md says so, but the report doesn't mention the link, which breaks once the card is moved.
+9. **An error tile that differs by a time stamp passes.** `hills.png` with a `tIME` chunk added is
+   sharp under `--error-tile hills.png`, since only the same bytes count as a copy. A server that
+   stamps each picture defeats the option, and the report no longer cautions about error tiles.
+10. **Of two zooms, only the last is checked.** On a map with only `3/0/0.png`, `0.5 0.5` with
+    `-z 4 -z 3 -m 0 --fetch-list` prints nothing. The full report at least names the zoom. A second
+    `--margin` replaces the first too, while `--error-tile` adds up.
+11. **Exit code 102 isn't in README.md.** It comes with a message and no report when the program
+    can't start a thread, or has `ulimit -n 10`. A script that tests for 1 or 2 would miss it.
