@@ -1,4 +1,5 @@
 // These tests run the real main on a simulated machine.
+import codec
 import random
 import server/scenarios { CommandResult, main_host, run_command, write_file }
 import ./hikes
@@ -136,6 +137,33 @@ test "an error tile that's cut short is refused, as it would match no copy" with
     expect run_command(usual) == CommandResult {
       exit_code: 2,
       stderr: "trailtiles: error.png: the error tile is cut short\n",
+    }
+  })
+}
+
+// README.md's one-pixel PNG, with zeros in place of its pixel's bytes.
+fn png_with_hole() -> List<u8> {
+  dot = codec.from_base64(
+    "iVBORw0KGgoAAAANSUhEUgAAAAEAAAABCAAAAAA6fptVAAAACklEQVR4nGNoAAAAggCBd81ytgAAAABJRU5ErkJggg=="
+  ) else panic("it's base64")
+  concat([dot[..41], List.filled(10, u8(0)), dot[51..]])
+}
+
+test "a PNG with a hole in it is to be fetched, and is no cover" with scenarios {
+  with_map(() => {
+    for tile in ["3/0/0", "2/0/0"] { write_file("map/{tile}.png", png_with_hole()) }
+    result = run_command("map - -z 3 -m 0", input: "0.5 0.5")
+    expect result.exit_code == 1
+    expect result.stdout.ends_with("Tiles to fetch: 1 of 1 checked\n  3/0/0.png  damaged  blank\n")
+  })
+}
+
+test "an error tile that's damaged is refused, as it would match no copy" with scenarios {
+  with_map(() => {
+    write_file("error.png", png_with_hole())
+    expect run_command(usual) == CommandResult {
+      exit_code: 2,
+      stderr: "trailtiles: error.png: the error tile is damaged\n",
     }
   })
 }
