@@ -142,6 +142,65 @@ test "a PNG or a JPEG is absent if zeros stand for what wasn't downloaded" {
   }
 }
 
+// The checksum as the PNG standard defines it, a bit at a time.
+fn checksum_of(bytes: [u8]) -> u32 {
+  var sum = ~u32(0)
+  for byte in bytes {
+    sum = sum ^ u32(byte)
+    for _ in 0..8 {
+      sum = if (sum & 1) == 1 { (sum >> 1) ^ 0xedb8_8320 } else { sum >> 1 }
+    }
+  }
+
+  ~sum
+}
+
+fn chunk_of(kind: Str, body: [u8]) -> List<u8> {
+  checked = concat([kind, body])
+  concat([u32(body.size).be_bytes(), checked, checksum_of(checked).be_bytes()])
+}
+
+table Kind | text: Str {
+  header   | "IHDR"
+  pixels   | "IDAT"
+  note     | "tEXt"
+  unknown  | "prVt"
+}
+
+type Change = u8 where it != 0
+
+test "a PNG is usable just if each chunk before its end has the right checksum" (
+  contents: [(Kind, List<u8>); 3],
+  change: Change,
+  place: u16,
+  more: List<u8>,
+) {
+  suffix = each(".png", ".jpg", ".pbf", "")
+  chunks = contents.map(((kind, body)) => chunk_of(kind.text, body))
+  end = chunk_of("IEND", "")
+  whole = concat([png[..8], chunks.join(""), end])
+  expect finding_of(concat([whole, more]), suffix) == :usable
+
+  for at in 0..chunks.size {
+    // Any byte of the chunk's kind, its body or its checksum.
+    var spoiled = copy chunks
+    byte = 4 + Int(place) % (chunks[at].size - 4)
+    spoiled[at][byte] = chunks[at][byte] ^ change
+    start = concat([png[..8], spoiled.join("")])
+    expect finding_of(concat([start, end, more]), suffix).text == "damaged"
+    expect finding_of(start, suffix) == :cut_short
+    expect finding_of(concat([whole, spoiled[at], end]), suffix) == :usable
+  }
+}
+
+test "a PNG is absent wherever its download left a hole" {
+  size = each(1, 12, 100)
+  for at in 0..=png.size - size {
+    holed = concat([png[..at], List.filled(size, u8(0)), png[at + size..]])
+    expect (finding_of(holed) == :usable) == (holed == png)
+  }
+}
+
 const picture_endings: List<Text> = [".png", ".jpg", ".jpeg", ".webp"]
 
 // Each bit of `capitals` stands for one character.
