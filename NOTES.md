@@ -25,12 +25,15 @@
     gap between two parts.
 12. A GPX file is checked whole or refused. No point of a part is ever skipped.
 13. Folding never changes the tiles to fetch, the totals or the exit code.
+14. A PNG with a wrong checksum never makes a stretch sharp or blurry.
 
 ## Other rules
 - Grid coordinates, and a margin that's a bare number, are in tiles at the checked zoom.
 - The grid doesn't wrap: a margin stops at all four edges.
 - A tile that was cut short is absent under any suffix. That's a PNG, a JPEG or a WebP that lacks
-  its end, or a file of only zeros.
+  its end, or a file of only zeros. A damaged PNG is absent under any suffix too.
+- A PNG's end mark is a whole `IEND` chunk with the right checksum, and is found by the lengths of
+  the chunks before it. So a hole in that mark, or in a length, may be called `cut short`.
 - A tile includes its edges and corners, so a route along a border needs the tiles on both sides.
 - The margin is round at the route's ends and bends.
 - Finer tiles never stand in for a coarser one. Of the tiles that count as cover, the finest usable
@@ -39,11 +42,11 @@
 - A folder, a pipe or a device in a tile's place counts as absent, and so does a file that can't be
   read or is over 256 MiB.
 - An unreadable tile gets a warning on standard error, unless it's too coarse to count as cover.
-- A file's reason is the first that fits of `empty file`, `error tile`, `cut short` and
+- A file's reason is the first that fits of `empty file`, `error tile`, `cut short`, `damaged` and
   `not a picture`.
 - A WebP begins with `RIFF`, a size and `WEBP`, so another kind of RIFF file isn't a picture.
-- The map has to be an existing folder, and an error tile mustn't be empty or cut short. Otherwise
-  nothing is checked, and the exit code is 2.
+- The map has to be an existing folder, and an error tile mustn't be empty, cut short or damaged.
+  Otherwise nothing is checked, and the exit code is 2.
 - A route's lines may end with LF, CR LF or CR.
 - Tiles to fetch are listed by column, and then by row.
 - A point of the route is as bad as the worst tile within its margin, and blank is worse than

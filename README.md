@@ -31,8 +31,9 @@ Build it with `stet release -o out/trailtiles`, and put out/ on your PATH.
   an absent one blurry and not blank. It's from 0 to 30, and 4 by default. With 0 nothing is blurry,
   and with 30 every zoom counts. The report names the coarsest zoom that counts, if that's above 0.
 - **`--error-tile`** names a copy of the server's error tile, and can be repeated. Files with the
-  same bytes count as absent, as do empty files, broken links and PNG, JPEG or WebP pictures that
-  were cut short. The error tile needn't be a picture.
+  same bytes count as absent, as do empty files, broken links, PNG, JPEG or WebP pictures that were
+  cut short, and PNGs that are `damaged`, with a wrong checksum in any chunk up to their end mark.
+  The error tile needn't be a picture.
 - **`--fold`** clears slivers out of the tables, such as those that a wobbling track leaves at the
   edge of a gap. LENGTH is metres on the ground for GPX, as in `50m`, and a bare number of tiles for
   grid coordinates. It may be 0 or have decimals.
@@ -145,7 +146,8 @@ that finish.
 - No search for tiles starts with a margin of over 100 tiles.
 - A tile is never usable if its file wasn't found or couldn't be read.
 - A file that was read, and didn't change meanwhile, is absent exactly if it's empty, is a copy of
-  an error tile, or was judged to be cut short or not a picture. That judging is only tested.
+  an error tile, or was judged to be cut short, damaged or not a picture. That judging is only
+  tested.
 - A file that begins with `<` or `{` is never usable under a suffix that's judged to be a picture's.
 - A usable tile is sharp. An absent one is blurry if a usable coarser tile covers it, within the
   limit on cover. Otherwise it's blank, and every such coarser tile was looked up and found absent.
@@ -178,6 +180,8 @@ The program has no way to change a file.
 - Finding a tile's file by its name and through links, and keeping the findings in order as several
   cores look. These are tested on a simulated disk, which also fails, and on a real one.
 - Judging whether a picture was cut short. Samples of each format are cut at every byte.
+- Judging whether a PNG is damaged. Generated ones have a byte of each chunk changed, and a sample
+  has holes put at every byte.
 - Judging whether a suffix is a picture's, and whether a file begins as one. Every mix of capitals
   is tried, and so is every wrong value in each byte that marks a format.
 - Which reason is given for an absent tile, and which unreadable tiles get a warning.
@@ -201,6 +205,7 @@ short legs, cover from any zoom and any limit on it, and its maps also go throug
 
 Overflow and indexes are checked at run time wherever the compiler didn't rule them out.
 
-Pictures aren't decoded, so one that's damaged in the middle passes as usable, and so does a WebP
-whose missing part is filled with zeros. Under any other suffix, such as `.pbf` or none, other
-formats are taken on trust, whole or not, so there even a web page passes.
+Pictures aren't decoded, and JPEGs and WebPs have no checksums. So one of those that's damaged in
+the middle passes as usable, and so does a WebP whose missing part is filled with zeros. Under a
+suffix that isn't a picture's, such as `.pbf` or none, other formats are taken on trust, whole or
+not, so there even a web page passes.

@@ -77,6 +77,7 @@ fn Folder.examine_file(self, file: io.File) -> Finding {
         == (contents.size > 0
           and not @error_tiles.has(contents)
           and not picture.is_cut_short(contents)
+          and not picture.is_damaged(contents)
           and (picture.has_signature(contents) or not picture.is_promised_by(@suffix)))
     }
   }
@@ -92,6 +93,7 @@ fn Folder.examine_file(self, file: io.File) -> Finding {
   if bytes.is_empty() { return :empty }
   if @error_tiles.has(bytes) { return :error_tile }
   if picture.is_cut_short(bytes) { return :cut_short }
+  if picture.is_damaged(bytes) { return :damaged }
   if not picture.has_signature(bytes) and picture.is_promised_by(@suffix) { return :not_a_picture }
   :usable
 }

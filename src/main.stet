@@ -84,13 +84,17 @@ fn read_route(file: cli.FileOrDash, zoom: Zoom) -> Route {
 fn read_error_tile(file: cli.File) -> List<u8> {
   contents = io.read(file.path())
 
-  // An empty or partial sample is a failed copy, and would let the real error tile pass.
+  // An empty, partial or damaged sample is a failed copy, and would let the real error tile pass.
   if contents.is_empty() {
     fail BadInput { message: "{file.text()}: the error tile is empty" }
   }
 
   if picture.is_cut_short(contents) {
     fail BadInput { message: "{file.text()}: the error tile is cut short" }
+  }
+
+  if picture.is_damaged(contents) {
+    fail BadInput { message: "{file.text()}: the error tile is damaged" }
   }
 
   contents

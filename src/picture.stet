@@ -1,5 +1,6 @@
-// Tells whether a file is a picture, and whether its download stopped partway. Its pixels aren't
-// decoded.
+// Tells whether a file is a picture, and whether its download stopped partway or left a hole. Its
+// pixels aren't decoded.
+import crc
 
 const png_start: [u8] = [0x89, 'P', 'N', 'G', '\r', '\n', 0x1a, '\n']
 const png_end: [u8] = [0, 0, 0, 0, 'I', 'E', 'N', 'D', 0xae, 0x42, 0x60, 0x82]
@@ -30,6 +31,22 @@ pub fn is_cut_short(file: [u8]) -> Bool {
   // It may have stopped before it showed its format. Zeros are space that was only reserved.
   last = file.find_last_where(byte => byte != 0) else return true
   [png_start, jpeg_start, webp_start].any(start => start.starts_with(file[..last + 1]))
+}
+
+// Whether the file is a PNG with a wrong checksum before its end. The other formats have none.
+pub fn is_damaged(file: [u8]) -> Bool {
+  if not file.starts_with(png_start) { return false }
+
+  var at = png_start.size
+  while file.be32(at) is some(length) and not file[at..].starts_with(png_end) {
+    // The checksum covers the chunk's type and its bytes, but not its length.
+    end = at + 8 + Int(length)
+    checksum = file.be32(end) else return false
+    if checksum != crc.crc32(0, file[at + 4..end]) { return true }
+    at = end + 4
+  }
+
+  false
 }
 
 // A chunk has a length, a type, that many bytes and a checksum.

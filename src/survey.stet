@@ -7,6 +7,7 @@ pub table Finding | text: Str {
   missing         | "missing"
   empty           | "empty file"
   cut_short       | "cut short"
+  damaged         | "damaged"
   not_a_picture   | "not a picture"
   broken_link     | "broken link"
   error_tile      | "error tile"
