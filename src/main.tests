@@ -632,6 +632,55 @@ test "a GPX file that can't be checked whole ends with 2, and is named" with sce
   })
 }
 
+const tarn: Str = embed "samples/tarn.gpx"
+
+test "a Garmin route is checked along the path between its points" with scenarios {
+  expected = """
+    Weak stretches: 1 blurry, 0 blank.
+    Checked at zoom 16 with a margin of 20 m. Distances are in km.
+    Tiles coarser than zoom 12 don't count as cover.
+    No --error-tile was given, so copies of one would pass as usable.
+
+    Part 1: Tarn Loop
+    Stretch   From     To  Starts at            Ends at
+    sharp    0.000  0.294  46.85000,-121.76000  46.85062,-121.75624
+    blurry   0.294  0.782  46.85062,-121.75624  46.85129,-121.75624
+    sharp    0.782  1.068  46.85129,-121.75624  46.85140,-121.76000
+
+    In all: 1.068 km, 0.487 blurry, 0.000 blank.
+
+    Tiles to fetch: 1 of 2 checked
+      16/10603/23090.pbf  missing  blurry, from zoom 15
+
+    """
+  with_tiles("16/10602/23090 15/5301/11545", () => {
+    expect run_command("map - -z 16 -m 20m --suffix .pbf", input: tarn)
+      == CommandResult { exit_code: 1, stdout: expected }
+  })
+}
+
+test "a bad point on a Garmin route's path is refused by its number" with scenarios {
+  message = "part 1, point 3: lat has to be a number from -85.05 to 85.05"
+  with_tiles("16/10602/23090", () => {
+    expect run_command("map - -z 16 -m 20m --suffix .pbf", input: tarn.replace("46.8512", "86"))
+      == CommandResult { exit_code: 2, stderr: "trailtiles: -: {message}\n" }
+  })
+}
+
+test "a track whose namespace is mistyped refuses the file" with scenarios {
+  input = `
+    <gpx version="1.1" creator="handheld" xmlns="http://www.topografix.com/GPX/1/1">
+    <trk><trkseg><trkpt lat="40" lon="-90"/></trkseg></trk>
+    <trk xmlns="https://www.topografix.com/GPX/1/1"><trkseg><trkpt lat="40" lon="90"/></trkseg></trk>
+    </gpx>
+    `
+  with_tiles("1/0/0", () => {
+    result = run_command("map - -z 1 -m 0 --suffix .pbf", input: input)
+    expect result.exit_code == 2 and result.stdout == ""
+    expect result.stderr.starts_with("trailtiles: -: line 3: a trkpt has to be in ")
+  })
+}
+
 test "a margin may be in metres" with scenarios {
   expected = """
     Weak stretches: 1 blurry, 1 blank.
