@@ -195,3 +195,93 @@ test "every point that's written is read, in order and in its own part" (lines: 
   prefixed = "<g:gpx xmlns:g='http://www.topografix.com/GPX/1/0'>{body}</g:gpx>"
   expect outline(each(prefixed, "<gpx>{body.replace("g:", "")}</gpx>")) == expected
 }
+
+const garmin = "http://www.garmin.com/xmlschemas/GpxExtensions/v3"
+
+// A route's point, followed by a path.
+fn rtept(latitude: Int, path: Str) -> Text {
+  extension = "<RoutePointExtension xmlns='{garmin}'>{path}</RoutePointExtension>"
+  "<rtept lat='{latitude}' lon='0'><extensions>{extension}</extensions></rtept>"
+}
+
+test "each point of a Garmin route is followed by those of its path" (
+  first: Degrees,
+  stops: List<(Degrees, List<Degrees>)>,
+) {
+  var body = rtept(first, ""), expected: List<Degrees> = [first]
+  for (stop, path) in stops {
+    body.add(rtept(stop, path.map(lat => "<rpt lat='{lat}' lon='0'><Subclass/></rpt>").join("")))
+    expected += [stop] + path
+  }
+
+  expect outline("<gpx><rte>{body}</rte><rte>{body}</rte></gpx>") == "{expected} {expected}"
+}
+
+test "the rules for points hold along a path, and for the point after it" {
+  (path, number, flaw) = each(
+    ("<rpt lon='0'/>", 2, Flaw.no_latitude),
+    ("<rpt lat='0' lon='181'/>", 2, Flaw.bad_longitude),
+    ("<rpt lat='0' lon='-90'/><rpt lat='0' lon='91'/>", 3, Flaw.leap),
+    ("<rpt lat='0' lon='-90'/>", 3, Flaw.leap),
+  )
+
+  expect parse(
+    "<gpx><rte>{rtept(1, path)}<rtept lat='0' lon='91'/></rte></gpx>"
+  ) fails Error.bad_point(1, number, flaw)
+}
+
+// Where points belong. Each element is inside the one before it.
+const homes: List<Text> = [
+  "trk trkseg trkpt",
+  "rte rtept",
+  "rte rtept extensions gpxx:RoutePointExtension gpxx:rpt",
+]
+
+// The nests that differ from this one by an element that's dropped, added or replaced.
+fn slips_of(nest: [Text]) -> List<List<Text>> {
+  var slips = List<List<Text>>()
+  for at in 0..nest.size {
+    slips.push(nest[..at] + nest[at + 1..])
+    for name in "trk trkseg trkpt rte rtept extensions RoutePointExtension rpt wpt".words() {
+      for element in [copy name, "gpxx:{name}", "x:{name}"] {
+        slips.push(nest[..at] + [element] + nest[at..])
+        slips.push(nest[..at] + [element] + nest[at + 1..])
+      }
+    }
+  }
+
+  slips
+}
+
+// Puts the nest after a part of one point, and gives each element its depth for a latitude.
+fn file_with(nest: [Text]) -> Text {
+  var inner = ""
+  for at, element in reverse nest {
+    inner = "<{element} lat='{at + 1}' lon='0'>{inner}</{element}>"
+  }
+
+  prefixes = "xmlns:gpxx='{garmin}' xmlns:x='https://www.topografix.com/GPX/1/1'"
+  "<gpx {prefixes}><rte><rtept lat='0' lon='0'/></rte>{inner}</gpx>"
+}
+
+test "wherever a point is, it's read, or refuses the file, or is some other extension" (pick: u16) {
+  home = each(homes).words().map(element => copy element)
+  slips = slips_of(home)
+  for nest in slips + slips_of(slips[Int(pick) % slips.size]) {
+    var read_depths = List<Int>(), is_refused = false
+    for at, element in nest {
+      if homes.has(nest[..at + 1].join(" ")) {
+        read_depths.push(at + 1)
+      } else if element.ends_with("trkpt") or element.ends_with("rtept") {
+        is_refused = is_refused or not nest[..at].has("extensions")
+      }
+    }
+
+    if is_refused {
+      expect parse(file_with(nest)) fails :stray_point(1)
+    } else {
+      expect outline(file_with(nest))
+        == if read_depths.is_empty() { "[0]" } else { "[0] {read_depths}" }
+    }
+  }
+}
