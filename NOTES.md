@@ -5,6 +5,9 @@
   sliver, but then a short gap would be shown as sharp, or a blank one as blurry. That breaks rules
   3 and 4 and the spec's rule on blurry stretches, and can break rule 7. So such a sliver keeps its
   row, and only one that's better than its neighbours is folded.
+- Should a Garmin `rpt` outside `extensions` be read, or refuse the file? GPX 1.0 has no
+  `extensions`, so a `RoutePointExtension` could stand straight in an `rtept`. The ticket names
+  neither, so it's ignored, and such a route is checked along its straight lines.
 
 ## Rules that must always hold
 1. Every tile that my route's margin touches is checked, even if it's only clipped at a corner.
@@ -23,7 +26,8 @@
     grid's edge, is checked.
 11. Every part of a GPX file is reported from end to end, and no tile is asked for because of the
     gap between two parts.
-12. A GPX file is checked whole or refused. No point of a part is ever skipped.
+12. A GPX file is checked whole or refused, with the path between a Garmin route's points. No point
+    of a part is ever skipped.
 13. Folding never changes the tiles to fetch, the totals or the exit code.
 14. A PNG with a wrong checksum never makes a stretch sharp or blurry.
 
@@ -59,11 +63,13 @@
 - `--fold` has no upper limit, and its length is read to about 16 significant digits. A wrong one is
   refused even with `--fetch-list`, and 0 needs the route's unit like any other length.
 - White space may come before a GPX file's `<?xml …?>`, though XML forbids it.
-- A `trkpt` or `rtept` that's out of place, such as one straight in a `trk`, refuses the file,
-  unless it's in an extension.
+- Only GPX's own `extensions` can hide a `trkpt` or `rtept`. In any other element, even one of
+  another namespace that's named `extensions`, it's out of place and refuses the file.
+- An `rpt` is a point only straight in a `RoutePointExtension` that's straight in an `rtept`'s
+  `extensions`, with both in the namespace `http://www.garmin.com/xmlschemas/GpxExtensions/v3`.
 - A GPX file is refused if its DOCTYPE adds over 100 MB, or its entities nest over 100 deep.
 - A file is GPX if its root is `gpx`, in the namespace of GPX 1.0 or 1.1 or in none, whatever its
-  `version` says. An element of any other namespace is an extension, with all that's in it.
+  `version` says. Those three namespaces count as one throughout the file.
 - A GPX file's DOCTYPE is obeyed, with its entities and its defaults for attributes, as far as the
   first use of a parameter entity. No other file is read, so using an entity from one is refused.
 - A few slips that can't affect a point pass in a DOCTYPE: a character that's out of place in a

@@ -15,10 +15,13 @@ Build it with `stet release -o out/trailtiles`, and put out/ on your PATH.
 - **ROUTE** is a file, or `-` for standard input. It's GPX if it begins with `<`, after any byte
   order mark and white space, and otherwise it's in grid coordinates.
   - **GPX** is version 1.0 or 1.1, in UTF-8. Each `trkseg` or `rte` that has points is a part, with
-    a table of its own, and nothing joins one part to the next. Waypoints, heights, times and
-    extensions are ignored. The file is refused if it isn't well-formed or has no parts, or if a
-    point lacks a latitude within ±85.05 or a longitude within ±180, or is over 180 degrees of
-    longitude from the one before it in its part. So split a trail where it crosses the date line.
+    a table of its own, and nothing joins one part to the next. Garmin's planners keep the path
+    after an `rtept` in its `extensions`, as `rpt` elements in a `RoutePointExtension`, and those
+    are points of the part too. Waypoints, heights, times and all other extensions are ignored.
+  - A GPX file is refused if it isn't well-formed or has no parts, or if a `trkpt` or `rtept` outside
+    `extensions` is out of place or in another namespace. It's also refused if a point lacks a
+    latitude within ±85.05 or a longitude within ±180, or is over 180 degrees of longitude from the
+    one before it in its part. So split a trail where it crosses the date line.
   - **In grid coordinates,** each line has a column and a row at the checked zoom (0 to 30), with a
     space or a comma between them, so `2.5 0.5` is the middle of the tile in column 2 and row 0.
     Nine decimal places are read, and `#` starts a comment. The grid doesn't wrap, so a leg across
@@ -189,6 +192,7 @@ The program has no way to change a file.
   lookup.
 - Reading GPX: that each point is found, in its own part, and that a bad file is refused. Samples
   are cut at every byte, and generated files have decoy points in comments, CDATA and extensions.
+  Others have Garmin's paths, or slips in the elements and namespaces around a point.
 - A latitude's row, which is compared with values worked out to 80 digits.
 - That a margin in metres is wide enough. Tests walk that far over the ground from generated routes,
   in 24 directions, and expect each tile that they reach to be checked.

@@ -64,8 +64,10 @@ pub Error is Shown {
       :malformed(error) => "line {error.line}: {error.problem.text}"
       :not_gpx => "not GPX: the root isn't the gpx element of GPX 1.0 or 1.1"
       :no_parts => "no trkseg or rte has any points"
-      :stray_point(line) =>
-        "line {line}: a trkpt has to be in a trk's trkseg, and an rtept in an rte"
+      :stray_point(line) => {
+        rule = "a trkpt has to be in a trk's trkseg, and an rtept in an rte"
+        "line {line}: {rule}, all in GPX's namespace"
+      }
       :bad_point(part, point, flaw) => "part {part}, point {point}: {flaw.text}"
     }
   }
@@ -76,29 +78,55 @@ pub fn is_markup(file: [u8]) -> Bool {
   (file.strip_prefix("\u{feff}") else file).trim_start().starts_with("<")
 }
 
-// What an element is to us. Points are sought in `other` elements too, only to refuse them.
-type Element = gpx | trk | rte | trkseg | name | point | stray_point | extension | other
+type Namespace = gpx | garmin | other
 
-table child_of(parent: Element, name: Str) -> Element {
-  :extension   | _                  => :extension
-  _            | "extensions"       => :extension
-  :gpx         | "trk"              => :trk
-  :gpx         | "rte"              => :rte
-  :trk         | "trkseg"           => :trkseg
-  :trk or :rte | "name"             => :name
-  :trkseg      | "trkpt"            => :point
-  :rte         | "rtept"            => :point
-  _            | "trkpt" or "rtept" => :stray_point
-  _            | _                  => :other
+fn namespace_of(tag: Tag) -> Namespace {
+  match tag.namespace {
+    "" | "http://www.topografix.com/GPX/1/0" | "http://www.topografix.com/GPX/1/1" => :gpx
+    "http://www.garmin.com/xmlschemas/GpxExtensions/v3" => :garmin
+    else => :other
+  }
+}
+
+// What an element is to us. Points are sought in `other` elements too, only to refuse them.
+type Element =
+  | gpx
+  | trk
+  | rte
+  | trkseg
+  | name
+  | trkpt
+  | rtept
+  | rtept_extensions
+  | path  // where Garmin's planners keep the way from an `rtept` to the next
+  | rpt
+  | stray_point
+  | extension
+  | other
+
+table child_of(parent: Element, namespace: Namespace, name: Str) -> Element {
+  :rtept_extensions          | :garmin | "RoutePointExtension" => :path
+  :path                      | :garmin | "rpt"                 => :rpt
+  :rtept_extensions or :path | _       | _                     => :extension
+  :rpt or :extension         | _       | _                     => :extension
+  :rtept                     | :gpx    | "extensions"          => :rtept_extensions
+  _                          | :gpx    | "extensions"          => :extension
+  :gpx                       | :gpx    | "trk"                 => :trk
+  :gpx                       | :gpx    | "rte"                 => :rte
+  :trk                       | :gpx    | "trkseg"              => :trkseg
+  :trk or :rte               | :gpx    | "name"                => :name
+  :trkseg                    | :gpx    | "trkpt"               => :trkpt
+  :rte                       | :gpx    | "rtept"               => :rtept
+  _                          | _       | "trkpt" or "rtept"    => :stray_point
+  _                          | _       | _                     => :other
 }
 
 // The root has no parent.
 fn element_of(tag: Tag, parent: Element?) -> Element {
-  is_ours =
-    tag.namespace is "" | "http://www.topografix.com/GPX/1/0" | "http://www.topografix.com/GPX/1/1"
+  namespace = namespace_of(tag)
   match parent {
-    none => if is_ours and tag.name == "gpx" { :gpx } else { fail Error.not_gpx }
-    some(outer) => if is_ours { child_of(outer, tag.name) } else { :extension }
+    none => if namespace == :gpx and tag.name == "gpx" { :gpx } else { fail Error.not_gpx }
+    some(outer) => child_of(outer, namespace, tag.name)
   }
 }
 
@@ -123,7 +151,7 @@ fn read_segments(document: Str) -> List<Segment> {
         fail Error.stray_point(scan.position(document, tag.offset).line)
       }
 
-      if element == :point {
+      if element is :trkpt | :rtept | :rpt {
         point = read_point(tag, points.last()) catch flaw {
           fail Error.bad_point(segments.size + 1, points.size + 1, flaw)
         }

@@ -33,7 +33,7 @@ const sample = `
       <trkseg>
         <trkpt lat=" &#50; " lon="0" x:lat="9"><ele>1650.2</ele></trkpt>
         <!-- <trkpt lat="9" lon="9"/> --><![CDATA[<trkpt lat="9" lon="9"/>]]>
-        <x:trkpt lat="9" lon="9"><trkpt lat="9" lon="9"/></x:trkpt>
+        <extensions><x:trkpt lat="9" lon="9"><trkpt lat="9" lon="9"/></x:trkpt></extensions>
         <g:trkpt xmlns:g="http://www.topografix.com/GPX/1/1" lat="3" lon="0"/>
       </trkseg>
       <trkseg><trkpt lat="4" lon="0"/></trkseg>
@@ -113,6 +113,8 @@ test "a point that's out of place isn't passed over" {
     "<rte>{trkpt(2)}</rte>",
     "<trk><trkseg><rtept lat='2' lon='0'/></trkseg></trk>",
     "<trk><trkseg><trkpt lat='2' lon='0'>{trkpt(3)}</trkpt></trkseg></trk>",
+    "<trk><trkseg><trkpt xmlns='urn:x' lat='9' lon='9'/></trkseg></trk>",
+    "<trk><trkseg><x:a xmlns:x='urn:x'>{trkpt(2)}</x:a></trkseg></trk>",
   )
 
   expect parse("<gpx><rte><rtept lat='1' lon='0'/></rte>\n{stray}</gpx>") fails :stray_point(2)
@@ -168,7 +170,7 @@ table Noise  | text: Str {
   cdata      | "<![CDATA[</trkseg></rte>]]>"
   note       | "<?note </trkseg> ?>"
   extensions | "<g:extensions><g:name>N</g:name><g:rtept lat='9' lon='9'/></g:extensions>"
-  foreign    | "<trkpt xmlns='urn:x' lat='9' lon='9'/>"
+  foreign    | "<rpt xmlns='urn:x' lat='9' lon='9'/>"
 }
 
 type Degrees = Int where -85 <= it <= 85
