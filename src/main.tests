@@ -394,6 +394,35 @@ test "a wrong option ends with 2" with scenarios {
   })
 }
 
+test "an option with one value can't be given twice, however it's spelled" with scenarios {
+  (name, starts, values) = each(
+    ("--zoom", "--zoom ,--zoom=,-z ,-z", "4 3"),
+    ("--margin", "--margin ,--margin=,-m ,-m", "0 0.5"),
+    ("--max-overzoom", "--max-overzoom ,--max-overzoom=", "0 4"),
+    ("--suffix", "--suffix ,--suffix=", ".pbf .png"),
+    ("--fold", "--fold ,--fold=", "0 1"),
+  )
+
+  zoom = if name == "--zoom" { "" } else { "-z 3" }
+  uses_of_option =
+    starts.split(',').list().flat_map(start => values.words().map(value => start + value))
+  with_map(() => {
+    for first in uses_of_option {
+      for second in uses_of_option {
+        result = run_command("{first} map - {zoom} {second} --fetch-list", input: "0.5 0.5")
+        expect result.exit_code == 2 and result.stdout == "" and result.stderr.contains(name)
+      }
+    }
+  })
+}
+
+test "--error-tile and --fetch-list may be repeated" with scenarios {
+  with_map(() => {
+    expect run_command("{usual} --fetch-list -e error.png --fetch-list")
+      == CommandResult { exit_code: 1, stdout: "3/2/0.png\n3/4/0.png\n3/5/0.png\n" }
+  })
+}
+
 fn in_tile_widths(distance: Int) -> Text {
   "{distance / 1_000_000_000}.{(distance % 1_000_000_000).zero_pad(9)}"
 }
