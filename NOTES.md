@@ -30,6 +30,7 @@
     of a part is ever skipped.
 13. Folding never changes the tiles to fetch, the totals or the exit code.
 14. A PNG with a wrong checksum never makes a stretch sharp or blurry.
+15. No value that I give for an option is silently replaced by another.
 
 ## Other rules
 - Grid coordinates, and a margin that's a bare number, are in tiles at the checked zoom.

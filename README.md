@@ -50,6 +50,9 @@ Build it with `stet release -o out/trailtiles`, and put out/ on your PATH.
     more than `In all:` says.
 - **`--fetch-list`** prints only the paths of the tiles to fetch, one on each line.
 
+Only `--error-tile` and `--fetch-list` may be repeated. A second use of any other option is refused,
+even with the same value, so check each zoom in a run of its own.
+
 The exit code is 0 if the whole route is sharp, 1 if it isn't, and 2 if it couldn't be checked.
 
 ## An example with GPX

@@ -232,7 +232,7 @@ fn main() -> u8 {
 
   claim if check(_) failed _ { result == 2 }
 
-  options = cli.read<Options>("trailtiles") catch e { return cli.report(e) }
+  options = cli.read<Options>("trailtiles", reject_repeats: true) catch e { return cli.report(e) }
   is_sharp = check(options) catch e {
     message = match e {
       BadInput(bad) => bad.message
