@@ -1,3 +1,4 @@
+import random
 import ./model { Gaps, Margin, Spot }
 import ./trails
 
@@ -111,4 +112,39 @@ test "at a real zoom, the steps around each change have the model's quality" (se
   }
 
   expect stretches.last()?.to == Place { distance: walked, point: legs[legs.size - 1].to }
+}
+
+// Each suspect costs two bisections, so this is the time that a leg takes, without a clock.
+test "a long leg's suspects grow with the usable tiles near it, and not with its length" (
+  seed: u64,
+) {
+  var rng = random.new(seed)
+  zoom = rng.between(13, 30)
+  margin = rng.below(2) * rng.below(grid.tile_width)
+
+  // Some legs follow the equator or the prime meridian, where the coarsest tiles meet.
+  middle = grid.tiles_across(zoom) * grid.tile_width / 2
+  far = 2000 * grid.tile_width
+  (along, across) = ([-far, far][rng.below(2)], rng.below(2) * rng.between(-far, far))
+  start = middle + rng.below(2) * rng.between(-far, far)
+  leg = if rng.chance(0.5) {
+    Leg { from: Point { x: middle, y: start }, to: Point { x: middle + along, y: start + across } }
+  } else {
+    Leg { from: Point { x: start, y: middle }, to: Point { x: start + across, y: middle + along } }
+  }
+
+  touched = corridor.route_tiles([leg], margin, zoom)
+  usable = List.filled_by(rng.between(0, 3), _ => {
+    (tile, depth) = (touched[rng.below(touched.size)], rng.between(0, 4))
+    Tile { zoom: zoom - depth, column: tile.column >> depth, row: tile.row >> depth }
+  })
+
+  survey = Survey.gather(touched, zoom - 4, tiles => tiles.map(tile => if usable.has(tile) {
+    :usable
+  } else {
+    :missing
+  }))
+
+  suspects = suspects_at([leg], 0, margin, zoom, survey)
+  expect suspects.blurry.size + suspects.blank.size <= 1 + 150 * usable.size
 }
