@@ -98,6 +98,10 @@ From and To are kilometres from the part's start, on a sphere of radius 6,378,13
 are straight on the grid. Positions are `latitude,longitude`. A track of 200,000 points takes about
 a second.
 
+A dropout to 0,0 is a point like any other, so the tiles on the way there and back are checked too.
+With 100 of them in a day's track, that's 300,000 tiles at zoom 16, and the report takes about 3 s,
+as `--fetch-list` does. It can take ten times that if usable tiles are scattered all along that way.
+
 ## An example in grid coordinates
 
 ```sh

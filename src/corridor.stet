@@ -1,7 +1,7 @@
 // Finds the tiles in a route's corridor: all that lies within the margin of any point on it.
 part proofs/contact, proofs/corridor
 
-import ./grid { Area, Coordinate, Index, Point, Tile, Zoom, max_coordinate, tile_width }
+import ./grid { Area, Block, Coordinate, Point, Run, Tile, Zoom, max_coordinate, tile_width }
 import ./route { Distance, Leg, Length }
 import ./wide
 
@@ -125,18 +125,6 @@ fn is_far_right(origin: Point, heading: Offset, margin: Coordinate, area: Area) 
   wide.product(scaled_distance, scaled_distance).exceeds(scaled_margin_squared)
 }
 
-// Columns or rows that are next to each other.
-data Run { first: Index, last: Index } where first <= last
-
-fn Run.size(self) -> Int { @last - @first + 1 }
-
-fn Run.halves(self) -> (Run, Run) {
-  require @first < @last
-
-  middle = (@first + @last) / 2
-  (Run { first: @first, last: middle }, Run { first: middle + 1, last: @last })
-}
-
 // The columns or rows of the grid that could be within the margin of anything from a to b.
 fn run_around(a: Coordinate, b: Coordinate, margin: Coordinate, zoom: Zoom) -> Run {
   grid_last = grid.tiles_across(zoom) - 1
@@ -146,91 +134,126 @@ fn run_around(a: Coordinate, b: Coordinate, margin: Coordinate, zoom: Zoom) -> R
   }
 }
 
-// Returns the tiles that one leg's margin touches, each once.
-fn leg_tiles(leg: Leg, margin: Coordinate, zoom: Zoom) -> List<Tile> {
-  claim every tile: Tile { result.has(tile) == is_touched(tile, leg, margin, zoom) }
+// The tiles of the grid that could be within the margin of anything in an area.
+fn block_around(area: Area, margin: Coordinate, zoom: Zoom) -> Block {
+  Block {
+    zoom,
+    columns: run_around(area.left, area.right, margin, zoom),
+    rows: run_around(area.top, area.bottom, margin, zoom),
+  }
+}
 
-  columns = run_around(leg.from.x, leg.to.x, margin, zoom)
-  rows = run_around(leg.from.y, leg.to.y, margin, zoom)
+pub spec fn lies_on_grid(block: Block, zoom: Zoom) -> Bool {
+  block.zoom == zoom and block.columns.last < (1 << zoom) and block.rows.last < (1 << zoom)
+}
+
+pub spec fn hold(blocks: [Block], tile: Tile) -> Bool {
+  any block in blocks { block.has(tile) }
+}
+
+// Whether the blocks are on the grid, and hold all tiles that the leg's margin touches.
+pub spec fn surround(blocks: [Block], leg: Leg, margin: Int, zoom: Zoom) -> Bool {
+  (every block in blocks { lies_on_grid(block, zoom) }) and every tile: Tile {
+    if is_touched(tile, leg, margin, zoom) { hold(blocks, tile) }
+  }
+}
+
+// Returns blocks that one leg's margin touches. Each is one tile, or is one to keep whole.
+fn leg_blocks(
+  leg: Leg,
+  margin: Coordinate,
+  zoom: Zoom,
+  keeps_whole: fn(Block) -> Bool,
+) -> List<Block> {
+  claim surround(result, leg, margin, zoom)
+  claim every block in result { block.is_one_tile() or keeps_whole(block) }
+
+  around = block_around(leg.bounds(), margin, zoom)
   prove every tile: Tile {
-    if is_touched(tile, leg, margin, zoom) { is_in_block(tile, columns, rows) }
+    if is_touched(tile, leg, margin, zoom) { around.has(tile) }
   } by {
     (left, top) = (tile.column * tile_width, tile.row * tile_width)
     reach_stays_near_the_ends(leg, margin, left, top, left + tile_width, top + tile_width)
   }
 
-  var found = List<Tile>()
-  search(leg, margin, zoom, columns, rows, edit found)
+  var found = List<Block>()
+  search(leg, margin, around, keeps_whole, edit found)
   found
 }
 
-// Halves a block of tiles until it's one tile or out of reach, so that a long diagonal leg costs
-// in proportion to its length, and not to the rectangle around it.
+// Halves a block until it's one tile, out of reach or one to keep whole, so that a long diagonal
+// leg costs at most in proportion to its length, and not to the rectangle around it.
 fn search(
   leg: Leg,
   margin: Coordinate,
-  zoom: Zoom,
-  columns: Run,
-  rows: Run,
-  edit found: List<Tile>,
+  block: Block,
+  keeps_whole: fn(Block) -> Bool,
+  edit found: List<Block>,
 ) {
-  proved require columns.last < (1 << zoom) and rows.last < (1 << zoom)
-  claim every tile in old found { found.has(tile) }
-  claim every tile in found { (old found).has(tile) or is_touched(tile, leg, margin, zoom) }
+  proved require lies_on_grid(block, block.zoom)
+  claim every each in old found { found.has(each) }
+  claim every each in found {
+    (old found).has(each)
+      or (lies_on_grid(each, block.zoom) and (each.is_one_tile() or keeps_whole(each)))
+  }
+
   claim every tile: Tile {
-    if is_in_block(tile, columns, rows) and is_touched(tile, leg, margin, zoom) { found.has(tile) }
+    if block.has(tile) and is_touched(tile, leg, margin, block.zoom) { hold(found, tile) }
   }
 
-  decreases columns.last - columns.first + rows.last - rows.first
+  decreases block.columns.size() + block.rows.size()
 
-  block = Area {
-    left: columns.first * tile_width,
-    top: rows.first * tile_width,
-    right: (columns.last + 1) * tile_width,
-    bottom: (rows.last + 1) * tile_width,
-  }
+  if not touches(leg, margin, block.area()) { return }
 
-  if not touches(leg, margin, block) { return }
-
-  if columns.size() > rows.size() {
-    (west, east) = columns.halves()
-    search(leg, margin, zoom, west, rows, edit found)
-    search(leg, margin, zoom, east, rows, edit found)
-  } else if rows.size() > 1 {
-    (north, south) = rows.halves()
-    search(leg, margin, zoom, columns, north, edit found)
-    search(leg, margin, zoom, columns, south, edit found)
+  if block.is_one_tile() or keeps_whole(block) {
+    found.push(block)
   } else {
-    found.push(Tile { zoom, column: columns.first, row: rows.first })
+    (first, second) = block.halves()
+    search(leg, margin, first, keeps_whole, edit found)
+    search(leg, margin, second, keeps_whole, edit found)
   }
 }
 
-pub fn touches_tile(leg: Leg, margin: Coordinate, tile: Tile) -> Bool {
-  proved require is_on_grid(tile, tile.zoom)
-  claim result == is_touched(tile, leg, margin, tile.zoom)
+pub spec fn is_any_touched(block: Block, leg: Leg, margin: Int) -> Bool {
+  any tile: Tile {
+    block.has(tile) and is_touched(tile, leg, margin, block.zoom)
+  }
+}
 
-  touches(leg, margin, tile.area())
+pub spec fn is_any_touched_during(block: Block, leg: Leg, margin: Int, step: Int) -> Bool {
+  any tile: Tile {
+    block.has(tile) and is_touched_during(tile, leg, margin, step)
+  }
+}
+
+pub fn touches_block(leg: Leg, margin: Coordinate, block: Block) -> Bool {
+  proved require lies_on_grid(block, block.zoom)
+  claim result == is_any_touched(block, leg, margin)
+
+  proof block_is_its_tiles(block, leg, margin)
+  touches(leg, margin, block.area())
 }
 
 // Legs in a row that lie close together, up to the one at `end`, and the tiles that their margins
 // may touch. A recorded track's legs have nearly the same tiles, so those are found just once.
-pub data Section { end: Int, tiles: List<Tile> }
-
-// Whether the tiles are on the grid, and include all that the leg's margin touches.
-pub spec fn surround(tiles: [Tile], leg: Leg, margin: Int, zoom: Zoom) -> Bool {
-  (every tile in tiles { is_on_grid(tile, zoom) }) and every tile: Tile {
-    if is_touched(tile, leg, margin, zoom) { tiles.has(tile) }
-  }
-}
+pub data Section { end: Int, blocks: List<Block> }
 
 // More legs share the cost of finding the tiles, but each then has more at the rim to try.
 const max_section_legs = 256
 
-// Returns the section that begins with the leg at `start`.
-pub fn section_at(legs: [Leg], start: Int, margin: Coordinate, zoom: Zoom) -> Section {
+// Returns the section that begins with the leg at `start`. Each of its blocks is one tile, or is
+// one that the caller would keep whole.
+pub fn section_at(
+  legs: [Leg],
+  start: Int,
+  margin: Coordinate,
+  zoom: Zoom,
+  keeps_whole: fn(Block) -> Bool,
+) -> Section {
   require 0 <= start < legs.size
   claim start < result.end <= legs.size
-  claim every i in start..result.end { surround(result.tiles, legs[i], margin, zoom) }
+  claim every i in start..result.end { surround(result.blocks, legs[i], margin, zoom) }
+  claim every block in result.blocks { block.is_one_tile() or keeps_whole(block) }
 
   var bounds = legs[start].bounds(), end = start + 1
   while end < legs.size and end - start < max_section_legs {
@@ -244,42 +267,40 @@ pub fn section_at(legs: [Leg], start: Int, margin: Coordinate, zoom: Zoom) -> Se
 
   // A leg by itself may be long, with far fewer tiles than the rectangle around it.
   if end == start + 1 {
-    return Section { end, tiles: leg_tiles(legs[start], margin, zoom) }
+    return Section { end, blocks: leg_blocks(legs[start], margin, zoom, keeps_whole) }
   }
 
-  Section { end, tiles: tiles_near(bounds, margin, zoom) }
+  Section { end, blocks: tiles_near(bounds, margin, zoom) }
 }
 
-// Returns the tiles that are within the margin of an area.
-fn tiles_near(area: Area, margin: Coordinate, zoom: Zoom) -> List<Tile> {
+// Returns the tiles that are within the margin of an area, each as a block.
+fn tiles_near(area: Area, margin: Coordinate, zoom: Zoom) -> List<Block> {
   claim every leg: Leg {
     if lies_in(leg, area) { surround(result, leg, margin, zoom) }
   }
 
-  columns = run_around(area.left, area.right, margin, zoom)
-  rows = run_around(area.top, area.bottom, margin, zoom)
-  var tiles = List<Tile>()
-  for column in columns.first..columns.last + 1 {
-    invariant every tile in tiles { is_on_grid(tile, zoom) }
+  claim every block in result { block.is_one_tile() }
+
+  around = block_around(area, margin, zoom)
+  var tiles = List<Block>()
+  for column in around.columns.first..around.columns.last + 1 {
+    invariant every block in tiles { lies_on_grid(block, zoom) and block.is_one_tile() }
     invariant every tile: Tile {
-      if tile.zoom == zoom
-          and is_in_block(tile, columns, rows)
-          and tile.column < column
-          and is_in_reach(tile, area, margin) {
-        tiles.has(tile)
+      if around.has(tile) and tile.column < column and is_in_reach(tile, area, margin) {
+        tiles.has(tile.block())
       }
     }
 
-    for row in rows.first..rows.last + 1 {
+    for row in around.rows.first..around.rows.last + 1 {
       next = Tile { zoom, column, row }
-      if is_in_reach(next, area, margin) { tiles.push(next) }
+      if is_in_reach(next, area, margin) { tiles.push(next.block()) }
     }
   }
 
   prove every leg: Leg {
     every tile: Tile {
       if lies_in(leg, area) and is_touched(tile, leg, margin, zoom) {
-        is_in_block(tile, columns, rows) and is_in_reach(tile, area, margin)
+        around.has(tile) and is_in_reach(tile, area, margin)
       }
     }
   } by {
@@ -324,8 +345,8 @@ pub fn route_tiles(legs: [Leg], margin: Coordinate, zoom: Zoom) -> List<Tile> {
       any leg in legs { is_touched(tile, leg, margin, zoom) }
     }
 
-    section = section_at(legs, start, margin, zoom)
-    for done, tile in section.tiles {
+    section = section_at(legs, start, margin, zoom, _ => false)
+    for done, block in section.blocks {
       invariant every i in 0..start {
         every each: Tile {
           if is_touched(each, legs[i], margin, zoom) { touched.has(each) }
@@ -336,14 +357,17 @@ pub fn route_tiles(legs: [Leg], margin: Coordinate, zoom: Zoom) -> List<Tile> {
         any leg in legs { is_touched(each, leg, margin, zoom) }
       }
 
-      invariant every each in section.tiles[..done] {
+      invariant every each in section.blocks[..done] {
         every i in start..section.end {
-          if is_touched(each, legs[i], margin, zoom) { touched.has(each) }
+          if is_touched(each.first_tile(), legs[i], margin, zoom) { touched.has(each.first_tile()) }
         }
       }
 
+      tile = block.first_tile()
       if touched.has(tile) { continue }
-      if legs[start..section.end].any(leg => touches_tile(leg, margin, tile)) { touched.add(tile) }
+      if legs[start..section.end].any(leg => touches_block(leg, margin, block)) {
+        touched.add(tile)
+      }
     }
 
     start = section.end
@@ -352,28 +376,28 @@ pub fn route_tiles(legs: [Leg], margin: Coordinate, zoom: Zoom) -> List<Tile> {
   touched.keys().sorted_by(tile => (tile.column, tile.row))
 }
 
-// Returns the first and last step of a leg during which its margin is on a tile that it touches.
-pub fn contact(leg: Leg, margin: Coordinate, tile: Tile) -> (Distance, Distance) {
-  proved require is_touched(tile, leg, margin, tile.zoom)
+// Returns the first and last step of a leg during which its margin is on a block that it touches.
+pub fn contact(leg: Leg, margin: Coordinate, block: Block) -> (Distance, Distance) {
+  proved require is_any_touched(block, leg, margin)
   claim result.0 <= result.1 < leg.length()
   claim every step in 0..leg.length() {
-    is_touched_during(tile, leg, margin, step) == (result.0 <= step <= result.1)
+    is_any_touched_during(block, leg, margin, step) == (result.0 <= step <= result.1)
   }
 
   length = leg.length()
-  area = tile.area()
+  area = block.area()
 
-  // A recorded track's legs are so short that most start and end within reach of the tile.
+  // A recorded track's legs are so short that most start and end within reach of the block.
   if gap(leg.from, area).is_within(margin) and gap(leg.to, area).is_within(margin) {
     proof ends_bracket_the_leg(leg, margin, area, length)
-    proof contact_is_exact(tile, leg, margin, area, length, 0, length - 1)
+    proof contact_is_exact(block, leg, margin, area, length, 0, length - 1)
     return (0, length - 1)
   }
 
   first = first_step(0, length - 1, step => bearing(leg, margin, area, step + 1, length) != :ahead)
   last =
     first_step(first, length - 1, step => bearing(leg, margin, area, step + 1, length) == :behind)
-  proof contact_is_exact(tile, leg, margin, area, length, first, last)
+  proof contact_is_exact(block, leg, margin, area, length, first, last)
   (first, last)
 }
 

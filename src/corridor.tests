@@ -1,3 +1,4 @@
+import ./grid { Index }
 import ./model { Margin, Spot }
 import ./trails
 
@@ -55,7 +56,8 @@ test "any leg touches an area that holds one of its ends, without overflow" (
 }
 
 test "a leg touches the same tiles as in the model" (a: Spot, b: Spot, margin: Margin) {
-  tiles = leg_tiles(model.leg(a, b), margin * model.tenth, model.zoom)
+  blocks = leg_blocks(model.leg(a, b), margin * model.tenth, model.zoom, _ => false)
+  tiles = blocks.map(block => block.first_tile())
   expect tiles.sorted_by(tile => (tile.column, tile.row)) == model.touched_tiles(a, b, margin)
 }
 
@@ -69,7 +71,7 @@ test "a route at a real zoom touches the same tiles as in the model" (seed: u64)
 fn contact_of(points: Str, margin: Str, column: Index, row: Index) -> (F64, F64) {
   leg = route.parse(points.replace(";", "\n"), 3)[0]
   width = grid.parse_coordinate(margin) else panic("the test's margin is a number")
-  (first, last) = contact(leg, width, Tile { zoom: 3, column, row })
+  (first, last) = contact(leg, width, Tile { zoom: 3, column, row }.block())
   (F64(first) / 1e9, F64(last + 1) / 1e9)
 }
 
@@ -104,12 +106,12 @@ test "any leg is in contact with the tile that it starts on, without overflow" (
   margin: Coordinate,
 ) {
   (column, row) = (max(leg.from.x - 1, 0) / tile_width, max(leg.from.y - 1, 0) / tile_width)
-  expect contact(leg, margin, Tile { zoom: 30, column, row }).0 == 0
+  expect contact(leg, margin, Tile { zoom: 30, column, row }.block()).0 == 0
 }
 
 test "contact is exact on the longest leg, with the widest margin" {
   leg = Leg { from: Point { x: max_coordinate, y: max_coordinate }, to: Point { x: 0, y: 0 } }
-  (first, last) = contact(leg, max_coordinate, Tile { zoom: 30, column: 0, row: 0 })
+  (first, last) = contact(leg, max_coordinate, Tile { zoom: 30, column: 0, row: 0 }.block())
   trail = trails.Trail {
     zoom: 0,
     margin: max_coordinate,

@@ -37,12 +37,62 @@ pub data Tile { zoom: Zoom, column: Index, row: Index }
 
 pub fn tiles_across(zoom: Zoom) -> Int { 1 << zoom }
 
-pub fn Tile.area(self) -> Area {
+pub fn Tile.area(self) -> Area { @block().area() }
+
+// Columns or rows that are next to each other.
+pub data Run { first: Index, last: Index } where first <= last
+
+pub fn Run.size(self) -> Int { @last - @first + 1 }
+
+fn Run.halves(self) -> (Run, Run) {
+  require @first < @last
+
+  middle = (@first + @last) / 2
+  (Run { first: @first, last: middle }, Run { first: middle + 1, last: @last })
+}
+
+// A rectangle of tiles.
+pub data Block { zoom: Zoom, columns: Run, rows: Run }
+
+pub fn Tile.block(self) -> Block {
+  Block {
+    zoom: @zoom,
+    columns: Run { first: @column, last: @column },
+    rows: Run { first: @row, last: @row },
+  }
+}
+
+pub spec fn Block.has(self, tile: Tile) -> Bool {
+  tile.zoom == @zoom
+    and @columns.first <= tile.column <= @columns.last
+    and @rows.first <= tile.row <= @rows.last
+}
+
+pub fn Block.is_one_tile(self) -> Bool { @columns.size() == 1 and @rows.size() == 1 }
+
+pub fn Block.first_tile(self) -> Tile {
+  Tile { zoom: @zoom, column: @columns.first, row: @rows.first }
+}
+
+pub fn Block.area(self) -> Area {
   Area {
-    left: @column * tile_width,
-    top: @row * tile_width,
-    right: (@column + 1) * tile_width,
-    bottom: (@row + 1) * tile_width,
+    left: @columns.first * tile_width,
+    top: @rows.first * tile_width,
+    right: (@columns.last + 1) * tile_width,
+    bottom: (@rows.last + 1) * tile_width,
+  }
+}
+
+// Cuts the block across its longer side.
+pub fn Block.halves(self) -> (Block, Block) {
+  require not @is_one_tile()
+
+  if @columns.size() > @rows.size() {
+    (west, east) = @columns.halves()
+    (Block { ..self, columns: west }, Block { ..self, columns: east })
+  } else {
+    (north, south) = @rows.halves()
+    (Block { ..self, rows: north }, Block { ..self, rows: south })
   }
 }
 
@@ -75,4 +125,14 @@ fn is_digits(text: Str) -> Bool { text.bytes.all(byte => byte.is_digit()) }
 pub fn Tile.parent(self) -> Tile? {
   if @zoom == 0 { return none }
   Tile { zoom: @zoom - 1, column: @column / 2, row: @row / 2 }
+}
+
+// The parents of the block's tiles.
+pub fn Block.parents(self) -> Block? {
+  if @zoom == 0 { return none }
+  Block {
+    zoom: @zoom - 1,
+    columns: Run { first: @columns.first / 2, last: @columns.last / 2 },
+    rows: Run { first: @rows.first / 2, last: @rows.last / 2 },
+  }
 }

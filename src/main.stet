@@ -44,7 +44,7 @@ Options is cli.Cli {
 type Suffix = Text where not it.has('/'), "can't contain a slash"
 
 // No search for tiles starts with a margin of over 100 tiles, wherever that margin came from.
-claim before corridor.section_at(_, _, margin, _) { margin <= 100 * grid.tile_width }
+claim before corridor.section_at(_, _, margin, _, _) { margin <= 100 * grid.tile_width }
 
 // Input that can't be checked, with the message for the user.
 type BadInput { message: Text }

@@ -1,8 +1,11 @@
 // Divides a route into stretches. Each point is as bad as the worst tile within its margin.
 part proofs/stretches
 
-import ./corridor { is_on_grid, is_touched, is_touched_during }
-import ./grid { Coordinate, Point, Tile, Zoom }
+import ./corridor {
+  hold, is_any_touched, is_any_touched_during, is_on_grid, is_touched, is_touched_during,
+  lies_on_grid,
+}
+import ./grid { Block, Coordinate, Point, Tile, Zoom }
 import ./route { Distance, Leg, Length, Part, is_point_at, is_route, length_of }
 import ./survey { Quality, Survey, is_as_bad }
 
@@ -320,29 +323,38 @@ pub fn add_or_extend(edit stretches: List<Stretch>, stretch: Stretch) {
   }
 }
 
-// The weak tiles that a section's legs may touch. Its last leg is the one before `end`.
-data Suspects { end: Int, blurry: List<Tile>, blank: List<Tile> }
+// The weak tiles that a section's legs may touch. Its last leg is the one before `end`. A long leg
+// may pass a million, so tiles that look alike are kept in blocks, and each block is traced as one.
+data Suspects { end: Int, blurry: List<Block>, blank: List<Block> }
 
-// Whether the tiles are all of one quality, and include each such tile that the leg's margin
-// touches.
+spec fn is_all(block: Block, quality: Quality, zoom: Zoom, survey: Survey) -> Bool {
+  lies_on_grid(block, zoom) and every tile: Tile {
+    if block.has(tile) { survey.looks(tile) == quality }
+  }
+}
+
+// Whether the blocks' tiles are all of one quality, and include each such tile that the leg's
+// margin touches.
 spec fn are_suspects(
-  tiles: [Tile],
+  blocks: [Block],
   quality: Quality,
   leg: Leg,
   margin: Int,
   zoom: Zoom,
   survey: Survey,
 ) -> Bool {
-  (every tile in tiles { is_on_grid(tile, zoom) and survey.looks(tile) == quality })
-    and every tile: Tile {
-      if is_touched(tile, leg, margin, zoom) and survey.looks(tile) == quality { tiles.has(tile) }
-    }
+  (every block in blocks { is_all(block, quality, zoom, survey) }) and every tile: Tile {
+    if is_touched(tile, leg, margin, zoom) and survey.looks(tile) == quality { hold(blocks, tile) }
+  }
 }
 
 spec fn Suspects.suit(self, leg: Leg, margin: Int, zoom: Zoom, survey: Survey) -> Bool {
   are_suspects(@blurry, :blurry, leg, margin, zoom, survey)
     and are_suspects(@blank, :blank, leg, margin, zoom, survey)
 }
+
+// On a map that's whole, it would cost too much to ask whether every small block is even.
+const small_block_side = 8
 
 fn suspects_at(
   legs: [Leg],
@@ -355,19 +367,24 @@ fn suspects_at(
   claim start < result.end <= legs.size
   claim every i in start..result.end { result.suit(legs[i], margin, zoom, survey) }
 
-  section = corridor.section_at(legs, start, margin, zoom)
-  var blurry = List<Tile>(), blank = List<Tile>()
-  for done, tile in section.tiles {
-    invariant every each in blurry { section.tiles.has(each) and survey.looks(each) == :blurry }
-    invariant every each in blank { section.tiles.has(each) and survey.looks(each) == :blank }
-    invariant every each in section.tiles[..done] {
-      survey.looks(each) == :sharp or blurry.has(each) or blank.has(each)
+  section = corridor.section_at(legs, start, margin, zoom, block => {
+    max(block.columns.size(), block.rows.size()) > small_block_side and survey.is_even(block)
+  })
+
+  var blurry = List<Block>(), blank = List<Block>()
+  for done, block in section.blocks {
+    invariant every each in blurry { is_all(each, :blurry, zoom, survey) }
+    invariant every each in blank { is_all(each, :blank, zoom, survey) }
+    invariant every each in section.blocks[..done] {
+      is_all(each, :sharp, zoom, survey) or blurry.has(each) or blank.has(each)
     }
 
-    match survey.quality(tile) {
+    quality = survey.quality(block.first_tile())
+    prove is_all(block, quality, zoom, survey)
+    match quality {
       :sharp => {}
-      :blurry => blurry.push(tile)
-      :blank => blank.push(tile)
+      :blurry => blurry.push(block)
+      :blank => blank.push(block)
     }
   }
 
@@ -423,29 +440,30 @@ fn weak_spans(
   blurry + blank
 }
 
-// Returns spans that cover the steps in which the leg's margin is on any of these tiles.
-fn spans_on(tiles: [Tile], quality: Quality, leg: Leg, margin: Coordinate) -> List<Span> {
-  proved require every tile in tiles { is_on_grid(tile, tile.zoom) }
+// Returns spans that cover the steps in which the leg's margin is on any of these blocks.
+fn spans_on(blocks: [Block], quality: Quality, leg: Leg, margin: Coordinate) -> List<Span> {
+  proved require every block in blocks { lies_on_grid(block, block.zoom) }
   claim every span in result { span.quality == quality and span.last < leg.length() }
-  claim (result.size > 0) == any tile in tiles { is_touched(tile, leg, margin, tile.zoom) }
+  claim (result.size > 0) == any block in blocks { is_any_touched(block, leg, margin) }
   claim every step in 0..leg.length() {
-    is_in(result, quality, step) == any tile in tiles { is_touched_during(tile, leg, margin, step) }
+    is_in(result, quality, step)
+      == any block in blocks { is_any_touched_during(block, leg, margin, step) }
   }
 
   var spans = List<Span>()
-  for done, tile in tiles {
-    invariant every earlier in tiles[..done] {
+  for done, block in blocks {
+    invariant every earlier in blocks[..done] {
       every step in 0..leg.length() {
-        if is_touched_during(earlier, leg, margin, step) { is_in(spans, quality, step) }
+        if is_any_touched_during(earlier, leg, margin, step) { is_in(spans, quality, step) }
       }
     }
 
-    if not corridor.touches_tile(leg, margin, tile) { continue }
+    if not corridor.touches_block(leg, margin, block) { continue }
 
-    (first, last) = corridor.contact(leg, margin, tile)
+    (first, last) = corridor.contact(leg, margin, block)
     spans.push(Span { quality, first, last })
 
-    // The other tiles can add nothing, and a wide margin may have thousands.
+    // The other blocks can add nothing, and a wide margin may have thousands.
     if first == 0 and last == leg.length() - 1 { break }
   }
 

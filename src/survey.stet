@@ -1,5 +1,5 @@
 // What was found in a map folder, and how each tile will look because of it.
-import ./grid { Tile, Zoom }
+import ./grid { Block, Tile, Zoom }
 
 // What's at a tile's place in the folder. All but the first count as absent.
 pub table Finding | text: Str {
@@ -24,10 +24,17 @@ pub spec fn is_as_bad(quality: Quality, other: Quality) -> Bool {
 pub type Survey {
   pub readonly findings: Map<Tile, Finding>,
   pub readonly coarsest: Zoom,  // the last zoom that counts as cover
+  over_usable: Set<Tile>,       // the tiles that cover a finer, usable one
 }
   // Until that zoom, the search for cover never stops at an absent tile.
   claim every tile, finding in @findings {
     if finding != :usable and tile.zoom > @coarsest { @findings.has(above(tile)) }
+  }
+
+  claim every tile: Tile {
+    if tile.zoom > 0 and (@findings.get(tile) == some(:usable) or @over_usable.has(tile)) {
+      @over_usable.has(above(tile))
+    }
   }
 
 // Looks up each wanted tile, then the parents of those that are absent, and so on as far as the
@@ -77,7 +84,43 @@ pub fn Survey.gather(
     tiles = parents.keys()
   }
 
-  Survey { findings, coarsest }
+  Survey { over_usable: tiles_over_usable(findings), findings, coarsest }
+}
+
+fn tiles_over_usable(findings: Map<Tile, Finding>) -> Set<Tile> {
+  claim every tile: Tile {
+    if tile.zoom > 0 and (findings.get(tile) == some(:usable) or result.has(tile)) {
+      result.has(above(tile))
+    }
+  }
+
+  var over = Set<Tile>()
+  for tile, finding in findings {
+    invariant every each in over { each.zoom == 0 or over.has(above(each)) }
+    invariant every each, found in findings {
+      if found == :usable and each.zoom > 0 and not _rest.has(each) { over.has(above(each)) }
+    }
+
+    if finding == :usable { add_covers(edit over, tile) }
+  }
+
+  over
+}
+
+// Adds the tiles that cover this one, up to the first that's there already.
+fn add_covers(edit tiles: Set<Tile>, tile: Tile) {
+  claim tile.zoom == 0 or tiles.has(above(tile))
+  claim every each in old tiles { tiles.has(each) }
+  claim every each in tiles {
+    (old tiles).has(each) or each.zoom == 0 or tiles.has(above(each))
+  }
+
+  decreases tile.zoom
+
+  parent = tile.parent() else return
+  if tiles.has(parent) { return }
+  tiles.add(parent)
+  add_covers(edit tiles, parent)
 }
 
 // A claim can't name a callback's calls, but it can name these.
@@ -167,4 +210,34 @@ pub fn Survey.quality(self, tile: Tile) -> Quality {
 
   zoom = @shown_zoom(tile) else return :blank
   if zoom == tile.zoom { :sharp } else { :blurry }
+}
+
+// Whether it's plain that all of a block's tiles look alike, as they do far from any usable one.
+// It takes a few lookups, however large the block is.
+pub fn Survey.is_even(self, block: Block) -> Bool {
+  claim every tile: Tile {
+    if result and block.has(tile) {
+      @looks(tile) == @looks(block.first_tile()) and not @over_usable.has(tile)
+    }
+  }
+
+  decreases block.zoom
+
+  // A tile that isn't usable gets its look from its parent.
+  (columns, rows) = (block.columns, block.rows)
+  if columns.size() > 2 or rows.size() > 2 {
+    return block.parents() is some(parents) and @is_even(parents)
+  }
+
+  first = block.first_tile()
+  corners = [
+    first,
+    Tile { ..first, column: columns.last },
+    Tile { ..first, row: rows.last },
+    Tile { ..first, column: columns.last, row: rows.last },
+  ]
+  if corners.any(tile => @over_usable.has(tile)) { return false }
+
+  quality = @quality(first)
+  corners.all(tile => @quality(tile) == quality)
 }

@@ -1,4 +1,4 @@
-// Why a margin is on a tile during exactly the steps that `contact` finds.
+// Why a margin is on a block during exactly the steps that `contact` finds.
 part of corridor
 
 spec fn is_ahead(leg: Leg, margin: Int, area: Area, distance: Int, length: Int) -> Bool {
@@ -175,8 +175,44 @@ proof fn step_is_hit_in_brackets_only(
   }
 }
 
+proof fn place_is_in_a_tile(probe: Probe, block: Block) {
+  require probe.scale > 0
+
+  spec area = block.area()
+  claim is_in_area(probe, area.left, area.top, area.right, area.bottom)
+    == any tile: Tile { block.has(tile) and is_in_tile(probe, tile) }
+
+  decreases block.columns.size() + block.rows.size()
+
+  if block.is_one_tile() {
+    prove block.has(block.first_tile())
+    return
+  }
+
+  (first, second) = block.halves()
+  place_is_in_a_tile(probe, first)
+  place_is_in_a_tile(probe, second)
+}
+
+proof fn block_is_its_tiles(block: Block, leg: Leg, margin: Int) {
+  spec area = block.area()
+  claim if lies_on_grid(block, block.zoom) {
+    reaches(leg, margin, area.left, area.top, area.right, area.bottom)
+      == is_any_touched(block, leg, margin)
+  }
+
+  prove every probe: Probe {
+    if probe.scale > 0 {
+      is_in_area(probe, area.left, area.top, area.right, area.bottom)
+        == any tile: Tile { block.has(tile) and is_in_tile(probe, tile) }
+    }
+  } by {
+    place_is_in_a_tile(probe, block)
+  }
+}
+
 proof fn contact_is_exact(
-  tile: Tile,
+  block: Block,
   leg: Leg,
   margin: Int,
   area: Area,
@@ -184,15 +220,24 @@ proof fn contact_is_exact(
   first: Int,
   last: Int,
 ) {
-  require is_touched(tile, leg, margin, tile.zoom), area == tile.area(), length == leg.length()
+  require is_any_touched(block, leg, margin), area == block.area(), length == leg.length()
   require brackets(leg, margin, area, length, first, last)
 
   claim every step in 0..length {
-    is_touched_during(tile, leg, margin, step) == (first <= step <= last)
+    is_any_touched_during(block, leg, margin, step) == (first <= step <= last)
+  }
+
+  prove every probe: Probe {
+    if probe.scale > 0 {
+      is_in_area(probe, area.left, area.top, area.right, area.bottom)
+        == any tile: Tile { block.has(tile) and is_in_tile(probe, tile) }
+    }
+  } by {
+    place_is_in_a_tile(probe, block)
   }
 
   prove every step in 0..length {
-    is_touched_during(tile, leg, margin, step) == (first <= step <= last)
+    is_any_touched_during(block, leg, margin, step) == (first <= step <= last)
   } by {
     step_is_hit_in_brackets_only(leg, margin, area, length, first, last, step)
   }

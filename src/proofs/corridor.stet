@@ -1,10 +1,6 @@
 // Why the tiles that are found are exactly those that the margin touches.
 part of corridor
 
-spec fn is_in_block(tile: Tile, columns: Run, rows: Run) -> Bool {
-  columns.first <= tile.column <= columns.last and rows.first <= tile.row <= rows.last
-}
-
 spec fn lies_in(leg: Leg, area: Area) -> Bool {
   area.left <= leg.from.x <= area.right
     and area.left <= leg.to.x <= area.right
