@@ -931,6 +931,42 @@ test "the rows that folding saved are given even if there are none" with scenari
   })
 }
 
+const two_gaps = "3/0/0 3/2/0 3/3/0 3/5/0 3/6/0"
+
+test "a stretch that's just as long as the length to fold keeps its row" with scenarios {
+  expected = """
+    Weak stretches: 0 blurry, 2 blank.
+    Checked at zoom 3 with a margin of 0. Distances are in tiles.
+    Folding saved 0 rows.
+    No --error-tile was given, so copies of one would pass as usable.
+
+    Stretch   From     To  Starts at    Ends at
+    sharp    0.000  0.500  0.500,0.500  1.000,0.500
+    blank    0.500  1.500  1.000,0.500  2.000,0.500
+    sharp    1.500  3.500  2.000,0.500  4.000,0.500
+    blank    3.500  4.500  4.000,0.500  5.000,0.500
+    sharp    4.500  5.000  5.000,0.500  5.500,0.500
+
+    Tiles to fetch: 2 of 6 checked
+      3/1/0.pbf  missing  blank
+      3/4/0.pbf  missing  blank
+
+    """
+  with_tiles(two_gaps, () => {
+    expect run_command("map - -z 3 -m 0 --suffix .pbf --fold 2", input: "0.5 0.5\n5.5 0.5\n")
+      == CommandResult { exit_code: 1, stdout: expected }
+  })
+}
+
+test "a sliver is shorter than the length by over a millionth of a tile" with scenarios {
+  (length, blank_rows, saved_rows) = each(("1.5000009", 2, 0), ("1.5000011", 1, 2))
+  with_tiles(two_gaps, () => {
+    lines = run_folded(length, "0.25 0.5\n6.5 0.5\n").stdout.lines()
+    expect lines[0] == "Weak stretches: 0 blurry, {blank_rows} blank."
+    expect lines[2] == "Folding saved {saved_rows} rows."
+  })
+}
+
 test "a short stretch between a blurry and a blank one isn't a sliver" with scenarios {
   expected = """
     Weak stretches: 1 blurry, 1 blank.
