@@ -1,6 +1,8 @@
-import ./grid { Point }
+import random
+import ./grid { Point, Tile, tile_width }
 import ./stretches { Place }
-import ./survey { Quality }
+import ./survey { Quality, Survey }
+import ./corridor
 
 fn place(distance: Int) -> Place { Place { distance, point: Point { x: distance, y: 0 } } }
 
@@ -106,4 +108,36 @@ test "a stretch that's just as long as the limit isn't short" {
   (text, is_short) = each(("0.3", false), ("0.300000001", true), ("0.3000000000001", true))
   stretch = Stretch { quality: :sharp, from: place(100_000_000), to: place(400_000_000) }
   expect Limit.parse(text, is_gpx: false).find_short([stretch], [], 3) == [is_short]
+}
+
+// The route crosses some whole, usable columns between two absent ones, either way and in any
+// number of legs. Its slope is one that gives the sharp stretch a length with few decimals.
+test "a traced stretch is short only if its true length is over a millionth below the limit" (
+  seed: u64,
+) {
+  var rng = random.new(seed)
+  (east, south, length) = each((1, 0, 1), (4, 3, 5))
+  (columns, margin) = (rng.between(1, 20), rng.below(500) * 1_000_000)
+  true_length = (columns * tile_width - 2 * margin) * length / east
+
+  var xs = List.filled_by(rng.below(50), _ => rng.between(1500, 2500 + columns * 1000))
+  xs = Set.of(xs + [1500, 2500 + columns * 1000]).keys().sorted()
+  if rng.chance(0.5) { xs.reverse() }
+  legs =
+    route.legs_through(xs.map(x => Point { x: x * 1_000_000, y: x * 1_000_000 * south / east }))
+
+  survey = Survey.gather(
+    corridor.route_tiles(legs, margin, 5),
+    5,
+    tiles => tiles.map(tile => if 2 <= tile.column < 2 + columns { :usable } else { :missing }),
+  )
+
+  walk = stretches.trace_route(legs, margin, 5, survey)
+  expect walk.map(stretch => stretch.quality) == [:blank, :sharp, :blank]
+
+  // In billionths of a tile.
+  for excess in [-1, 0, 1, 1000, 1001, tile_width] {
+    limit = Limit.parse(grid.TileWidths.units(true_length + excess).text(), is_gpx: false)
+    expect limit.find_short(walk, legs, 5)[1] == (excess > 1000)
+  }
 }
