@@ -1,10 +1,6 @@
 # Notes
 
 ## Open questions about the spec
-- Should `--fold` fold a sliver that's worse than its neighbours? The ticket's words take in every
-  sliver, but then a short gap would be shown as sharp, or a blank one as blurry. That breaks rules
-  3 and 4 and the spec's rule on blurry stretches, and can break rule 7. So such a sliver keeps its
-  row, and only one that's better than its neighbours is folded.
 - Should a Garmin `rpt` outside `extensions` be read, or refuse the file? GPX 1.0 has no
   `extensions`, so a `RoutePointExtension` could stand straight in an `rtept`. The ticket names
   neither, so it's ignored, and such a route is checked along its straight lines.
@@ -59,8 +55,8 @@
 - The route is judged in steps of a billionth of a tile, each as bad as its worst point. A repeated
   point counts as one step. So a tile that's only clipped gives a stretch of a step or two, which
   prints with no length, and it's still listed.
-- A sliver's length is counted in those steps, and a step that touches a gap is weak. So a sharp
-  stretch that prints as 0.500 may be a step or two shorter, and then `--fold 0.5` folds it.
+- A sliver's length is counted in those steps. In grid coordinates, that includes the step at each
+  end, which its worse neighbour took. So two whole tiles are folded only above `--fold 2.000001`.
 - `--fold` has no upper limit, and its length is read to about 16 significant digits. A wrong one is
   refused even with `--fetch-list`, and 0 needs the route's unit like any other length.
 - White space may come before a GPX file's `<?xml …?>`, though XML forbids it.

@@ -43,6 +43,8 @@ Build it with `stet release -o out/trailtiles`, and put out/ on your PATH.
   - A sliver is a stretch that's shorter than LENGTH before rounding, and lies between two stretches
     of the same quality in its own part. Folding makes one row of all three, with the neighbours'
     quality. A row may take in several slivers, but isn't itself folded again.
+  - In grid coordinates, a sliver has to be shorter than LENGTH by more than a millionth of a tile.
+    So a stretch of exactly LENGTH keeps its row.
   - **A sliver that's worse than its neighbours keeps its row.** So a gap is never shown as sharp,
     or a blank stretch as blurry, however short it is.
   - The first line counts the weak rows that are shown, and the third says how many rows were saved.
@@ -207,7 +209,7 @@ The program has no way to change a file.
 - A leg's length, which is worked out in floating point. It sets the distances and the steps' size.
 - Reading the length for `--fold` and comparing stretches with it, the positions where folded rows
   meet, the count of saved rows, and that `In all:` stays the same. Folded reports are compared with
-  a plain model on generated GPX files.
+  a plain model on generated GPX files, and generated grid routes are tried at and around a tie.
 - The rest of the report, and `--fetch-list`: that they show those lists, with the right numbers.
 
 Tiles and stretches are also compared with two slow, plain models. One is a small world in which

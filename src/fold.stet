@@ -35,11 +35,19 @@ fn parse_length(text: Str) -> F64? {
   text.to_float() else F64.infinity()
 }
 
+// Routes that are written by hand often tie with the limit, and rounding mustn't settle a tie.
+const tolerance = grid.tile_width / 1_000_000
+
+fn is_under_tiles(stretch: Stretch, tiles: F64) -> Bool {
+  // The step at each end of a sliver went to its worse neighbour, even if they only touch.
+  length = stretch.to.distance - stretch.from.distance + 2
+  F64(length + tolerance) / F64(grid.tile_width) < tiles
+}
+
 // Which of the stretches along these legs are shorter than the limit.
 fn Limit.find_short(self, walk: [Stretch], legs: [Leg], zoom: Zoom) -> List<Bool> {
   match self {
-    :tiles(tiles) =>
-      walk.map(each => F64(each.to.distance - each.from.distance) / F64(grid.tile_width) < tiles)
+    :tiles(tiles) => walk.map(each => is_under_tiles(each, tiles))
     :metres(metres) => {
       odometer = Odometer.along(legs, zoom)
 

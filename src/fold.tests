@@ -105,8 +105,8 @@ test "any other limit is refused" {
 }
 
 test "a stretch that's just as long as the limit isn't short" {
-  (text, is_short) = each(("0.3", false), ("0.300000001", true), ("0.3000000000001", true))
-  stretch = Stretch { quality: :sharp, from: place(100_000_000), to: place(400_000_000) }
+  (text, is_short) = each(("0.3", false), ("0.300001", false), ("0.3000010000001", true))
+  stretch = Stretch { quality: :sharp, from: place(100_000_001), to: place(399_999_999) }
   expect Limit.parse(text, is_gpx: false).find_short([stretch], [], 3) == [is_short]
 }
 

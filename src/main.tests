@@ -898,7 +898,7 @@ test "a row takes in several slivers, and the first line counts the rows" with s
 
     """
   with_tiles(dashed_tiles, () => {
-    expect run_folded(each("0.6", "0.5", "9".repeat(400)), dashed_route)
+    expect run_folded(each("0.6", "0.500002", "9".repeat(400)), dashed_route)
       == CommandResult { exit_code: 1, stdout: expected }
   })
 }
@@ -926,7 +926,7 @@ test "the rows that folding saved are given even if there are none" with scenari
 
     """
   with_tiles(dashed_tiles, () => {
-    expect run_folded(each("0.49", "0"), dashed_route)
+    expect run_folded(each("0.5", "0.49", "0"), dashed_route)
       == CommandResult { exit_code: 1, stdout: expected }
   })
 }
