@@ -166,6 +166,7 @@ fn leg_blocks(
   keeps_whole: fn(Block) -> Bool,
 ) -> List<Block> {
   claim surround(result, leg, margin, zoom)
+  claim every block in result { is_any_touched(block, leg, margin) }
   claim every block in result { block.is_one_tile() or keeps_whole(block) }
 
   around = block_around(leg.bounds(), margin, zoom)
@@ -192,6 +193,7 @@ fn search(
 ) {
   proved require lies_on_grid(block, block.zoom)
   claim every each in old found { found.has(each) }
+  claim every each in found { (old found).has(each) or is_any_touched(each, leg, margin) }
   claim every each in found {
     (old found).has(each)
       or (lies_on_grid(each, block.zoom) and (each.is_one_tile() or keeps_whole(each)))
@@ -203,7 +205,7 @@ fn search(
 
   decreases block.columns.size() + block.rows.size()
 
-  if not touches(leg, margin, block.area()) { return }
+  if not touches_block(leg, margin, block) { return }
 
   if block.is_one_tile() or keeps_whole(block) {
     found.push(block)
