@@ -18,10 +18,10 @@ Build it with `stet release -o out/trailtiles`, and put out/ on your PATH.
     a table of its own, and nothing joins one part to the next. Garmin's planners keep the path
     after an `rtept` in its `extensions`, as `rpt` elements in a `RoutePointExtension`, and those
     are points of the part too. Waypoints, heights, times and all other extensions are ignored.
-  - A GPX file is refused if it isn't well-formed or has no parts, or if a `trkpt` or `rtept` outside
-    `extensions` is out of place or in another namespace. It's also refused if a point lacks a
-    latitude within ±85.05 or a longitude within ±180, or is over 180 degrees of longitude from the
-    one before it in its part. So split a trail where it crosses the date line.
+  - A GPX file is refused if it isn't well-formed or has no parts, or if a `trkpt` or `rtept`
+    outside `extensions` is out of place or in another namespace. It's also refused if a point lacks
+    a latitude within ±85.05 or a longitude within ±180, or is over 180 degrees of longitude from
+    the one before it in its part. So split a trail where it crosses the date line.
   - **In grid coordinates,** each line has a column and a row at the checked zoom (0 to 30), with a
     space or a comma between them, so `2.5 0.5` is the middle of the tile in column 2 and row 0.
     Nine decimal places are read, and `#` starts a comment. The grid doesn't wrap, so a leg across
