@@ -55,7 +55,9 @@ Build it with `stet release -o out/trailtiles`, and put out/ on your PATH.
 Only `--error-tile` and `--fetch-list` may be repeated. A second use of any other option is refused,
 even with the same value, so check each zoom in a run of its own.
 
-The exit code is 0 if the whole route is sharp, 1 if it isn't, and 2 if it couldn't be checked.
+The exit code is 0 if the whole route is sharp, 1 if it isn't, and 2 if it couldn't be checked. A
+code above 2 also means that there's no verdict. For example, it's 102 if the system refuses the
+program memory or another resource.
 
 ## An example with GPX
 
@@ -138,6 +140,27 @@ on a slow card. Apart from that, a track of a million points over 60,000 tiles t
 two, and so does a day's track with a margin of 50 tiles. A million absent tiles take about 7 s and
 400 MB.
 
+## How a map can pass and still fail a hiker
+"The whole route is sharp." says that every tile within the margin has a file that looks usable. The
+program gives that verdict in these cases too, although the tablet may show a gap.
+
+- **A link leads out of the map.** A link that works is judged by the file that it leads to,
+  wherever that is, and the report doesn't mention it. The tablet may lack that file.
+- **The margin stops at the date line.** For a trail that comes close to it, the tiles on the far
+  side aren't checked, even if they're only a few metres away.
+- **A grid route was cut short.** Such a file has no end mark. If the cut leaves a valid last line,
+  the rest of the route goes unchecked. A GPX file that was cut short is refused.
+- **A Garmin `rpt` is outside `extensions`.** It's ignored there, as in a GPX 1.0 file, which has no
+  `extensions`. Such a route is checked only along the straight lines between its `rtept` points.
+- **A picture is broken in a way that only decoding would show.** Pictures aren't decoded, and JPEGs
+  and WebPs have no checksums. So one of those that's damaged in the middle passes, and so does a
+  WebP that was cut short and filled out with zeros.
+- **The tiles aren't named as pictures.** Under a suffix such as `.pbf`, or none, other formats are
+  taken on trust, whole or not. Even a web page passes there.
+- **An error tile isn't recognized.** Only a file with the same bytes as one that `--error-tile`
+  names counts as a copy. So copies can pass if that option is left out, or if the server puts a
+  time stamp in each.
+
 ## What's proved
 The proofs start from the route's points and the margin's width in tiles, once those have been read
 and put on the grid. They stop at the lists of stretches, rows and tiles, before those are printed.
@@ -217,8 +240,3 @@ routes often hit borders and corners. The other is mostly at zooms 14 to 18, wit
 short legs, cover from any zoom and any limit on it, and its maps also go through the whole command.
 
 Overflow and indexes are checked at run time wherever the compiler didn't rule them out.
-
-Pictures aren't decoded, and JPEGs and WebPs have no checksums. So one of those that's damaged in
-the middle passes as usable, and so does a WebP whose missing part is filled with zeros. Under a
-suffix that isn't a picture's, such as `.pbf` or none, other formats are taken on trust, whole or
-not, so there even a web page passes.
