@@ -80,6 +80,28 @@ test "a stretch starts where the last one ends, even halfway between thousandths
   })
 }
 
+test "a tile that's only clipped at a corner has a row of no length" with scenarios {
+  expected = """
+    Weak stretches: 1 blurry, 0 blank.
+    Checked at zoom 3 with a margin of 0. Distances are in tiles.
+    No --error-tile was given, so copies of one would pass as usable.
+
+    Stretch   From     To  Starts at    Ends at
+    sharp    0.000  0.500  0.600,0.700  1.000,1.000
+    blurry   0.500  0.500  1.000,1.000  1.000,1.000
+    sharp    0.500  2.000  1.000,1.000  2.400,1.300
+
+    Tiles to fetch: 1 of 5 checked
+      3/1/0.pbf  missing  blurry, from zoom 2
+
+    """
+  input = "# Ridge loop\r\n0.6, 0.7 # car park\r1.4,1.3\n\n2.4 1.3\n"
+  with_tiles("3/0/0 3/0/1 3/1/1 3/2/1 2/0/0", () => {
+    expect run_command("map - -z 3 -m 0 --suffix .pbf", input: input)
+      == CommandResult { exit_code: 1, stdout: expected }
+  })
+}
+
 test "fetching what's listed makes the route sharp" with scenarios {
   with_map(() => {
     result = run_command("{usual} --fetch-list")
@@ -105,6 +127,16 @@ test "a leg across the date line goes the long way round" with scenarios {
   })
 }
 
+test "a point that's a billionth off the grid is refused by its line" with scenarios {
+  message = "line 3: off the grid, which runs from 0 to 8 at zoom 3"
+  with_tiles("3/0/0", () => {
+    expect run_command(
+      "map - -z 3 -m 0 --suffix .pbf",
+      input: "# start\n0.5 0.5\n8.000000001 0.5\n",
+    ) == CommandResult { exit_code: 2, stderr: "trailtiles: -: {message}\n" }
+  })
+}
+
 test "a comment doesn't hide the rest of a route whose lines end with CR" with scenarios {
   with_map(() => {
     write_file("route", "0.5 0.5 # car park\r5.5 0.5 # summit\r")
@@ -122,12 +154,48 @@ test "every error tile that's named counts as absent" with scenarios {
   })
 }
 
+test "two error tiles, a folder and a file of zeros are absent, each by name" with scenarios {
+  expected = """
+    Weak stretches: 1 blurry, 1 blank.
+    Checked at zoom 3 with a margin of 0. Distances are in tiles.
+
+    Stretch   From     To  Starts at    Ends at
+    sharp    0.000  0.500  0.500,0.500  1.000,0.500
+    blurry   0.500  3.500  1.000,0.500  4.000,0.500
+    blank    3.500  4.000  4.000,0.500  4.500,0.500
+
+    Tiles to fetch: 4 of 5 checked
+      3/1/0.pbf  error tile  blurry, from zoom 2
+      3/2/0.pbf  error tile  blurry, from zoom 1
+      3/3/0.pbf  not a file  blurry, from zoom 1
+      3/4/0.pbf  cut short   blank
+
+    """
+  with_tiles("3/0/0 2/0/0 1/0/0", () => {
+    for path in ["one.pbf", "map/3/1/0.pbf", "map/2/1/0.pbf"] { write_file(path, "no data\n") }
+    for path in ["two.pbf", "map/3/2/0.pbf"] { write_file(path, "try later\n") }
+    write_file("map/3/3/0.pbf/inside", "hills\n")
+    write_file("map/3/4/0.pbf", "\u{0}".repeat(4))
+    arguments = "map - -z 3 -m 0 --suffix .pbf -e one.pbf -e two.pbf"
+    expect run_command(arguments, input: "0.5 0.5\n4.5 0.5\n")
+      == CommandResult { exit_code: 1, stdout: expected }
+  })
+}
+
 test "a tile whose download stopped halfway is to be fetched" with scenarios {
   with_map(() => {
     write_file("map/3/0/0.png", png)
     write_file("map/3/1/0.png", png[..png.size / 2])
     expect run_command("map - -z 3 -m 0 --fetch-list", input: "0.5 0.5\n1.5 0.5")
       == CommandResult { exit_code: 1, stdout: "3/1/0.png\n" }
+  })
+}
+
+test "an error tile that's empty is refused, even under another suffix" with scenarios {
+  with_tiles("3/0/0", () => {
+    write_file("error.pbf", "")
+    expect run_command("map - -z 3 -m 0 --suffix .pbf -e error.pbf", input: "0.5 0.5\n")
+      == CommandResult { exit_code: 2, stderr: "trailtiles: error.pbf: the error tile is empty\n" }
   })
 }
 
@@ -279,6 +347,36 @@ test "with a limit that reaches zoom 0, the world's tile is cover" with scenario
     write_file("route", "10601.5 23091.5\n10602.5 23091.5\n")
     expect run_command("map route -z 16 -m 0.25 --suffix .pbf --max-overzoom {limit}")
       == CommandResult { exit_code: 1, stdout: expected }
+  })
+}
+
+test "a long leg through a gap shows the one tile and the cover that it passes" with scenarios {
+  top = """
+    Weak stretches: 1 blurry, 3 blank.
+    Checked at zoom 8 with a margin of 0.25. Distances are in tiles.
+    Tiles coarser than zoom 4 don't count as cover.
+    No --error-tile was given, so copies of one would pass as usable.
+
+    Stretch    From      To  Starts at      Ends at
+    blank     0.000  13.750  2.500,70.500   16.250,70.500
+    blurry   13.750  21.250  16.250,70.500  23.750,70.500
+    blank    21.250  34.750  23.750,70.500  37.250,70.500
+    sharp    34.750  35.250  37.250,70.500  37.750,70.500
+    blank    35.250  40.000  37.750,70.500  42.500,70.500
+
+    Tiles to fetch: 40 of 41 checked
+
+    """
+  absent = List.filled_by(41, at => 2 + at).filter(column => column != 37)
+  to_fetch = absent.map(column => {
+    name = "8/{column}/70.pbf"
+    effect = if 16 <= column <= 23 { "blurry, from zoom 5" } else { "blank" }
+    "  {name.pad_end(11)}  missing  {effect}\n"
+  })
+
+  with_tiles("8/37/70 5/2/8", () => {
+    expect run_command("map - -z 8 -m 0.25 --suffix .pbf", input: "2.5 70.5\n42.5 70.5\n")
+      == CommandResult { exit_code: 1, stdout: top + to_fetch.join("") }
   })
 }
 
@@ -696,6 +794,36 @@ test "a bad point on a Garmin route's path is refused by its number" with scenar
   })
 }
 
+test "a Garmin path outside extensions is ignored" with scenarios {
+  input = `
+    <gpx version="1.0" creator="planner" xmlns="http://www.topografix.com/GPX/1/0"
+      xmlns:gpxx="http://www.garmin.com/xmlschemas/GpxExtensions/v3">
+    <rte><rtept lat="40" lon="-1">
+      <gpxx:RoutePointExtension><gpxx:rpt lat="41" lon="1"/></gpxx:RoutePointExtension>
+    </rtept>
+    <rtept lat="42" lon="-1"/></rte>
+    </gpx>
+    `
+  expected = """
+    The whole route is sharp.
+    Checked at zoom 1 with a margin of 0 tiles. Distances are in km.
+    No --error-tile was given, so copies of one would pass as usable.
+
+    Part 1
+    Stretch   From       To  Starts at          Ends at
+    sharp    0.000  222.639  40.00000,-1.00000  42.00000,-1.00000
+
+    In all: 222.639 km, 0.000 blurry, 0.000 blank.
+
+    Tiles to fetch: 0 of 1 checked
+
+    """
+  with_tiles("1/0/0", () => {
+    expect run_command("map - -z 1 -m 0 --suffix .pbf", input: input)
+      == CommandResult { stdout: expected }
+  })
+}
+
 test "a track whose namespace is mistyped refuses the file" with scenarios {
   input = `
     <gpx version="1.1" creator="handheld" xmlns="http://www.topografix.com/GPX/1/1">
@@ -769,6 +897,42 @@ test "each part has its own table, and nothing joins one to the next" with scena
   with_tiles("{tiles} 14/16150/10259 12/4036/2564", () => {
     write_file("map/14/16147/10258.pbf", "")
     expect run_command("map - -z 14 -m 250.5m --suffix .pbf", input: "\u{feff}{bay}")
+      == CommandResult { exit_code: 1, stdout: expected }
+  })
+}
+
+test "a point may be in an entity, and a track's name may follow its points" with scenarios {
+  input = `
+    <!DOCTYPE gpx [<!ENTITY hut "<trkpt lat='46.8512' lon='-121.7531'/>">]>
+    <gpx version="1.1" creator="hand" xmlns="http://www.topografix.com/GPX/1/1">
+    <trk><trkseg><trkpt lat="46.8500" lon="-121.7600"/>&hut;</trkseg><name> Hut
+      Path </name></trk>
+    <trk><trkseg><trkpt lat="46.8505" lon="-121.7590"/></trkseg></trk>
+    </gpx>
+    `
+  expected = """
+    Weak stretches: 1 blurry, 0 blank.
+    Checked at zoom 16 with a margin of 20 m. Distances are in km.
+    Tiles coarser than zoom 12 don't count as cover.
+    No --error-tile was given, so copies of one would pass as usable.
+
+    Part 1: Hut Path
+    Stretch   From     To  Starts at            Ends at
+    sharp    0.000  0.295  46.85000,-121.76000  46.85065,-121.75624
+    blurry   0.295  0.542  46.85065,-121.75624  46.85120,-121.75310
+
+    Part 2
+    Stretch   From     To  Starts at            Ends at
+    sharp    0.000  0.000  46.85050,-121.75900  46.85050,-121.75900
+
+    In all: 0.542 km, 0.247 blurry, 0.000 blank.
+
+    Tiles to fetch: 1 of 2 checked
+      16/10603/23090.pbf  missing  blurry, from zoom 15
+
+    """
+  with_tiles("16/10602/23090 15/5301/11545", () => {
+    expect run_command("map - -z 16 -m 20m --suffix .pbf", input: input)
       == CommandResult { exit_code: 1, stdout: expected }
   })
 }
@@ -1043,6 +1207,28 @@ test "a length to fold is refused in the other kind of route's unit" with scenar
         exit_code: 2,
         stderr: "trailtiles: --fold has to be a number of {wanted}\n",
       }
+  })
+}
+
+test "a gap between sharp stretches keeps its row, however long the length to fold" with scenarios {
+  expected = """
+    Weak stretches: 0 blurry, 1 blank.
+    Checked at zoom 3 with a margin of 0. Distances are in tiles.
+    Folding saved 0 rows.
+    No --error-tile was given, so copies of one would pass as usable.
+
+    Stretch   From     To  Starts at    Ends at
+    sharp    0.000  1.500  0.500,0.500  2.000,0.500
+    blank    1.500  2.500  2.000,0.500  3.000,0.500
+    sharp    2.500  4.000  3.000,0.500  4.500,0.500
+
+    Tiles to fetch: 1 of 5 checked
+      3/2/0.pbf  missing  blank
+
+    """
+  with_tiles("3/0/0 3/1/0 3/3/0 3/4/0", () => {
+    expect run_command("map - -z 3 -m 0 --suffix .pbf --fold 100", input: "0.5 0.5\n4.5 0.5\n")
+      == CommandResult { exit_code: 1, stdout: expected }
   })
 }
 
