@@ -1,7 +1,7 @@
 // Folds the slivers of a table into their neighbours. A row is a stretch that may hold several.
 import ./earth { Odometer }
 import ./grid { Zoom }
-import ./route { Leg, Part }
+import ./route { Kind, Leg, Part }
 import ./stretches { Stretch, is_all_sharp, is_called, lead, spans_route }
 import ./survey { Quality, is_as_bad }
 
@@ -19,13 +19,14 @@ pub Error is Shown {
   }
 }
 
-pub fn Limit.parse(text: Str, is_gpx: Bool) -> Limit {
-  if not is_gpx {
-    return :tiles(parse_length(text) else fail Error.needs_tiles)
+pub fn Limit.parse(text: Str, kind: Kind) -> Limit {
+  match kind {
+    :grid => :tiles(parse_length(text) else fail Error.needs_tiles)
+    :gpx(_) => {
+      number = text.strip_suffix("m") else fail Error.needs_metres
+      :metres(parse_length(number) else fail Error.needs_metres)
+    }
   }
-
-  number = text.strip_suffix("m") else fail Error.needs_metres
-  :metres(parse_length(number) else fail Error.needs_metres)
 }
 
 fn parse_length(text: Str) -> F64? {

@@ -91,23 +91,23 @@ test "folding leaves as few rows as any choice of slivers that hides no gap" (
 
 test "a limit is a bare number for grid coordinates, and is in metres for GPX" {
   (text, number) = each(("0", 0.0), ("050", 50.0), ("12.5", 12.5), (".5", 0.5), ("5.", 5.0))
-  expect Limit.parse(text, is_gpx: false) == :tiles(number)
-  expect Limit.parse("{text}m", is_gpx: true) == :metres(number)
-  expect Limit.parse("{text}m", is_gpx: false) fails :needs_tiles
-  expect Limit.parse(text, is_gpx: true) fails :needs_metres
+  expect Limit.parse(text, :grid) == :tiles(number)
+  expect Limit.parse("{text}m", :gpx(0)) == :metres(number)
+  expect Limit.parse("{text}m", :grid) fails :needs_tiles
+  expect Limit.parse(text, :gpx(0)) fails :needs_metres
 }
 
 test "any other limit is refused" {
   text =
     each("", ".", "-1", "-0", "+1", "1e3", "1,5", "1.2.3", " 1", "1 ", "inf", "nan", "1k", "1m")
-  expect Limit.parse("{text}m", is_gpx: true) fails :needs_metres
-  expect Limit.parse(text, is_gpx: false) fails :needs_tiles
+  expect Limit.parse("{text}m", :gpx(0)) fails :needs_metres
+  expect Limit.parse(text, :grid) fails :needs_tiles
 }
 
 test "a stretch that's just as long as the limit isn't short" {
   (text, is_short) = each(("0.3", false), ("0.300001", false), ("0.3000010000001", true))
   stretch = Stretch { quality: :sharp, from: place(100_000_001), to: place(399_999_999) }
-  expect Limit.parse(text, is_gpx: false).find_short([stretch], [], 3) == [is_short]
+  expect Limit.parse(text, :grid).find_short([stretch], [], 3) == [is_short]
 }
 
 // The route crosses some whole, usable columns between two absent ones, either way and in any
@@ -137,7 +137,7 @@ test "a traced stretch is short only if its true length is over a millionth belo
 
   // In billionths of a tile.
   for excess in [-1, 0, 1, 1000, 1001, tile_width] {
-    limit = Limit.parse(grid.TileWidths.units(true_length + excess).text(), is_gpx: false)
+    limit = Limit.parse(grid.TileWidths.units(true_length + excess).text(), :grid)
     expect limit.find_short(walk, legs, 5)[1] == (excess > 1000)
   }
 }

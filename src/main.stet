@@ -5,7 +5,6 @@ import cli
 import io
 import system
 import ./corridor
-import ./earth { Latitude }
 import ./fold
 import ./folder { Folder }
 import ./gpx
@@ -13,7 +12,7 @@ import ./grid { Coordinate, Tile, Zoom }
 import ./margin { Margin }
 import ./picture
 import ./report
-import ./route { Part }
+import ./route { Part, Route }
 import ./stretches { Stretch }
 import ./survey { Survey }
 
@@ -49,11 +48,6 @@ claim before corridor.section_at(_, _, margin, _, _) { margin <= 100 * grid.tile
 // Input that can't be checked, with the message for the user.
 type BadInput { message: Text }
 
-// A route in grid coordinates has one part, and no latitude.
-data Route { parts: List<Part>, farthest_latitude: Latitude? }
-
-fn Route.is_gpx(self) -> Bool { @farthest_latitude is not none }
-
 fn read_route(file: cli.FileOrDash, zoom: Zoom) -> Route {
   claim if succeeds {
     every part in result.parts { route.is_route(part.legs) }
@@ -64,7 +58,7 @@ fn read_route(file: cli.FileOrDash, zoom: Zoom) -> Route {
     every gpx.parse(_) returned segments {
       result.parts.size == segments.size
         and (every i, segment in segments { result.parts[i] == segment.on_grid(zoom) })
-        and result.farthest_latitude == gpx.farthest_latitude(segments)
+        and result.kind == :gpx(gpx.farthest_latitude(segments))
     }
   }
 
@@ -72,13 +66,13 @@ fn read_route(file: cli.FileOrDash, zoom: Zoom) -> Route {
   if gpx.is_markup(contents) {
     segments = gpx.parse(contents) catch e { fail BadInput { message: "{file.text()}: {e}" } }
     parts = segments.map(segment => segment.on_grid(zoom))
-    return Route { parts, farthest_latitude: gpx.farthest_latitude(segments) }
+    return Route { kind: :gpx(gpx.farthest_latitude(segments)), parts }
   }
 
   // Only a comment can hold other characters than ASCII, so its encoding doesn't matter.
   text = contents.utf8_lossy()
   legs = route.parse(text, zoom) catch e { fail BadInput { message: "{file.text()}: {e}" } }
-  Route { parts: [Part { name: "", legs }], farthest_latitude: none }
+  Route { kind: :grid, parts: [Part { name: "", legs }] }
 }
 
 fn read_error_tile(file: cli.File) -> List<u8> {
@@ -138,13 +132,13 @@ fn check(options: Options) -> Bool {
   claim if succeeds {
     any read_route(file, zoom) returned trail {
       any Margin.parse(text) returned asked {
-        any Margin.width(converted, latitude, width_zoom) returned width {
+        any Margin.width(converted, kind, width_zoom) returned width {
           any Survey.absent_among(survey, _) returned absent {
             file == options.route
               and zoom == options.zoom
               and text == options.margin
               and identical(converted, asked)
-              and latitude == trail.farthest_latitude
+              and kind == trail.kind
               and width_zoom == zoom
               and survey.coarsest == max(zoom - options.max_overzoom, 0)
               and are_gaps(absent, trail.parts, width, zoom, survey)
@@ -164,8 +158,8 @@ fn check(options: Options) -> Bool {
 
   asked = Margin.parse(options.margin)
   trail = read_route(options.route, options.zoom)
-  width = asked.width(trail.farthest_latitude, options.zoom)
-  fold_limit = options.fold.map(text => fold.Limit.parse(text, trail.is_gpx()))
+  width = asked.width(trail.kind, options.zoom)
+  fold_limit = options.fold.map(text => fold.Limit.parse(text, trail.kind))
   error_tiles = options.error_tiles.map(file => read_error_tile(file))
   folder = Folder.open(options.map.path(), options.suffix, error_tiles)
 
@@ -198,19 +192,10 @@ fn check(options: Options) -> Bool {
     saved_rows = folded.map(all => walks.sum(walk => walk.size) - all.sum(rows => rows.size))
     tables: [List<Stretch>] = folded else walks
     sections = [
-      report.summary(
-        tables,
-        saved_rows,
-        options.zoom,
-        asked,
-        trail.is_gpx(),
-        survey.coarsest,
-        folder,
-      ),
-      if trail.is_gpx() {
-        report.part_tables(trail.parts, tables, walks, options.zoom)
-      } else {
-        report.stretch_table(tables[0])
+      report.summary(tables, saved_rows, options.zoom, asked, trail.kind, survey.coarsest, folder),
+      match trail.kind {
+        :grid => report.grid_tables(tables)
+        :gpx(_) => report.gpx_tables(trail.parts, tables, walks, options.zoom)
       },
       report.absent_tiles(absent, touched.size, survey, folder),
     ]

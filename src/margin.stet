@@ -1,6 +1,7 @@
 // How far to check on each side of a route, as it was asked for, and how wide that is on the grid.
-import ./earth { Latitude }
+import ./earth
 import ./grid { Zoom }
+import ./route { Kind }
 
 // The work grows with the square of the margin, so one that was meant as metres would run away.
 const max_tiles = 100
@@ -38,13 +39,12 @@ pub fn Margin.parse(text: Str) -> Margin {
   :tiles(Width.of(width) else fail Error.too_many_tiles)
 }
 
-// The one width for a whole route. Only a GPX route has a latitude that's farthest from the
-// equator.
-pub fn Margin.width(self, farthest: Latitude?, zoom: Zoom) -> Width {
+// The one width for a whole route. Metres are measured where its tiles are narrowest.
+pub fn Margin.width(self, kind: Kind, zoom: Zoom) -> Width {
   match self {
     :tiles(width) => width
     :metres(metres) => {
-      latitude = farthest else fail Error.needs_gpx
+      :gpx(latitude) = kind else fail Error.needs_gpx
       tile_metres = earth.narrowest_tile(latitude, metres, zoom) else fail Error.reaches_pole
       billionths = (metres / tile_metres * F64(grid.tile_width)).ceil()
       billionths.to_int(0, max_tiles * grid.tile_width) else fail Error.too_many_metres

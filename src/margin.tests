@@ -1,5 +1,6 @@
 fn width_of(text: Str, latitude: Str, zoom: Zoom) -> Int {
-  Margin.parse(text).width(earth.parse_latitude(latitude), zoom)
+  farthest = earth.parse_latitude(latitude) else panic("the test's latitude is in range")
+  Margin.parse(text).width(:gpx(farthest), zoom)
 }
 
 test "a number is in metres just if it ends with m" {

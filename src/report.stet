@@ -4,7 +4,7 @@ import ./earth
 import ./folder { Folder }
 import ./grid { Point, Tile, Zoom }
 import ./margin { Margin }
-import ./route { Part }
+import ./route { Kind, Part }
 import ./stretches { Stretch, is_all_sharp }
 import ./survey { Quality, Survey }
 
@@ -21,7 +21,7 @@ pub fn summary(
   saved_rows: Int?,  // none without --fold
   zoom: Zoom,
   margin: Margin,
-  is_gpx: Bool,
+  kind: Kind,
   coarsest: Zoom,
   folder: Folder,
 ) -> Text {
@@ -29,8 +29,12 @@ pub fn summary(
   claim result.starts_with(all_sharp) == every rows in tables { is_all_sharp(rows) }
 
   var text = verdict(tables)
-  width = margin_text(margin, is_gpx)
-  unit = if is_gpx { "km" } else { "tiles" }
+  width = margin_text(margin, kind)
+  unit = match kind {
+    :grid => "tiles"
+    :gpx(_) => "km"
+  }
+
   text.add("Checked at zoom {zoom} with a margin of {width}. Distances are in {unit}.\n")
   if saved_rows is some(count) { text.add("Folding saved {count} rows.\n") }
   if coarsest > 0 {
@@ -63,19 +67,22 @@ fn count_of(quality: Quality, walks: [List<Stretch>]) -> Int {
   walks.sum(walk => walk.count(stretch => stretch.quality == quality))
 }
 
-fn margin_text(margin: Margin, is_gpx: Bool) -> Text {
+fn margin_text(margin: Margin, kind: Kind) -> Text {
   match margin {
     :metres(metres) => "{metres.without_exponent()} m"
     :tiles(width) => {
       number = grid.TileWidths.units(width).text().without_trailing_zeros()
-      if is_gpx { "{number} tiles" } else { "{number}" }
+      match kind {
+        :grid => "{number}"
+        :gpx(_) => "{number} tiles"
+      }
     }
   }
 }
 
-// A table of the whole route, in the order that it's walked.
-pub fn stretch_table(stretches: [Stretch]) -> Text {
-  table_of(stretches, distance => in_tiles(distance), point => position(point))
+// A route in grid coordinates has only one part, so its table needs no heading.
+pub fn grid_tables(tables: [List<Stretch>]) -> Text {
+  tables.map(rows => table_of(rows, at => in_tiles(at), point => position(point))).join("")
 }
 
 fn table_of(stretches: [Stretch], distance: fn(Int) -> Text, place: fn(Point) -> Text) -> Text {
@@ -94,7 +101,7 @@ fn table_of(stretches: [Stretch], distance: fn(Int) -> Text, place: fn(Point) ->
 }
 
 // A table of rows for each part of a GPX file, and then the totals of their unfolded stretches.
-pub fn part_tables(
+pub fn gpx_tables(
   parts: [Part],
   tables: [List<Stretch>],
   walks: [List<Stretch>],

@@ -1,4 +1,5 @@
 // A route, and the file that it's read from.
+import ./earth { Latitude }
 import ./grid { Area, Point, Zoom }
 
 // A straight part of a route.
@@ -21,6 +22,13 @@ pub spec fn is_route(legs: [Leg]) -> Bool {
 
 // Nothing joins one part of a route to the next. The name may be empty.
 pub data Part { name: Text, legs: List<Leg> }
+
+// How a route was written, which sets the units of its options and its report. Only GPX tells where
+// on the earth a route is, so only there can a length be in metres.
+pub type Kind = grid | gpx(farthest_latitude: Latitude)
+
+// A route in grid coordinates has one part.
+pub data Route { kind: Kind, parts: List<Part> }
 
 pub fn all_legs(parts: [Part]) -> List<Leg> {
   claim every part in parts {
