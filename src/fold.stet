@@ -1,9 +1,13 @@
-// Folds the slivers of a table into their neighbours. A row is a stretch that may hold several.
+// Makes the rows of a table from a part's stretches, by folding slivers into their neighbours.
 import ./earth { Odometer }
 import ./grid { Zoom }
 import ./route { Kind, Leg, Part }
-import ./stretches { Stretch, is_all_sharp, is_called, lead, spans_route }
+import ./stretches { Stretch, add_or_extend, is_all_sharp, is_called, lead, spans_route }
 import ./survey { Quality, is_as_bad }
+
+// What a table shows on one line: a stretch, or several that were folded into one. Only what's
+// called a row can have been folded, and what's called a stretch is as it was traced.
+pub type Row = Stretch
 
 // A sliver is shorter than this.
 pub type Limit = tiles(F64) | metres(F64)
@@ -46,14 +50,14 @@ fn is_under_tiles(stretch: Stretch, tiles: F64) -> Bool {
 }
 
 // Which of the stretches along these legs are shorter than the limit.
-fn Limit.find_short(self, walk: [Stretch], legs: [Leg], zoom: Zoom) -> List<Bool> {
+fn Limit.find_short(self, stretches: [Stretch], legs: [Leg], zoom: Zoom) -> List<Bool> {
   match self {
-    :tiles(tiles) => walk.map(each => is_under_tiles(each, tiles))
+    :tiles(tiles) => stretches.map(each => is_under_tiles(each, tiles))
     :metres(metres) => {
       odometer = Odometer.along(legs, zoom)
 
       // Far along a route, rounding can put two readings that are a step apart in either order.
-      walk.map(each => {
+      stretches.map(each => {
         (odometer.metres_at(each.to.distance) - odometer.metres_at(each.from.distance)).abs()
           < metres
       })
@@ -62,21 +66,22 @@ fn Limit.find_short(self, walk: [Stretch], legs: [Leg], zoom: Zoom) -> List<Bool
 }
 
 // The quality of the row that a stretch belongs in.
-spec fn shown_as(walk: [Stretch], is_short: [Bool], at: Int) -> Quality {
-  if at == 0 or at == walk.size - 1 or not is_short[at] { return walk[at].quality }
-  (before, own, after) = (walk[at - 1].quality, walk[at].quality, walk[at + 1].quality)
+spec fn shown_as(stretches: [Stretch], is_short: [Bool], at: Int) -> Quality {
+  if at == 0 or at == stretches.size - 1 or not is_short[at] { return stretches[at].quality }
+  (before, own, after) =
+    (stretches[at - 1].quality, stretches[at].quality, stretches[at + 1].quality)
   if before == after and is_as_bad(before, own) { before } else { own }
 }
 
-// Whether the rows lead from the walk's start to its end.
-spec fn is_unbroken(rows: [Stretch], walk: [Stretch]) -> Bool {
-  end = walk[walk.size - 1].to
-  lead(rows, walk[0].from, end.distance, end.point)
+// Whether the rows lead from the start of the stretches to their end.
+spec fn is_unbroken(rows: [Row], stretches: [Stretch]) -> Bool {
+  end = stretches[stretches.size - 1].to
+  lead(rows, stretches[0].from, end.distance, end.point)
 }
 
 // Whether each stretch lies within a row that's at least as bad.
-spec fn hide_nothing(rows: [Stretch], walk: [Stretch]) -> Bool {
-  every stretch in walk {
+spec fn hide_nothing(rows: [Row], stretches: [Stretch]) -> Bool {
+  every stretch in stretches {
     any row in rows {
       row.from.distance <= stretch.from.distance
         and stretch.to.distance <= row.to.distance
@@ -88,68 +93,71 @@ spec fn hide_nothing(rows: [Stretch], walk: [Stretch]) -> Bool {
 // Returns each part's rows, given each one's stretches.
 pub fn fold_parts(
   parts: [Part],
-  walks: [List<Stretch>],
+  stretches_by_part: [List<Stretch>],
   limit: Limit,
   zoom: Zoom,
-) -> List<List<Stretch>> {
-  require walks.size == parts.size
-  proved require every i, part in parts { spans_route(walks[i], part.legs) }
+) -> List<List<Row>> {
+  require stretches_by_part.size == parts.size
+  proved require every i, part in parts { spans_route(stretches_by_part[i], part.legs) }
 
   // Each part is folded by itself, and its rows still cover it from end to end.
   claim result.size == parts.size
   claim every i, part in parts {
-    result[i] == rows_of(walks[i], limit.find_short(walks[i], part.legs, zoom))
+    result[i]
+      == rows_of(stretches_by_part[i], limit.find_short(stretches_by_part[i], part.legs, zoom))
   }
 
   claim every i, part in parts { spans_route(result[i], part.legs) }
-  claim every i, walk in walks { hide_nothing(result[i], walk) }
-  claim every i, walk in walks { is_all_sharp(result[i]) == is_all_sharp(walk) }
+  claim every i, stretches in stretches_by_part { hide_nothing(result[i], stretches) }
+  claim every i, stretches in stretches_by_part {
+    is_all_sharp(result[i]) == is_all_sharp(stretches)
+  }
 
   List.filled_by(
     parts.size,
-    i => rows_of(walks[i], limit.find_short(walks[i], parts[i].legs, zoom)),
+    i => rows_of(stretches_by_part[i], limit.find_short(stretches_by_part[i], parts[i].legs, zoom)),
   )
 }
 
 // Returns one part's rows, given its stretches and which of them are short.
-fn rows_of(walk: [Stretch], is_short: [Bool]) -> List<Stretch> {
-  require is_short.size == walk.size
-  proved require walk.size > 0 and is_unbroken(walk, walk)
+fn rows_of(stretches: [Stretch], is_short: [Bool]) -> List<Row> {
+  require is_short.size == stretches.size
+  proved require stretches.size > 0 and is_unbroken(stretches, stretches)
 
   // The rows cover what the stretches do, and no two in a row have the same quality.
-  claim is_unbroken(result, walk)
+  claim is_unbroken(result, stretches)
 
   // Every sliver between worse neighbours takes their quality, and all else keeps its own.
-  claim every at, stretch in walk {
+  claim every at, stretch in stretches {
     every distance in stretch.from.distance..stretch.to.distance {
       every quality: Quality {
-        is_called(quality, distance, result) == (quality == shown_as(walk, is_short, at))
+        is_called(quality, distance, result) == (quality == shown_as(stretches, is_short, at))
       }
     }
   }
 
   // No gap is hidden or made to sound better than it is, and a sharp route stays sharp.
-  claim hide_nothing(result, walk)
-  claim is_all_sharp(result) == is_all_sharp(walk)
+  claim hide_nothing(result, stretches)
+  claim is_all_sharp(result) == is_all_sharp(stretches)
 
-  var rows = List<Stretch>()
-  for at, stretch in walk {
-    invariant if at == 0 { rows.is_empty() } else { is_unbroken(rows, walk[..at]) }
-    invariant hide_nothing(rows, walk[..at])
+  var rows = List<Row>()
+  for at, stretch in stretches {
+    invariant if at == 0 { rows.is_empty() } else { is_unbroken(rows, stretches[..at]) }
+    invariant hide_nothing(rows, stretches[..at])
 
     // Adding a stretch leaves all before it as it was, so the earlier ones keep their rows'
     // quality.
     invariant every i in 0..at {
-      every distance in walk[i].from.distance..walk[i].to.distance {
+      every distance in stretches[i].from.distance..stretches[i].to.distance {
         every quality: Quality {
-          is_called(quality, distance, rows) == (quality == shown_as(walk, is_short, i))
+          is_called(quality, distance, rows) == (quality == shown_as(stretches, is_short, i))
         }
       }
     }
 
-    is_folded = is_short[at] and is_between_worse(walk, at)
-    quality = if is_folded { walk[at - 1].quality } else { stretch.quality }
-    stretches.add_or_extend(edit rows, Stretch { ..stretch, quality })
+    is_folded = is_short[at] and is_between_worse(stretches, at)
+    quality = if is_folded { stretches[at - 1].quality } else { stretch.quality }
+    add_or_extend(edit rows, Row { ..stretch, quality })
   }
 
   rows
@@ -157,8 +165,8 @@ fn rows_of(walk: [Stretch], is_short: [Bool]) -> List<Stretch> {
 
 // A sliver between better neighbours has to keep its row, or the table would hide a gap. It follows
 // that no two stretches side by side are both folded, so one fold never stands in another's way.
-fn is_between_worse(walk: [Stretch], at: Int) -> Bool {
-  0 < at < walk.size - 1
-    and walk[at - 1].quality == walk[at + 1].quality
-    and Int(walk[at - 1].quality) > Int(walk[at].quality)
+fn is_between_worse(stretches: [Stretch], at: Int) -> Bool {
+  0 < at < stretches.size - 1
+    and stretches[at - 1].quality == stretches[at + 1].quality
+    and Int(stretches[at - 1].quality) > Int(stretches[at].quality)
 }

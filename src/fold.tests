@@ -1,13 +1,13 @@
 import random
 import ./grid { Point, Tile, tile_width }
-import ./stretches { Place }
+import ./stretches { Place, trace_route }
 import ./survey { Quality, Survey }
 import ./corridor
 
 fn place(distance: Int) -> Place { Place { distance, point: Point { x: distance, y: 0 } } }
 
 // Stretches of these qualities, each one step long.
-fn walk_of(qualities: [Quality]) -> List<Stretch> {
+fn stretches_of(qualities: [Quality]) -> List<Stretch> {
   List.filled_by(qualities.size, at => Stretch {
     quality: qualities[at],
     from: place(at),
@@ -20,7 +20,7 @@ fn outline(text: Str) -> Text {
   words = text.words().list()
   qualities =
     words.map(word => Quality.from_name(word.trim_suffix("*")) else panic("it's a quality"))
-  rows_of(walk_of(qualities), words.map(word => word.ends_with("*")))
+  rows_of(stretches_of(qualities), words.map(word => word.ends_with("*")))
     .map(row => "{row.quality.name} {row.from.distance}-{row.to.distance}")
     .join(", ")
 }
@@ -52,23 +52,24 @@ test "a row that folding made isn't a sliver, and makes no other stretch one" {
 }
 
 // A slow model, which tries every choice of slivers to fold and returns the shortest table.
-fn fewest_rows(walk: [Stretch], is_short: [Bool]) -> List<Stretch> {
-  var best = copy walk
-  for choice in 0..1 << walk.size {
-    if rows_for(choice, walk, is_short) is some(rows) and rows.size < best.size { best = rows }
+fn fewest_rows(stretches: [Stretch], is_short: [Bool]) -> List<Row> {
+  var best = copy stretches
+  for choice in 0..1 << stretches.size {
+    if rows_for(choice, stretches, is_short) is some(rows) and rows.size < best.size { best = rows }
   }
 
   best
 }
 
 // Folds the stretches whose bits are set, or returns none if that isn't allowed.
-fn rows_for(choice: Int, walk: [Stretch], is_short: [Bool]) -> List<Stretch>? {
-  var rows = copy walk
-  for at in reverse 0..walk.size {
+fn rows_for(choice: Int, stretches: [Stretch], is_short: [Bool]) -> List<Row>? {
+  var rows = copy stretches
+  for at in reverse 0..stretches.size {
     if ((choice >> at) & 1) == 0 { continue }
-    if at == 0 or at == walk.size - 1 or not is_short[at] { return none }
+    if at == 0 or at == stretches.size - 1 or not is_short[at] { return none }
 
-    (before, sliver, after) = (walk[at - 1].quality, walk[at].quality, walk[at + 1].quality)
+    (before, sliver, after) =
+      (stretches[at - 1].quality, stretches[at].quality, stretches[at + 1].quality)
     hides_a_gap = before == :sharp or sliver == :blank
     if before != after or hides_a_gap { return none }
 
@@ -84,9 +85,9 @@ test "folding leaves as few rows as any choice of slivers that hides no gap" (
 ) {
   var distinct = steps.map(step => step)
   distinct.dedup_by(step => step.0)
-  walk = walk_of(distinct.map(step => step.0))
+  stretches = stretches_of(distinct.map(step => step.0))
   is_short = distinct.map(step => step.1)
-  expect rows_of(walk, is_short) == fewest_rows(walk, is_short)
+  expect rows_of(stretches, is_short) == fewest_rows(stretches, is_short)
 }
 
 test "a limit is a bare number for grid coordinates, and is in metres for GPX" {
@@ -132,12 +133,12 @@ test "a traced stretch is short only if its true length is over a millionth belo
     tiles => tiles.map(tile => if 2 <= tile.column < 2 + columns { :usable } else { :missing }),
   )
 
-  walk = stretches.trace_route(legs, margin, 5, survey)
-  expect walk.map(stretch => stretch.quality) == [:blank, :sharp, :blank]
+  stretches = trace_route(legs, margin, 5, survey)
+  expect stretches.map(stretch => stretch.quality) == [:blank, :sharp, :blank]
 
   // In billionths of a tile.
   for excess in [-1, 0, 1, 1000, 1001, tile_width] {
     limit = Limit.parse(grid.TileWidths.units(true_length + excess).text(), :grid)
-    expect limit.find_short(walk, legs, 5)[1] == (excess > 1000)
+    expect limit.find_short(stretches, legs, 5)[1] == (excess > 1000)
   }
 }

@@ -5,7 +5,7 @@ import cli
 import io
 import system
 import ./corridor
-import ./fold
+import ./fold { Row }
 import ./folder { Folder }
 import ./gpx
 import ./grid { Coordinate, Tile, Zoom }
@@ -13,7 +13,7 @@ import ./margin { Margin }
 import ./picture
 import ./report
 import ./route { Part, Route }
-import ./stretches { Stretch }
+import ./stretches
 import ./survey { Survey }
 
 // Tells which stretches of a route will be sharp, blurry or blank on an offline map, and which
@@ -173,8 +173,9 @@ fn check(options: Options) -> Bool {
   output = if options.fetch_list {
     report.fetch_list(absent, folder)
   } else {
-    walks = stretches.trace_parts(trail.parts, width, options.zoom, survey)
-    prove (every walk in walks { stretches.is_all_sharp(walk) }) == absent.is_empty() by {
+    stretches_by_part = stretches.trace_parts(trail.parts, width, options.zoom, survey)
+    prove (every each in stretches_by_part { stretches.is_all_sharp(each) })
+        == absent.is_empty() by {
       if absent.is_empty() {
         prove every part in trail.parts {
           stretches.has_no_gap(part.legs, width, options.zoom, survey)
@@ -188,14 +189,18 @@ fn check(options: Options) -> Bool {
       }
     }
 
-    folded = fold_limit.map(limit => fold.fold_parts(trail.parts, walks, limit, options.zoom))
-    saved_rows = folded.map(all => walks.sum(walk => walk.size) - all.sum(rows => rows.size))
-    tables: [List<Stretch>] = folded else walks
+    folded =
+      fold_limit.map(limit => fold.fold_parts(trail.parts, stretches_by_part, limit, options.zoom))
+    saved_rows =
+      folded.map(all => stretches_by_part.sum(each => each.size) - all.sum(rows => rows.size))
+    rows_by_part: [List<Row>] = folded else stretches_by_part
     sections = [
-      report.summary(tables, saved_rows, options.zoom, asked, trail.kind, survey.coarsest, folder),
+      report.summary(
+        rows_by_part, saved_rows, options.zoom, asked, trail.kind, survey.coarsest, folder,
+      ),
       match trail.kind {
-        :grid => report.grid_tables(tables)
-        :gpx(_) => report.gpx_tables(trail.parts, tables, walks, options.zoom)
+        :grid => report.grid_tables(rows_by_part)
+        :gpx(_) => report.gpx_tables(trail.parts, rows_by_part, stretches_by_part, options.zoom)
       },
       report.absent_tiles(absent, touched.size, survey, folder),
     ]

@@ -633,8 +633,8 @@ fn position_of(place: stretches.Place) -> Text {
 // What `trace_route` returns is proved, so this is about how it reaches the page.
 test "the report counts and lists every stretch" (seed: u64) with scenarios {
   trail = trails.from_seed(seed)
-  walk = stretches.trace_route(trail.legs(), trail.margin, trail.zoom, trail.survey())
-  rows = walk.map(each => {
+  traced = stretches.trace_route(trail.legs(), trail.margin, trail.zoom, trail.survey())
+  rows = traced.map(each => {
     distances = "{in_thousandths(each.from.distance)} {in_thousandths(each.to.distance)}"
     "{each.quality.name} {distances} {position_of(each.from)} {position_of(each.to)}"
   })
@@ -1288,18 +1288,18 @@ test "folding changes the rows and their counts as in the model, and nothing els
     }
 
     plain = run_command(arguments, input: input)
-    walks = List.filled_by(hike.parts.size, at => table_under("Part {at + 1}", plain.stdout))
-    lengths = walks.flat_map(walk => walk.map(cells => metres_of(cells)))
+    plain_tables = List.filled_by(hike.parts.size, at => table_under("Part {at + 1}", plain.stdout))
+    lengths = plain_tables.flat_map(rows => rows.map(cells => metres_of(cells)))
 
     // The model only sees rounded lengths, so the limit keeps clear of them.
     var metres = lengths[rng.below(lengths.size)]
     while lengths.any(length => (length - metres).abs() <= 1) { metres += 1 }
 
     result = run_command("{arguments} --fold {metres}m", input: input)
-    tables = walks.map(walk => folded_cells(walk, metres))
-    for at, rows in tables { expect table_under("Part {at + 1}", result.stdout) == rows }
+    folded_tables = plain_tables.map(rows => folded_cells(rows, metres))
+    for at, rows in folded_tables { expect table_under("Part {at + 1}", result.stdout) == rows }
 
-    shown = tables.flat_map(rows => rows.map(cells => cells[0]))
+    shown = folded_tables.flat_map(rows => rows.map(cells => cells[0]))
     (blurry, blank) = (shown.count(name => name == "blurry"), shown.count(name => name == "blank"))
     lines = result.stdout.lines()
     expect lines[0]

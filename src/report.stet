@@ -1,6 +1,7 @@
 // Words the result of a check.
 import unicode
 import ./earth
+import ./fold { Row }
 import ./folder { Folder }
 import ./grid { Point, Tile, Zoom }
 import ./margin { Margin }
@@ -17,7 +18,7 @@ pub const all_sharp = "The whole route is sharp.\n"
 
 // The verdict on the rows of all tables, and what it rests on.
 pub fn summary(
-  tables: [List<Stretch>],
+  rows_by_part: [List<Row>],
   saved_rows: Int?,  // none without --fold
   zoom: Zoom,
   margin: Margin,
@@ -26,9 +27,9 @@ pub fn summary(
   folder: Folder,
 ) -> Text {
   claim result.size >= all_sharp.size
-  claim result.starts_with(all_sharp) == every rows in tables { is_all_sharp(rows) }
+  claim result.starts_with(all_sharp) == every rows in rows_by_part { is_all_sharp(rows) }
 
-  var text = verdict(tables)
+  var text = verdict(rows_by_part)
   width = margin_text(margin, kind)
   unit = match kind {
     :grid => "tiles"
@@ -48,23 +49,23 @@ pub fn summary(
   text
 }
 
-fn verdict(walks: [List<Stretch>]) -> Text {
+fn verdict(rows_by_part: [List<Row>]) -> Text {
   claim result.size >= all_sharp.size
-  claim result.starts_with(all_sharp) == every walk in walks { is_all_sharp(walk) }
+  claim result.starts_with(all_sharp) == every rows in rows_by_part { is_all_sharp(rows) }
 
-  blurry = count_of(:blurry, walks)
-  blank = count_of(:blank, walks)
+  blurry = count_of(:blurry, rows_by_part)
+  blank = count_of(:blank, rows_by_part)
   if blurry + blank == 0 { return all_sharp }
   "Weak stretches: {blurry} blurry, {blank} blank.\n"
 }
 
-fn count_of(quality: Quality, walks: [List<Stretch>]) -> Int {
+fn count_of(quality: Quality, rows_by_part: [List<Row>]) -> Int {
   claim result >= 0
-  claim (result == 0) == every walk in walks {
-    every stretch in walk { stretch.quality != quality }
+  claim (result == 0) == every rows in rows_by_part {
+    every row in rows { row.quality != quality }
   }
 
-  walks.sum(walk => walk.count(stretch => stretch.quality == quality))
+  rows_by_part.sum(rows => rows.count(row => row.quality == quality))
 }
 
 fn margin_text(margin: Margin, kind: Kind) -> Text {
@@ -81,30 +82,30 @@ fn margin_text(margin: Margin, kind: Kind) -> Text {
 }
 
 // A route in grid coordinates has only one part, so its table needs no heading.
-pub fn grid_tables(tables: [List<Stretch>]) -> Text {
-  tables.map(rows => table_of(rows, at => in_tiles(at), point => position(point))).join("")
+pub fn grid_tables(rows_by_part: [List<Row>]) -> Text {
+  rows_by_part.map(rows => table_of(rows, at => in_tiles(at), point => position(point))).join("")
 }
 
-fn table_of(stretches: [Stretch], distance: fn(Int) -> Text, place: fn(Point) -> Text) -> Text {
-  var rows: List<List<Text>> = [["Stretch", "From", "To", "Starts at", "Ends at"]]
-  for stretch in stretches {
-    rows.push([
-      stretch.quality.name,
-      distance(stretch.from.distance),
-      distance(stretch.to.distance),
-      place(stretch.from.point),
-      place(stretch.to.point),
+fn table_of(rows: [Row], distance: fn(Int) -> Text, place: fn(Point) -> Text) -> Text {
+  var cells: List<List<Text>> = [["Stretch", "From", "To", "Starts at", "Ends at"]]
+  for row in rows {
+    cells.push([
+      row.quality.name,
+      distance(row.from.distance),
+      distance(row.to.distance),
+      place(row.from.point),
+      place(row.to.point),
     ])
   }
 
-  unicode.format_table(rows, [:left, :right, :right])
+  unicode.format_table(cells, [:left, :right, :right])
 }
 
 // A table of rows for each part of a GPX file, and then the totals of their unfolded stretches.
 pub fn gpx_tables(
   parts: [Part],
-  tables: [List<Stretch>],
-  walks: [List<Stretch>],
+  rows_by_part: [List<Row>],
+  stretches_by_part: [List<Stretch>],
   zoom: Zoom,
 ) -> Text {
   var text = "", total = 0.0, blurry = 0.0, blank = 0.0
@@ -112,11 +113,15 @@ pub fn gpx_tables(
     odometer = earth.Odometer.along(part.legs, zoom)
     text.add(part_heading(index + 1, part.name))
     text.add(
-      table_of(tables[index], at => in_km(odometer.metres_at(at)), point => in_degrees(point, zoom))
+      table_of(
+        rows_by_part[index],
+        at => in_km(odometer.metres_at(at)),
+        point => in_degrees(point, zoom),
+      )
     )
     text.add("\n")
 
-    for stretch in walks[index] {
+    for stretch in stretches_by_part[index] {
       metres = odometer.metres_at(stretch.to.distance) - odometer.metres_at(stretch.from.distance)
       total += metres
       if stretch.quality == :blurry { blurry += metres }
@@ -156,7 +161,7 @@ fn position(point: Point) -> Text { "{in_tiles(point.x)},{in_tiles(point.y)}" }
 // A table of the absent tiles, with what's wrong with each and what shows in its place.
 pub fn absent_tiles(absent: [Tile], touched_count: Int, survey: Survey, folder: Folder) -> Text {
   heading = "Tiles to fetch: {absent.size} of {touched_count} checked\n"
-  rows = absent.map(tile => {
+  lines = absent.map(tile => {
     finding = survey.findings.get(tile) else panic("every touched tile was surveyed")
     effect = if survey.shown_zoom(tile) is some(zoom) {
       "blurry, from zoom {zoom}"
@@ -168,5 +173,5 @@ pub fn absent_tiles(absent: [Tile], touched_count: Int, survey: Survey, folder: 
     cells
   })
 
-  heading + unicode.format_table(rows, [])
+  heading + unicode.format_table(lines, [])
 }

@@ -140,23 +140,23 @@ pub fn trace_parts(
     is_all_sharp(result[i]) == has_no_gap(part.legs, margin, zoom, survey)
   }
 
-  var walks = List<List<Stretch>>()
+  var stretches_by_part = List<List<Stretch>>()
   for done, part in parts {
-    invariant walks.size == done
+    invariant stretches_by_part.size == done
     invariant every i in 0..done {
-      walks[i] == trace_route(parts[i].legs, margin, zoom, survey)
-        and spans_route(walks[i], parts[i].legs)
-        and is_all_sharp(walks[i]) == has_no_gap(parts[i].legs, margin, zoom, survey)
+      stretches_by_part[i] == trace_route(parts[i].legs, margin, zoom, survey)
+        and spans_route(stretches_by_part[i], parts[i].legs)
+        and is_all_sharp(stretches_by_part[i]) == has_no_gap(parts[i].legs, margin, zoom, survey)
     }
 
-    walk = trace_route(part.legs, margin, zoom, survey)
+    stretches = trace_route(part.legs, margin, zoom, survey)
 
     // Each weak stretch has a tile to blame, and each absent tile is warned of.
-    prove is_all_sharp(walk) == has_no_gap(part.legs, margin, zoom, survey)
-    walks.push(walk)
+    prove is_all_sharp(stretches) == has_no_gap(part.legs, margin, zoom, survey)
+    stretches_by_part.push(stretches)
   }
 
-  walks
+  stretches_by_part
 }
 
 // Returns the stretches in the order that they're walked.
