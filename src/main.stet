@@ -5,15 +5,15 @@ import cli
 import io
 import system
 import ./corridor
-import ./fold { Row }
+import ./fold
 import ./folder { Folder }
 import ./gpx
-import ./grid { Coordinate, Tile, Zoom }
+import ./grid { Zoom }
+import ./inspection { Request, are_gaps, inspect, tabulate }
 import ./margin { Margin }
 import ./picture
 import ./report
 import ./route { Part, Route }
-import ./stretches
 import ./survey { Survey }
 
 // Tells which stretches of a route will be sharp, blurry or blank on an offline map, and which
@@ -47,6 +47,15 @@ claim before corridor.section_at(_, _, margin, _, _) { margin <= 100 * grid.tile
 
 // Input that can't be checked, with the message for the user.
 type BadInput { message: Text }
+
+fn read_request(options: Options) -> Request {
+  margin = Margin.parse(options.margin)
+  route = read_route(options.route, options.zoom)
+  width = margin.width(route.kind, options.zoom)
+  fold_limit = options.fold.map(text => fold.Limit.parse(text, route.kind))
+  coarsest = max(options.zoom - options.max_overzoom, 0)
+  Request { route, zoom: options.zoom, margin, width, coarsest, fold_limit }
+}
 
 fn read_route(file: cli.FileOrDash, zoom: Zoom) -> Route {
   claim if succeeds {
@@ -103,45 +112,22 @@ fn warn_of_unreadable(survey: Survey, folder: Folder) {
   }
 }
 
-spec fn is_needed(tile: Tile, parts: [Part], margin: Coordinate, zoom: Zoom) -> Bool {
-  any part in parts {
-    any leg in part.legs { corridor.is_touched(tile, leg, margin, zoom) }
-  }
-}
-
-// Whether each tile that the margin touches was looked up, and those not usable are `absent`.
-spec fn are_gaps(
-  absent: [Tile],
-  parts: [Part],
-  margin: Coordinate,
-  zoom: Zoom,
-  survey: Survey,
-) -> Bool {
-  every tile: Tile {
-    if is_needed(tile, parts, margin, zoom) {
-      survey.findings.get(tile) is some(finding) and absent.has(tile) == (finding != :usable)
-    } else {
-      not absent.has(tile)
-    }
-  }
-}
-
 // Returns whether the whole route is sharp.
 fn check(options: Options) -> Bool {
   // The answer is about the route, margin and zoom that were asked for.
   claim if succeeds {
-    any read_route(file, zoom) returned trail {
-      any Margin.parse(text) returned asked {
+    any read_route(file, zoom) returned asked_route {
+      any Margin.parse(text) returned asked_margin {
         any Margin.width(converted, kind, width_zoom) returned width {
           any Survey.absent_among(survey, _) returned absent {
             file == options.route
               and zoom == options.zoom
               and text == options.margin
-              and identical(converted, asked)
-              and kind == trail.kind
+              and identical(converted, asked_margin)
+              and kind == asked_route.kind
               and width_zoom == zoom
               and survey.coarsest == max(zoom - options.max_overzoom, 0)
-              and are_gaps(absent, trail.parts, width, zoom, survey)
+              and are_gaps(absent, asked_route.parts, width, zoom, survey)
               and result == absent.is_empty()
           }
         }
@@ -156,59 +142,20 @@ fn check(options: Options) -> Bool {
 
   claim if options.fold is none { fold.fold_parts never called }
 
-  asked = Margin.parse(options.margin)
-  trail = read_route(options.route, options.zoom)
-  width = asked.width(trail.kind, options.zoom)
-  fold_limit = options.fold.map(text => fold.Limit.parse(text, trail.kind))
+  request = read_request(options)
   error_tiles = options.error_tiles.map(file => read_error_tile(file))
   folder = Folder.open(options.map.path(), options.suffix, error_tiles)
-
-  touched = corridor.route_tiles(route.all_legs(trail.parts), width, options.zoom)
-  coarsest = max(options.zoom - options.max_overzoom, 0)
-  survey = Survey.gather(touched, coarsest, tiles => folder.examine_all(tiles))
-  absent = survey.absent_among(touched)
-  prove are_gaps(absent, trail.parts, width, options.zoom, survey)
-  warn_of_unreadable(survey, folder)
+  inspection = inspect(request, folder)
+  warn_of_unreadable(inspection.survey, folder)
 
   output = if options.fetch_list {
-    report.fetch_list(absent, folder)
+    report.fetch_list(inspection.absent, folder)
   } else {
-    stretches_by_part = stretches.trace_parts(trail.parts, width, options.zoom, survey)
-    prove (every each in stretches_by_part { stretches.is_all_sharp(each) })
-        == absent.is_empty() by {
-      if absent.is_empty() {
-        prove every part in trail.parts {
-          stretches.has_no_gap(part.legs, width, options.zoom, survey)
-        }
-      } else {
-        prove absent.has(absent[0]) and touched.has(absent[0])
-        prove is_needed(absent[0], trail.parts, width, options.zoom)
-        prove any part in trail.parts {
-          not stretches.has_no_gap(part.legs, width, options.zoom, survey)
-        }
-      }
-    }
-
-    folded =
-      fold_limit.map(limit => fold.fold_parts(trail.parts, stretches_by_part, limit, options.zoom))
-    saved_rows =
-      folded.map(all => stretches_by_part.sum(each => each.size) - all.sum(rows => rows.size))
-    rows_by_part: [List<Row>] = folded else stretches_by_part
-    sections = [
-      report.summary(
-        rows_by_part, saved_rows, options.zoom, asked, trail.kind, survey.coarsest, folder,
-      ),
-      match trail.kind {
-        :grid => report.grid_tables(rows_by_part)
-        :gpx(_) => report.gpx_tables(trail.parts, rows_by_part, stretches_by_part, options.zoom)
-      },
-      report.absent_tiles(absent, touched.size, survey, folder),
-    ]
-    sections.join("\n")
+    report.in_full(request, inspection, tabulate(request, inspection), folder)
   }
 
   io.write_stdout(output)
-  absent.is_empty()
+  inspection.absent.is_empty()
 }
 
 fn main() -> u8 {

@@ -4,6 +4,7 @@ import random
 import server/scenarios { CommandResult, main_host, run_command, write_file }
 import ./hikes
 import ./trails
+import ./stretches
 
 const png: [u8] = embed "samples/hills.png"
 

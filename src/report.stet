@@ -4,10 +4,11 @@ import ./earth
 import ./fold { Row }
 import ./folder { Folder }
 import ./grid { Point, Tile, Zoom }
+import ./inspection { Inspection, Request, Tables }
 import ./margin { Margin }
 import ./route { Kind, Part }
-import ./stretches { Stretch, is_all_sharp }
-import ./survey { Quality, Survey }
+import ./stretches { is_all_sharp }
+import ./survey { Quality }
 
 // One path on each line, for a program that downloads them.
 pub fn fetch_list(absent: [Tile], folder: Folder) -> Text {
@@ -16,30 +17,37 @@ pub fn fetch_list(absent: [Tile], folder: Folder) -> Text {
 
 pub const all_sharp = "The whole route is sharp.\n"
 
-// The verdict on the rows of all tables, and what it rests on.
-pub fn summary(
-  rows_by_part: [List<Row>],
-  saved_rows: Int?,  // none without --fold
-  zoom: Zoom,
-  margin: Margin,
-  kind: Kind,
-  coarsest: Zoom,
-  folder: Folder,
-) -> Text {
-  claim result.size >= all_sharp.size
-  claim result.starts_with(all_sharp) == every rows in rows_by_part { is_all_sharp(rows) }
+// The summary, a table for each part of the route, and the tiles to fetch.
+pub fn in_full(request: Request, inspection: Inspection, tables: Tables, folder: Folder) -> Text {
+  claim result.starts_with(all_sharp) == every rows in tables.rows_by_part() { is_all_sharp(rows) }
 
-  var text = verdict(rows_by_part)
-  width = margin_text(margin, kind)
-  unit = match kind {
+  sections = [
+    summary(request, tables, folder),
+    match request.route.kind {
+      :grid => grid_tables(tables)
+      :gpx(_) => gpx_tables(tables, request.route.parts, request.zoom)
+    },
+    absent_tiles(inspection, folder),
+  ]
+  sections.join("\n")
+}
+
+// The verdict on the rows of all tables, and what it rests on.
+fn summary(request: Request, tables: Tables, folder: Folder) -> Text {
+  claim result.size >= all_sharp.size
+  claim result.starts_with(all_sharp) == every rows in tables.rows_by_part() { is_all_sharp(rows) }
+
+  var text = verdict(tables.rows_by_part())
+  width = margin_text(request.margin, request.route.kind)
+  unit = match request.route.kind {
     :grid => "tiles"
     :gpx(_) => "km"
   }
 
-  text.add("Checked at zoom {zoom} with a margin of {width}. Distances are in {unit}.\n")
-  if saved_rows is some(count) { text.add("Folding saved {count} rows.\n") }
-  if coarsest > 0 {
-    text.add("Tiles coarser than zoom {coarsest} don't count as cover.\n")
+  text.add("Checked at zoom {request.zoom} with a margin of {width}. Distances are in {unit}.\n")
+  if tables.saved_rows() is some(count) { text.add("Folding saved {count} rows.\n") }
+  if request.coarsest > 0 {
+    text.add("Tiles coarser than zoom {request.coarsest} don't count as cover.\n")
   }
 
   if not folder.knows_error_tile() {
@@ -82,8 +90,10 @@ fn margin_text(margin: Margin, kind: Kind) -> Text {
 }
 
 // A route in grid coordinates has only one part, so its table needs no heading.
-pub fn grid_tables(rows_by_part: [List<Row>]) -> Text {
-  rows_by_part.map(rows => table_of(rows, at => in_tiles(at), point => position(point))).join("")
+fn grid_tables(tables: Tables) -> Text {
+  tables.rows_by_part()
+    .map(rows => table_of(rows, at => in_tiles(at), point => position(point)))
+    .join("")
 }
 
 fn table_of(rows: [Row], distance: fn(Int) -> Text, place: fn(Point) -> Text) -> Text {
@@ -102,26 +112,16 @@ fn table_of(rows: [Row], distance: fn(Int) -> Text, place: fn(Point) -> Text) ->
 }
 
 // A table of rows for each part of a GPX file, and then the totals of their unfolded stretches.
-pub fn gpx_tables(
-  parts: [Part],
-  rows_by_part: [List<Row>],
-  stretches_by_part: [List<Stretch>],
-  zoom: Zoom,
-) -> Text {
+fn gpx_tables(tables: Tables, parts: [Part], zoom: Zoom) -> Text {
   var text = "", total = 0.0, blurry = 0.0, blank = 0.0
   for index, part in parts {
     odometer = earth.Odometer.along(part.legs, zoom)
     text.add(part_heading(index + 1, part.name))
-    text.add(
-      table_of(
-        rows_by_part[index],
-        at => in_km(odometer.metres_at(at)),
-        point => in_degrees(point, zoom),
-      )
-    )
+    rows = tables.rows_by_part()[index]
+    text.add(table_of(rows, at => in_km(odometer.metres_at(at)), point => in_degrees(point, zoom)))
     text.add("\n")
 
-    for stretch in stretches_by_part[index] {
+    for stretch in tables.stretches_by_part[index] {
       metres = odometer.metres_at(stretch.to.distance) - odometer.metres_at(stretch.from.distance)
       total += metres
       if stretch.quality == :blurry { blurry += metres }
@@ -159,7 +159,8 @@ fn in_tiles(distance: Int) -> Text {
 fn position(point: Point) -> Text { "{in_tiles(point.x)},{in_tiles(point.y)}" }
 
 // A table of the absent tiles, with what's wrong with each and what shows in its place.
-pub fn absent_tiles(absent: [Tile], touched_count: Int, survey: Survey, folder: Folder) -> Text {
+fn absent_tiles(inspection: Inspection, folder: Folder) -> Text {
+  Inspection { survey, touched_count, absent } = inspection
   heading = "Tiles to fetch: {absent.size} of {touched_count} checked\n"
   lines = absent.map(tile => {
     finding = survey.findings.get(tile) else panic("every touched tile was surveyed")
