@@ -1,4 +1,7 @@
 // Finds the tiles in a route's corridor: all that lies within the margin of any point on it.
+//
+// The search works on blocks, which are rectangles of tiles. It splits each down to single tiles,
+// unless its caller would keep that block whole.
 part proofs/contact, proofs/corridor
 
 import ./grid { Area, Block, Coordinate, Point, Run, Tile, Zoom, max_coordinate, tile_width }
@@ -29,13 +32,14 @@ pub spec fn reaches(leg: Leg, margin: Int, left: Int, top: Int, right: Int, bott
   }
 }
 
-pub spec fn is_on_grid(tile: Tile, zoom: Zoom) -> Bool {
+pub spec fn is_tile_on_grid(tile: Tile, zoom: Zoom) -> Bool {
   tile.zoom == zoom and tile.column < (1 << zoom) and tile.row < (1 << zoom)
 }
 
 pub spec fn is_touched(tile: Tile, leg: Leg, margin: Int, zoom: Zoom) -> Bool {
   (left, top) = (tile.column * tile_width, tile.row * tile_width)
-  is_on_grid(tile, zoom) and reaches(leg, margin, left, top, left + tile_width, top + tile_width)
+  is_tile_on_grid(tile, zoom)
+    and reaches(leg, margin, left, top, left + tile_width, top + tile_width)
 }
 
 // Whether the probe's point on the leg is in one step, ends included, of a leg that has `length`.
@@ -143,18 +147,18 @@ fn block_around(area: Area, margin: Coordinate, zoom: Zoom) -> Block {
   }
 }
 
-pub spec fn lies_on_grid(block: Block, zoom: Zoom) -> Bool {
+pub spec fn is_block_on_grid(block: Block, zoom: Zoom) -> Bool {
   block.zoom == zoom and block.columns.last < (1 << zoom) and block.rows.last < (1 << zoom)
 }
 
-pub spec fn hold(blocks: [Block], tile: Tile) -> Bool {
+pub spec fn is_tile_in_blocks(blocks: [Block], tile: Tile) -> Bool {
   any block in blocks { block.has(tile) }
 }
 
 // Whether the blocks are on the grid, and hold all tiles that the leg's margin touches.
-pub spec fn surround(blocks: [Block], leg: Leg, margin: Int, zoom: Zoom) -> Bool {
-  (every block in blocks { lies_on_grid(block, zoom) }) and every tile: Tile {
-    if is_touched(tile, leg, margin, zoom) { hold(blocks, tile) }
+pub spec fn blocks_hold_corridor(blocks: [Block], leg: Leg, margin: Int, zoom: Zoom) -> Bool {
+  (every block in blocks { is_block_on_grid(block, zoom) }) and every tile: Tile {
+    if is_touched(tile, leg, margin, zoom) { is_tile_in_blocks(blocks, tile) }
   }
 }
 
@@ -165,7 +169,7 @@ fn leg_blocks(
   zoom: Zoom,
   keeps_whole: fn(Block) -> Bool,
 ) -> List<Block> {
-  claim surround(result, leg, margin, zoom)
+  claim blocks_hold_corridor(result, leg, margin, zoom)
   claim every block in result { is_any_touched(block, leg, margin) }
   claim every block in result { block.is_one_tile() or keeps_whole(block) }
 
@@ -191,16 +195,18 @@ fn search(
   keeps_whole: fn(Block) -> Bool,
   edit found: List<Block>,
 ) {
-  proved require lies_on_grid(block, block.zoom)
+  proved require is_block_on_grid(block, block.zoom)
   claim every each in old found { found.has(each) }
   claim every each in found { (old found).has(each) or is_any_touched(each, leg, margin) }
   claim every each in found {
     (old found).has(each)
-      or (lies_on_grid(each, block.zoom) and (each.is_one_tile() or keeps_whole(each)))
+      or (is_block_on_grid(each, block.zoom) and (each.is_one_tile() or keeps_whole(each)))
   }
 
   claim every tile: Tile {
-    if block.has(tile) and is_touched(tile, leg, margin, block.zoom) { hold(found, tile) }
+    if block.has(tile) and is_touched(tile, leg, margin, block.zoom) {
+      is_tile_in_blocks(found, tile)
+    }
   }
 
   decreases block.columns.size() + block.rows.size()
@@ -229,18 +235,19 @@ pub spec fn is_any_touched_during(block: Block, leg: Leg, margin: Int, step: Int
 }
 
 pub fn touches_block(leg: Leg, margin: Coordinate, block: Block) -> Bool {
-  proved require lies_on_grid(block, block.zoom)
+  proved require is_block_on_grid(block, block.zoom)
   claim result == is_any_touched(block, leg, margin)
 
   proof block_is_its_tiles(block, leg, margin)
   touches(leg, margin, block.area())
 }
 
-// Legs in a row that lie close together, up to the one at `end`, and the tiles that their margins
-// may touch. A recorded track's legs have nearly the same tiles, so those are found just once.
+// Legs in a row that lie close together, up to the one before `end`, and blocks that hold every
+// tile that their margins touch. The blocks may hold other tiles too. A recorded track's legs touch
+// nearly the same tiles, so the blocks are found just once for all of them.
 pub data Section { end: Int, blocks: List<Block> }
 
-// More legs share the cost of finding the tiles, but each then has more at the rim to try.
+// More legs share the cost of finding the blocks, but each then has more at the rim to try.
 const max_section_legs = 256
 
 // Returns the section that begins with the leg at `start`. Each of its blocks is one tile, or is
@@ -254,7 +261,7 @@ pub fn section_at(
 ) -> Section {
   require 0 <= start < legs.size
   claim start < result.end <= legs.size
-  claim every i in start..result.end { surround(result.blocks, legs[i], margin, zoom) }
+  claim every i in start..result.end { blocks_hold_corridor(result.blocks, legs[i], margin, zoom) }
   claim every block in result.blocks { block.is_one_tile() or keeps_whole(block) }
 
   var bounds = legs[start].bounds(), end = start + 1
@@ -272,30 +279,30 @@ pub fn section_at(
     return Section { end, blocks: leg_blocks(legs[start], margin, zoom, keeps_whole) }
   }
 
-  Section { end, blocks: tiles_near(bounds, margin, zoom) }
+  Section { end, blocks: blocks_near(bounds, margin, zoom) }
 }
 
-// Returns the tiles that are within the margin of an area, each as a block.
-fn tiles_near(area: Area, margin: Coordinate, zoom: Zoom) -> List<Block> {
+// Returns a block of one tile for each tile that's within the margin of an area.
+fn blocks_near(area: Area, margin: Coordinate, zoom: Zoom) -> List<Block> {
   claim every leg: Leg {
-    if lies_in(leg, area) { surround(result, leg, margin, zoom) }
+    if lies_in(leg, area) { blocks_hold_corridor(result, leg, margin, zoom) }
   }
 
   claim every block in result { block.is_one_tile() }
 
   around = block_around(area, margin, zoom)
-  var tiles = List<Block>()
+  var blocks = List<Block>()
   for column in around.columns.first..around.columns.last + 1 {
-    invariant every block in tiles { lies_on_grid(block, zoom) and block.is_one_tile() }
+    invariant every block in blocks { is_block_on_grid(block, zoom) and block.is_one_tile() }
     invariant every tile: Tile {
       if around.has(tile) and tile.column < column and is_in_reach(tile, area, margin) {
-        tiles.has(tile.block())
+        blocks.has(tile.block())
       }
     }
 
     for row in around.rows.first..around.rows.last + 1 {
       next = Tile { zoom, column, row }
-      if is_in_reach(next, area, margin) { tiles.push(next.block()) }
+      if is_in_reach(next, area, margin) { blocks.push(next.block()) }
     }
   }
 
@@ -311,7 +318,7 @@ fn tiles_near(area: Area, margin: Coordinate, zoom: Zoom) -> List<Block> {
     reach_stays_near_the_area(leg, margin, area, tile)
   }
 
-  tiles
+  blocks
 }
 
 fn is_in_reach(tile: Tile, area: Area, margin: Coordinate) -> Bool {
@@ -347,7 +354,8 @@ pub fn route_tiles(legs: [Leg], margin: Coordinate, zoom: Zoom) -> List<Tile> {
       any leg in legs { is_touched(tile, leg, margin, zoom) }
     }
 
-    section = section_at(legs, start, margin, zoom, _ => false)
+    // Each tile has a file of its own to look up, so no block is kept whole.
+    section = section_at(legs, start, margin, zoom, keeps_whole: _ => false)
     for done, block in section.blocks {
       invariant every i in 0..start {
         every each: Tile {
@@ -361,11 +369,11 @@ pub fn route_tiles(legs: [Leg], margin: Coordinate, zoom: Zoom) -> List<Tile> {
 
       invariant every each in section.blocks[..done] {
         every i in start..section.end {
-          if is_touched(each.first_tile(), legs[i], margin, zoom) { touched.has(each.first_tile()) }
+          if is_touched(each.only_tile(), legs[i], margin, zoom) { touched.has(each.only_tile()) }
         }
       }
 
-      tile = block.first_tile()
+      tile = block.only_tile()
       if touched.has(tile) { continue }
       if legs[start..section.end].any(leg => touches_block(leg, margin, block)) {
         touched.add(tile)

@@ -57,7 +57,7 @@ test "any leg touches an area that holds one of its ends, without overflow" (
 
 test "a leg touches the same tiles as in the model" (a: Spot, b: Spot, margin: Margin) {
   blocks = leg_blocks(model.leg(a, b), margin * model.tenth, model.zoom, _ => false)
-  tiles = blocks.map(block => block.first_tile())
+  tiles = blocks.map(block => block.only_tile())
   expect tiles.sorted_by(tile => (tile.column, tile.row)) == model.touched_tiles(a, b, margin)
 }
 

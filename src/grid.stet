@@ -74,6 +74,12 @@ pub fn Block.first_tile(self) -> Tile {
   Tile { zoom: @zoom, column: @columns.first, row: @rows.first }
 }
 
+pub fn Block.only_tile(self) -> Tile {
+  proved require @is_one_tile()
+
+  @first_tile()
+}
+
 pub fn Block.area(self) -> Area {
   Area {
     left: @columns.first * tile_width,

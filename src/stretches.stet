@@ -2,8 +2,8 @@
 part proofs/stretches
 
 import ./corridor {
-  hold, is_any_touched, is_any_touched_during, is_on_grid, is_touched, is_touched_during,
-  lies_on_grid,
+  is_any_touched, is_any_touched_during, is_block_on_grid, is_tile_in_blocks, is_tile_on_grid,
+  is_touched, is_touched_during,
 }
 import ./grid { Block, Coordinate, Point, Tile, Zoom }
 import ./route { Distance, Leg, Length, Part, is_point_at, is_route, length_of }
@@ -54,7 +54,7 @@ pub spec fn meets(
   survey: Survey,
 ) -> Bool {
   any tile: Tile {
-    is_on_grid(tile, zoom)
+    is_tile_on_grid(tile, zoom)
       and is_touched_during(tile, leg, margin, step)
       and survey.looks(tile) == quality
   }
@@ -323,12 +323,13 @@ pub fn add_or_extend(edit stretches: List<Stretch>, stretch: Stretch) {
   }
 }
 
-// The weak tiles that a section's legs may touch. Its last leg is the one before `end`. A long leg
-// may pass a million, so tiles that look alike are kept in blocks, and each block is traced as one.
+// The weak tiles that a section's legs may touch, in blocks whose tiles all look alike. The
+// section's last leg is the one before `end`.
 data Suspects { end: Int, blurry: List<Block>, blank: List<Block> }
 
-spec fn is_all(block: Block, quality: Quality, zoom: Zoom, survey: Survey) -> Bool {
-  lies_on_grid(block, zoom) and every tile: Tile {
+// Whether the block is on the grid, and all of its tiles have this quality.
+spec fn is_block_of_quality(block: Block, quality: Quality, zoom: Zoom, survey: Survey) -> Bool {
+  is_block_on_grid(block, zoom) and every tile: Tile {
     if block.has(tile) { survey.looks(tile) == quality }
   }
 }
@@ -343,9 +344,12 @@ spec fn are_suspects(
   zoom: Zoom,
   survey: Survey,
 ) -> Bool {
-  (every block in blocks { is_all(block, quality, zoom, survey) }) and every tile: Tile {
-    if is_touched(tile, leg, margin, zoom) and survey.looks(tile) == quality { hold(blocks, tile) }
-  }
+  (every block in blocks { is_block_of_quality(block, quality, zoom, survey) })
+    and every tile: Tile {
+      if is_touched(tile, leg, margin, zoom) and survey.looks(tile) == quality {
+        is_tile_in_blocks(blocks, tile)
+      }
+    }
 }
 
 spec fn Suspects.suit(self, leg: Leg, margin: Int, zoom: Zoom, survey: Survey) -> Bool {
@@ -353,8 +357,17 @@ spec fn Suspects.suit(self, leg: Leg, margin: Int, zoom: Zoom, survey: Survey) -
     and are_suspects(@blank, :blank, leg, margin, zoom, survey)
 }
 
-// On a map that's whole, it would cost too much to ask whether every small block is even.
-const small_block_side = 8
+// A block that's no longer than this on either side is always split into its tiles. That's cheap,
+// and on a map with no gaps it would cost more to ask of each one whether it's uniform.
+const max_side_always_split = 8
+
+// A GPS logger that loses its fix may write the point 0,0. The legs there and back can pass a
+// million absent tiles, and finding where each of those is met would take minutes. So a large block
+// whose tiles all look alike is kept whole, and is traced as if it were one big tile.
+fn is_traced_whole(block: Block, survey: Survey) -> Bool {
+  max(block.columns.size(), block.rows.size()) > max_side_always_split
+    and survey.is_plainly_uniform(block)
+}
 
 fn suspects_at(
   legs: [Leg],
@@ -367,20 +380,18 @@ fn suspects_at(
   claim start < result.end <= legs.size
   claim every i in start..result.end { result.suit(legs[i], margin, zoom, survey) }
 
-  section = corridor.section_at(legs, start, margin, zoom, block => {
-    max(block.columns.size(), block.rows.size()) > small_block_side and survey.is_even(block)
-  })
+  section = corridor.section_at(legs, start, margin, zoom, block => is_traced_whole(block, survey))
 
   var blurry = List<Block>(), blank = List<Block>()
   for done, block in section.blocks {
-    invariant every each in blurry { is_all(each, :blurry, zoom, survey) }
-    invariant every each in blank { is_all(each, :blank, zoom, survey) }
+    invariant every each in blurry { is_block_of_quality(each, :blurry, zoom, survey) }
+    invariant every each in blank { is_block_of_quality(each, :blank, zoom, survey) }
     invariant every each in section.blocks[..done] {
-      is_all(each, :sharp, zoom, survey) or blurry.has(each) or blank.has(each)
+      is_block_of_quality(each, :sharp, zoom, survey) or blurry.has(each) or blank.has(each)
     }
 
     quality = survey.quality(block.first_tile())
-    prove is_all(block, quality, zoom, survey)
+    prove is_block_of_quality(block, quality, zoom, survey)
     match quality {
       :sharp => {}
       :blurry => blurry.push(block)
@@ -416,7 +427,7 @@ fn weak_spans(
   blank = spans_on(suspects.blank, :blank, leg, margin)
   prove every tile: Tile {
     every step in 0..leg.length() {
-      if is_on_grid(tile, zoom) and is_touched_during(tile, leg, margin, step) {
+      if is_tile_on_grid(tile, zoom) and is_touched_during(tile, leg, margin, step) {
         is_touched(tile, leg, margin, zoom)
       }
     }
@@ -442,7 +453,7 @@ fn weak_spans(
 
 // Returns spans that cover the steps in which the leg's margin is on any of these blocks.
 fn spans_on(blocks: [Block], quality: Quality, leg: Leg, margin: Coordinate) -> List<Span> {
-  proved require every block in blocks { lies_on_grid(block, block.zoom) }
+  proved require every block in blocks { is_block_on_grid(block, block.zoom) }
   claim every span in result { span.quality == quality and span.last < leg.length() }
   claim (result.size > 0) == any block in blocks { is_any_touched(block, leg, margin) }
   claim every step in 0..leg.length() {

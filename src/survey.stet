@@ -212,9 +212,11 @@ pub fn Survey.quality(self, tile: Tile) -> Quality {
   if zoom == tile.zoom { :sharp } else { :blurry }
 }
 
-// Whether it's plain that all of a block's tiles look alike, as they do far from any usable one.
-// It takes a few lookups, however large the block is.
-pub fn Survey.is_even(self, block: Block) -> Bool {
+// Whether a few lookups show that all of a block's tiles have the same quality, as they do in a
+// wide gap, far from any usable tile. That lets a long leg cross the gap a block at a time. It's
+// true only if they do, but it may be false of a uniform block too, such as a large one of usable
+// tiles.
+pub fn Survey.is_plainly_uniform(self, block: Block) -> Bool {
   claim every tile: Tile {
     if result and block.has(tile) {
       @looks(tile) == @looks(block.first_tile()) and not @over_usable.has(tile)
@@ -226,7 +228,7 @@ pub fn Survey.is_even(self, block: Block) -> Bool {
   // A tile that isn't usable gets its look from its parent.
   (columns, rows) = (block.columns, block.rows)
   if columns.size() > 2 or rows.size() > 2 {
-    return block.parents() is some(parents) and @is_even(parents)
+    return block.parents() is some(parents) and @is_plainly_uniform(parents)
   }
 
   first = block.first_tile()

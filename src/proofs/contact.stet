@@ -196,7 +196,7 @@ proof fn place_is_in_a_tile(probe: Probe, block: Block) {
 
 proof fn block_is_its_tiles(block: Block, leg: Leg, margin: Int) {
   spec area = block.area()
-  claim if lies_on_grid(block, block.zoom) {
+  claim if is_block_on_grid(block, block.zoom) {
     reaches(leg, margin, area.left, area.top, area.right, area.bottom)
       == is_any_touched(block, leg, margin)
   }
