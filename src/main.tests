@@ -8,23 +8,33 @@ import ./stretches
 
 const png: [u8] = embed "samples/hills.png"
 
+data File { path: Text, contents: List<u8> }
+
+fn file_of(path: Str, contents: [u8]) -> File { File { path, contents } }
+
+// Runs a scene on a machine that has the program, a folder named `map`, and these files.
+fn with_map(files: [File], scene: fn()) {
+  scenarios.run(main, autostart: false, files: [("map/README", "")], () => {
+    for file in files { write_file(file.path, file.contents) }
+    scene()
+  })
+}
+
+// Tiles that are usable under `--suffix .pbf`, named as in "3/0/0 2/1/0".
+fn pbf_tiles(names: Str) -> List<File> {
+  names.words().map(name => file_of("map/{name}.pbf", "hills\n"))
+}
+
 // The route runs east along row 0 at zoom 3, from column 0 to column 5.
-fn with_map(scene: fn()) {
-  scenarios.run(
-    main,
-    autostart: false,
-    files: [
-      ("route", "0.5 0.5\n5.5 0.5\n"),
-      ("error.png", "error"),
-      ("map/3/2/0.png", ""),
-      ("map/3/4/0.png", "error"),
-      ("map/2/2/0.png", "error"),
-    ],
-    () => {
-      for tile in ["3/0/0", "3/1/0", "3/3/0", "2/1/0"] { write_file("map/{tile}.png", png) }
-      scene()
-    },
-  )
+fn usual_files() -> List<File> {
+  usable = ["3/0/0", "3/1/0", "3/3/0", "2/1/0"].map(name => file_of("map/{name}.png", png))
+  usable + [
+    file_of("route", "0.5 0.5\n5.5 0.5\n"),
+    file_of("error.png", "error"),
+    file_of("map/3/2/0.png", ""),
+    file_of("map/3/4/0.png", "error"),
+    file_of("map/2/2/0.png", "error"),
+  ]
 }
 
 const usual = "map route --zoom 3 --margin 0.25 --error-tile error.png"
@@ -46,7 +56,7 @@ test "the report has the stretches, and what's wrong with each absent tile" with
       3/5/0.png  missing     blank
 
     """
-  with_map(() => {
+  with_map(usual_files(), () => {
     expect run_command(usual) == CommandResult { exit_code: 1, stdout: expected }
   })
 }
@@ -63,14 +73,14 @@ test "a sharp route ends with 0, and the report says if no error tile was sought
     Tiles to fetch: 0 of 2 checked
 
     """
-  with_map(() => {
+  with_map(usual_files(), () => {
     expect run_command("map - -z 3 -m 0", input: "0.5 0.5\n1.5 0.5")
       == CommandResult { stdout: expected }
   })
 }
 
 test "a stretch starts where the last one ends, even halfway between thousandths" with scenarios {
-  with_map(() => {
+  with_map(usual_files(), () => {
     result = run_command("map - -z 3 -m 0", input: "0.4995 0.5\n3.5 0.5")
     expect result.stdout.lines()[4..8] == [
       "Stretch   From     To  Starts at    Ends at",
@@ -97,14 +107,14 @@ test "a tile that's only clipped at a corner has a row of no length" with scenar
 
     """
   input = "# Ridge loop\r\n0.6, 0.7 # car park\r1.4,1.3\n\n2.4 1.3\n"
-  with_tiles("3/0/0 3/0/1 3/1/1 3/2/1 2/0/0", () => {
+  with_map(pbf_tiles("3/0/0 3/0/1 3/1/1 3/2/1 2/0/0"), () => {
     expect run_command("map - -z 3 -m 0 --suffix .pbf", input: input)
       == CommandResult { exit_code: 1, stdout: expected }
   })
 }
 
 test "fetching what's listed makes the route sharp" with scenarios {
-  with_map(() => {
+  with_map(usual_files(), () => {
     result = run_command("{usual} --fetch-list")
     expect result == CommandResult { exit_code: 1, stdout: "3/2/0.png\n3/4/0.png\n3/5/0.png\n" }
 
@@ -114,7 +124,7 @@ test "fetching what's listed makes the route sharp" with scenarios {
 }
 
 test "the route may come from standard input, and the margin is half a tile" with scenarios {
-  with_map(() => {
+  with_map(usual_files(), () => {
     expect run_command("map - -z 3 --fetch-list", input: "0.1 0.499") == CommandResult {}
     expect run_command("map - -z 3 --fetch-list", input: "0.1 0.5")
       == CommandResult { exit_code: 1, stdout: "3/0/1.png\n" }
@@ -122,7 +132,7 @@ test "the route may come from standard input, and the margin is half a tile" wit
 }
 
 test "a leg across the date line goes the long way round" with scenarios {
-  with_map(() => {
+  with_map(usual_files(), () => {
     expect run_command("map - -z 2 -m 0.25 --fetch-list", input: "3.9 1.5\n0.1 1.5")
       == CommandResult { exit_code: 1, stdout: "2/0/1.png\n2/1/1.png\n2/2/1.png\n2/3/1.png\n" }
   })
@@ -130,7 +140,7 @@ test "a leg across the date line goes the long way round" with scenarios {
 
 test "a point that's a billionth off the grid is refused by its line" with scenarios {
   message = "line 3: off the grid, which runs from 0 to 8 at zoom 3"
-  with_tiles("3/0/0", () => {
+  with_map(pbf_tiles("3/0/0"), () => {
     expect run_command(
       "map - -z 3 -m 0 --suffix .pbf",
       input: "# start\n0.5 0.5\n8.000000001 0.5\n",
@@ -139,7 +149,7 @@ test "a point that's a billionth off the grid is refused by its line" with scena
 }
 
 test "a comment doesn't hide the rest of a route whose lines end with CR" with scenarios {
-  with_map(() => {
+  with_map(usual_files(), () => {
     write_file("route", "0.5 0.5 # car park\r5.5 0.5 # summit\r")
     expect run_command("{usual} --fetch-list")
       == CommandResult { exit_code: 1, stdout: "3/2/0.png\n3/4/0.png\n3/5/0.png\n" }
@@ -147,7 +157,7 @@ test "a comment doesn't hide the rest of a route whose lines end with CR" with s
 }
 
 test "every error tile that's named counts as absent" with scenarios {
-  with_map(() => {
+  with_map(usual_files(), () => {
     write_file("other.png", "no data")
     write_file("map/3/1/0.png", "no data")
     expect run_command("{usual} -e other.png --fetch-list")
@@ -172,7 +182,7 @@ test "two error tiles, a folder and a file of zeros are absent, each by name" wi
       3/4/0.pbf  cut short   blank
 
     """
-  with_tiles("3/0/0 2/0/0 1/0/0", () => {
+  with_map(pbf_tiles("3/0/0 2/0/0 1/0/0"), () => {
     for path in ["one.pbf", "map/3/1/0.pbf", "map/2/1/0.pbf"] { write_file(path, "no data\n") }
     for path in ["two.pbf", "map/3/2/0.pbf"] { write_file(path, "try later\n") }
     write_file("map/3/3/0.pbf/inside", "hills\n")
@@ -184,7 +194,7 @@ test "two error tiles, a folder and a file of zeros are absent, each by name" wi
 }
 
 test "a tile whose download stopped halfway is to be fetched" with scenarios {
-  with_map(() => {
+  with_map(usual_files(), () => {
     write_file("map/3/0/0.png", png)
     write_file("map/3/1/0.png", png[..png.size / 2])
     expect run_command("map - -z 3 -m 0 --fetch-list", input: "0.5 0.5\n1.5 0.5")
@@ -193,7 +203,7 @@ test "a tile whose download stopped halfway is to be fetched" with scenarios {
 }
 
 test "an error tile that's empty is refused, even under another suffix" with scenarios {
-  with_tiles("3/0/0", () => {
+  with_map(pbf_tiles("3/0/0"), () => {
     write_file("error.pbf", "")
     expect run_command("map - -z 3 -m 0 --suffix .pbf -e error.pbf", input: "0.5 0.5\n")
       == CommandResult { exit_code: 2, stderr: "trailtiles: error.pbf: the error tile is empty\n" }
@@ -201,7 +211,7 @@ test "an error tile that's empty is refused, even under another suffix" with sce
 }
 
 test "an error tile that's cut short is refused, as it would match no copy" with scenarios {
-  with_map(() => {
+  with_map(usual_files(), () => {
     write_file("error.png", png[..png.size / 2])
     expect run_command(usual) == CommandResult {
       exit_code: 2,
@@ -219,7 +229,7 @@ fn png_with_hole() -> List<u8> {
 }
 
 test "a PNG with a hole in it is to be fetched, and is no cover" with scenarios {
-  with_map(() => {
+  with_map(usual_files(), () => {
     for tile in ["3/0/0", "2/0/0"] { write_file("map/{tile}.png", png_with_hole()) }
     result = run_command("map - -z 3 -m 0", input: "0.5 0.5")
     expect result.exit_code == 1
@@ -228,7 +238,7 @@ test "a PNG with a hole in it is to be fetched, and is no cover" with scenarios 
 }
 
 test "an error tile that's damaged is refused, as it would match no copy" with scenarios {
-  with_map(() => {
+  with_map(usual_files(), () => {
     write_file("error.png", png_with_hole())
     expect run_command(usual) == CommandResult {
       exit_code: 2,
@@ -238,7 +248,7 @@ test "an error tile that's damaged is refused, as it would match no copy" with s
 }
 
 test "tiles may have another suffix" with scenarios {
-  with_map(() => {
+  with_map(usual_files(), () => {
     write_file("map/3/0/0@2x.jpg", png)
     expect run_command("map - -z 3 -m 0 --suffix @2x.jpg --fetch-list", input: "0.5 0.5\n1.5 0.5")
       == CommandResult { exit_code: 1, stdout: "3/1/0@2x.jpg\n" }
@@ -263,7 +273,7 @@ test "a web page is neither a tile nor cover, and the other reasons come first" 
       3/4/0.png  not a picture  blank
 
     """
-  scenarios.run(main, autostart: false, files: [("error.png", "no data\n")], () => {
+  with_map([file_of("error.png", "no data\n")], () => {
     for column, contents in ["", web_page, "no data\n", "RIFF", "Forbidden\n"] {
       write_file("map/3/{column}/0.png", contents)
     }
@@ -275,7 +285,7 @@ test "a web page is neither a tile nor cover, and the other reasons come first" 
 }
 
 test "a server's refusal is to be fetched under a longer suffix, in capitals" with scenarios {
-  with_map(() => {
+  with_map(usual_files(), () => {
     write_file("map/1/0/0@2x.JPeG", `{"message":"Not Authorized"}` + "\n")
     expect run_command("map - -z 1 -m 0.25 --suffix @2x.JPeG --fetch-list", input: "0.5 0.5\n")
       == CommandResult { exit_code: 1, stdout: "1/0/0@2x.JPeG\n" }
@@ -283,7 +293,7 @@ test "a server's refusal is to be fetched under a longer suffix, in capitals" wi
 }
 
 test "a tile that can't be read is absent, with a warning" with scenarios {
-  with_map(() => {
+  with_map(usual_files(), () => {
     main_host().edit_disk(disk => { disk.denied = ["map/3/0/0.png"] })
     expect run_command("map - -z 3 --fetch-list", input: "0.1 0.1") == CommandResult {
       exit_code: 1,
@@ -294,8 +304,7 @@ test "a tile that can't be read is absent, with a warning" with scenarios {
 }
 
 test "the world's tile is no cover for a trail at zoom 16" with scenarios {
-  scenarios.run(main, autostart: false, () => {
-    write_file("map/0/0/0.png", png)
+  with_map([file_of("map/0/0/0.png", png)], () => {
     result = run_command("map - -z 16", input: "10601.5 23091.5\n10602.5 23091.5\n")
     expect result.stdout.lines()[0] == "Weak stretches: 0 blurry, 1 blank."
   })
@@ -318,11 +327,7 @@ test "the report gives the coarsest zoom that counts as cover" with scenarios {
       16/10608/23091.pbf  missing  blank
 
     """
-  scenarios.run(main, autostart: false, () => {
-    for tile in ["0/0/0", "11/331/721", "12/662/1443", "16/10606/23091"] {
-      write_file("map/{tile}.pbf", "hills\n")
-    }
-
+  with_map(pbf_tiles("0/0/0 11/331/721 12/662/1443 16/10606/23091"), () => {
     write_file("route", "10606.5 23091.5\n10608.5 23091.5\n")
     expect run_command("map route -z 16 -m 0.25 --suffix .pbf")
       == CommandResult { exit_code: 1, stdout: expected }
@@ -344,7 +349,7 @@ test "with a limit that reaches zoom 0, the world's tile is cover" with scenario
 
     """
   limit = each(16, 30)
-  scenarios.run(main, autostart: false, files: [("map/0/0/0.pbf", "world\n")], () => {
+  with_map([file_of("map/0/0/0.pbf", "world\n")], () => {
     write_file("route", "10601.5 23091.5\n10602.5 23091.5\n")
     expect run_command("map route -z 16 -m 0.25 --suffix .pbf --max-overzoom {limit}")
       == CommandResult { exit_code: 1, stdout: expected }
@@ -375,7 +380,7 @@ test "a long leg through a gap shows the one tile and the cover that it passes" 
     "  {name.pad_end(11)}  missing  {effect}\n"
   })
 
-  with_tiles("8/37/70 5/2/8", () => {
+  with_map(pbf_tiles("8/37/70 5/2/8"), () => {
     expect run_command("map - -z 8 -m 0.25 --suffix .pbf", input: "2.5 70.5\n42.5 70.5\n")
       == CommandResult { exit_code: 1, stdout: top + to_fetch.join("") }
   })
@@ -396,8 +401,8 @@ test "with a limit of 0, nothing is blurry" with scenarios {
       3/1/0.pbf  missing  blank
 
     """
-  scenarios.run(main, autostart: false, files: [("route", "0.5 0.5\n1.5 0.5\n")], () => {
-    for tile in ["2/0/0", "3/0/0"] { write_file("map/{tile}.pbf", "hills\n") }
+  with_map(pbf_tiles("2/0/0 3/0/0"), () => {
+    write_file("route", "0.5 0.5\n1.5 0.5\n")
     expect run_command("map route -z 3 -m 0.25 --suffix .pbf --max-overzoom 0")
       == CommandResult { exit_code: 1, stdout: expected }
   })
@@ -405,7 +410,7 @@ test "with a limit of 0, nothing is blurry" with scenarios {
 
 test "the limit is given even for a sharp route, unless every zoom counts" with scenarios {
   limit = each(0..=4)
-  with_map(() => {
+  with_map(usual_files(), () => {
     result = run_command("map - -z 3 -m 0 -e error.png --max-overzoom {limit}", input: "0.5 0.5")
     expect result.exit_code == 0
     expect result.stdout.lines()[2]
@@ -429,7 +434,7 @@ test "input that can't be checked ends with 2, and no report" with scenarios {
     ("map route -z 3 -m 200m", "--margin can be in metres only for a GPX route"),
   )
 
-  with_map(() => {
+  with_map(usual_files(), () => {
     expect run_command(arguments)
       == CommandResult { exit_code: 2, stderr: "trailtiles: {message}\n" }
   })
@@ -438,7 +443,7 @@ test "input that can't be checked ends with 2, and no report" with scenarios {
 const too_wide = "trailtiles: --margin is in tiles, and can be 100 at most\n"
 
 test "a margin that was meant as metres, and lacks its m, is refused" with scenarios {
-  with_map(() => {
+  with_map(usual_files(), () => {
     expect run_command("map route -z 3 -m 1000") == CommandResult { exit_code: 2, stderr: too_wide }
   })
 }
@@ -447,7 +452,7 @@ test "a margin is refused just when it's above 100, as read to nine places" with
   whole = each("99", "100", "0100", "101", "1073741824", "1073741825", "9".repeat(40))
   fraction = each("", ".", ".0000000009", ".000000001", ".999999999")
   is_allowed = whole == "99" or (whole is "100" | "0100" and fraction is "" | "." | ".0000000009")
-  with_map(() => {
+  with_map(usual_files(), () => {
     result = run_command("map - -z 0 -m {whole}{fraction} --fetch-list", input: "0.5 0.5")
     expect result
       == if is_allowed {
@@ -470,7 +475,7 @@ test "a margin of 100 is checked, and another format is taken on trust" with sce
     Tiles to fetch: 0 of 1 checked
 
     """
-  scenarios.run(main, autostart: false, files: [("map/0/0/0.pbf", web_page)], () => {
+  with_map([file_of("map/0/0/0.pbf", web_page)], () => {
     expect run_command("map - -z 0 -m 100 --suffix .pbf", input: "0.5 0.5\n")
       == CommandResult { stdout: expected }
   })
@@ -487,7 +492,7 @@ test "a wrong option ends with 2" with scenarios {
     ("-z 3 --suffix /tile.png", "can't contain a slash"),
   )
 
-  with_map(() => {
+  with_map(usual_files(), () => {
     result = run_command("map route {options}")
     expect result.exit_code == 2 and result.stdout == "" and result.stderr.contains(message)
   })
@@ -505,7 +510,7 @@ test "an option with one value can't be given twice, however it's spelled" with 
   zoom = if name == "--zoom" { "" } else { "-z 3" }
   uses_of_option =
     starts.split(',').list().flat_map(start => values.words().map(value => start + value))
-  with_map(() => {
+  with_map(usual_files(), () => {
     for first in uses_of_option {
       for second in uses_of_option {
         result = run_command("{first} map - {zoom} {second} --fetch-list", input: "0.5 0.5")
@@ -516,7 +521,7 @@ test "an option with one value can't be given twice, however it's spelled" with 
 }
 
 test "--error-tile and --fetch-list may be repeated" with scenarios {
-  with_map(() => {
+  with_map(usual_files(), () => {
     expect run_command("{usual} --fetch-list -e error.png --fetch-list")
       == CommandResult { exit_code: 1, stdout: "3/2/0.png\n3/4/0.png\n3/5/0.png\n" }
   })
@@ -529,28 +534,30 @@ fn in_tile_widths(distance: Int) -> Text {
 fn tile_name(tile: grid.Tile) -> Text { "{tile.zoom}/{tile.column}/{tile.row}.png" }
 
 // What stands in the place of a tile that the map lacks, and how the report names it.
-table Flaw   | contents: Str? | reason: Str {
-  missing    | none           | "missing"
-  empty      | ""             | "empty file"
-  error_tile | "error"        | "error tile"
-  page       | web_page       | "not a picture"
+table Absence | contents: Str? | reason: Str {
+  missing     | none           | "missing"
+  empty       | ""             | "empty file"
+  error_tile  | "error"        | "error tile"
+  page        | web_page       | "not a picture"
 }
 
-fn flaw_of(tile: grid.Tile) -> Flaw {
-  Flaw.all[(tile.zoom + tile.column + 2 * tile.row) % Flaw.all.size]
+fn absence_of(tile: grid.Tile) -> Absence {
+  Absence.all[(tile.zoom + tile.column + 2 * tile.row) % Absence.all.size]
 }
 
-fn write_trail(trail: trails.Trail) {
+fn files_of(trail: trails.Trail) -> List<File> {
   lines = trail.points.map(point => "{in_tile_widths(point.x)} {in_tile_widths(point.y)}\n")
-  write_file("route", lines.join(""))
+  var files: List<File> = [file_of("route", lines.join("")), file_of("error.png", "error")]
   for tile in trail.tiles_that_matter() {
     path = "map/{tile_name(tile)}"
     if trail.usable.has(tile) {
-      write_file(path, png)
-    } else if flaw_of(tile).contents is some(contents) {
-      write_file(path, contents)
+      files.push(file_of(path, png))
+    } else if absence_of(tile).contents is some(contents) {
+      files.push(file_of(path, contents))
     }
   }
+
+  files
 }
 
 fn arguments_for(trail: trails.Trail) -> Text {
@@ -567,11 +574,10 @@ test "the verdict, the exit code and the tiles to fetch are as in the model" (se
   arguments = arguments_for(trail)
   rows = absent.map(tile => {
     effect = trail.shown_zoom(tile).map(zoom => "blurry, from zoom {zoom}") else "blank"
-    "{tile_name(tile)} {flaw_of(tile).reason} {effect}"
+    "{tile_name(tile)} {absence_of(tile).reason} {effect}"
   })
 
-  scenarios.run(main, autostart: false, files: [("error.png", "error"), ("map/README", "")], () => {
-    write_trail(trail)
+  with_map(files_of(trail), () => {
     expect run_command("{arguments} --fetch-list")
       == CommandResult { exit_code, stdout: absent.map(tile => "{tile_name(tile)}\n").join("") }
 
@@ -591,8 +597,7 @@ test "the limit on cover changes neither the tiles to fetch nor the exit code" (
 ) with scenarios {
   trail = trails.from_seed(seed)
   other = arguments_for(trails.Trail { ..trail, max_overzoom })
-  scenarios.run(main, autostart: false, files: [("error.png", "error"), ("map/README", "")], () => {
-    write_trail(trail)
+  with_map(files_of(trail), () => {
     result = run_command("{arguments_for(trail)} --fetch-list")
     expect run_command("{other} --fetch-list") == result
     expect run_command(other).exit_code == result.exit_code
@@ -610,8 +615,7 @@ test "a coarser tile is cover, or is warned of, only within the limit" with scen
   zoom = each(0..18)
   counts = zoom >= 14
   cover = over_summit(zoom)
-  scenarios.run(main, autostart: false, () => {
-    write_file("map/{cover}", png)
+  with_map([file_of("map/{cover}", png)], () => {
     output = run_command("map - -z 18 -m 0", input: summit).stdout
     expect output.contains(if counts { "1 blurry, 0 blank" } else { "0 blurry, 1 blank" })
     expect output.ends_with(if counts { "blurry, from zoom {zoom}\n" } else { "blank\n" })
@@ -642,8 +646,7 @@ test "the report counts and lists every stretch" (seed: u64) with scenarios {
 
   blurry = rows.count(row => row.starts_with("blurry"))
   blank = rows.count(row => row.starts_with("blank"))
-  scenarios.run(main, autostart: false, files: [("error.png", "error"), ("map/README", "")], () => {
-    write_trail(trail)
+  with_map(files_of(trail), () => {
     result = run_command(arguments_for(trail))
     lines = result.stdout.lines().map(line => line.words().list().join(" "))
     top = if trail.zoom > trail.max_overzoom { 5 } else { 4 }
@@ -654,21 +657,14 @@ test "the report counts and lists every stretch" (seed: u64) with scenarios {
 
 const ridge: [u8] = embed "samples/ridge.gpx"
 
-fn with_tiles(tiles: Str, scene: fn()) {
-  scenarios.run(main, autostart: false, files: [("map/README", "")], () => {
-    for tile in tiles.words() { write_file("map/{tile}.pbf", "hills\n") }
-    write_file("ridge.gpx", ridge)
-    scene()
-  })
+fn ridge_files() -> List<File> {
+  fine = pbf_tiles("16/10602/23090 16/10604/23090 16/10604/23089 16/10604/23088")
+  coarse = pbf_tiles("15/5301/11545 15/5300/11544 15/5300/11545 15/5301/11544 15/5302/11545")
+  fine + coarse + [file_of("ridge.gpx", ridge)]
 }
 
-const ridge_tiles = """
-  16/10602/23090 16/10604/23090 16/10604/23089 16/10604/23088
-  15/5301/11545 15/5300/11544 15/5300/11545 15/5301/11544 15/5302/11545
-  """
-
 // A GPX file of one track. Each segment is written as in "46.85,-121.76 46.9,-121.7".
-fn gpx_of(segments: [Str]) -> Text {
+fn track_file(segments: [Str]) -> Text {
   var text = "<gpx version='1.0' creator='hand'><trk>\n"
   for segment in segments {
     points = segment.words().map(point => "<trkpt lat='{point.replace(",", "' lon='")}'/>")
@@ -694,7 +690,7 @@ test "a GPX file is reported in kilometres and degrees" with scenarios {
     Tiles to fetch: 0 of 6 checked
 
     """
-  with_tiles("{ridge_tiles} 15/5302/11544", () => {
+  with_map(ridge_files() + pbf_tiles("15/5302/11544"), () => {
     expect run_command("map ridge.gpx -z 15 --suffix .pbf") == CommandResult { stdout: expected }
   })
 }
@@ -718,16 +714,16 @@ test "a long leg is measured on the ground as it lies on the grid" with scenario
       7/68/35.pbf  missing  blank
 
     """
-  with_tiles("7/67/37 7/67/36 7/68/36 7/68/34", () => {
-    expect run_command("map - -z 7 -m 0 --suffix .pbf", input: gpx_of(["60,10 63,14.02"]))
+  with_map(pbf_tiles("7/67/37 7/67/36 7/68/36 7/68/34"), () => {
+    expect run_command("map - -z 7 -m 0 --suffix .pbf", input: track_file(["60,10 63,14.02"]))
       == CommandResult { exit_code: 1, stdout: expected }
   })
 }
 
 test "the weak stretches of all parts are counted, and summed before rounding" with scenarios {
   // Each part is 0.4 m long, and the first ends where the second starts.
-  input = gpx_of(["1,0.1 1.0000036,0.1", "1.0000036,0.1 1.0000072,0.1", "1,100 1.0000036,100"])
-  with_tiles("", () => {
+  input = track_file(["1,0.1 1.0000036,0.1", "1.0000036,0.1 1.0000072,0.1", "1,100 1.0000036,100"])
+  with_map([], () => {
     lines = run_command("map - -z 10 -m 0", input: input).stdout.lines()
     expect lines[0] == "Weak stretches: 0 blurry, 3 blank."
     expect lines.count(line => line.starts_with("blank    0.000  0.000  ")) == 3
@@ -738,7 +734,7 @@ test "the weak stretches of all parts are counted, and summed before rounding" w
 
 test "a position has no minus before zero, and a name can't control the terminal" with scenarios {
   input = "<gpx><rte><name>A&#x9b;2J</name><rtept lat='-0.000001' lon='-0.000004'/></rte></gpx>"
-  with_tiles("", () => {
+  with_map([], () => {
     lines = run_command("map - -z 10", input: input).stdout.lines()
     expect lines.has("Part 1: A\u{fffd}2J")
     expect lines.has("blank    0.000  0.000  0.00000,0.00000  0.00000,0.00000")
@@ -747,13 +743,13 @@ test "a position has no minus before zero, and a name can't control the terminal
 
 test "a GPX file that can't be checked whole ends with 2, and is named" with scenarios {
   (contents, message) = each(
-    (gpx_of(["1,1"]).replace("</gpx>", ""), "line 4: not well-formed: it's cut short"),
+    (track_file(["1,1"]).replace("</gpx>", ""), "line 4: not well-formed: it's cut short"),
     (" <kml/>", "not GPX: the root isn't the gpx element of GPX 1.0 or 1.1"),
-    (gpx_of([""]), "no trkseg or rte has any points"),
-    (gpx_of(["1,1 86,1"]), "part 1, point 2: lat has to be a number from -85.05 to 85.05"),
+    (track_file([""]), "no trkseg or rte has any points"),
+    (track_file(["1,1 86,1"]), "part 1, point 2: lat has to be a number from -85.05 to 85.05"),
   )
 
-  with_tiles("", () => {
+  with_map([], () => {
     write_file("bad.gpx", contents)
     expect run_command("map bad.gpx -z 3")
       == CommandResult { exit_code: 2, stderr: "trailtiles: bad.gpx: {message}\n" }
@@ -781,7 +777,7 @@ test "a Garmin route is checked along the path between its points" with scenario
       16/10603/23090.pbf  missing  blurry, from zoom 15
 
     """
-  with_tiles("16/10602/23090 15/5301/11545", () => {
+  with_map(pbf_tiles("16/10602/23090 15/5301/11545"), () => {
     expect run_command("map - -z 16 -m 20m --suffix .pbf", input: tarn)
       == CommandResult { exit_code: 1, stdout: expected }
   })
@@ -789,7 +785,7 @@ test "a Garmin route is checked along the path between its points" with scenario
 
 test "a bad point on a Garmin route's path is refused by its number" with scenarios {
   message = "part 1, point 3: lat has to be a number from -85.05 to 85.05"
-  with_tiles("16/10602/23090", () => {
+  with_map(pbf_tiles("16/10602/23090"), () => {
     expect run_command("map - -z 16 -m 20m --suffix .pbf", input: tarn.replace("46.8512", "86"))
       == CommandResult { exit_code: 2, stderr: "trailtiles: -: {message}\n" }
   })
@@ -819,7 +815,7 @@ test "a Garmin path outside extensions is ignored" with scenarios {
     Tiles to fetch: 0 of 1 checked
 
     """
-  with_tiles("1/0/0", () => {
+  with_map(pbf_tiles("1/0/0"), () => {
     expect run_command("map - -z 1 -m 0 --suffix .pbf", input: input)
       == CommandResult { stdout: expected }
   })
@@ -832,7 +828,7 @@ test "a track whose namespace is mistyped refuses the file" with scenarios {
     <trk xmlns="https://www.topografix.com/GPX/1/1"><trkseg><trkpt lat="40" lon="90"/></trkseg></trk>
     </gpx>
     `
-  with_tiles("1/0/0", () => {
+  with_map(pbf_tiles("1/0/0"), () => {
     result = run_command("map - -z 1 -m 0 --suffix .pbf", input: input)
     expect result.exit_code == 2 and result.stdout == ""
     expect result.stderr.starts_with("trailtiles: -: line 3: a trkpt has to be in ")
@@ -860,7 +856,7 @@ test "a margin may be in metres" with scenarios {
       16/10605/23089.pbf  missing  blank
 
     """
-  with_tiles(ridge_tiles, () => {
+  with_map(ridge_files(), () => {
     expect run_command("map ridge.gpx -z 16 -m {each("50m", "050.0m", "50.m")} --suffix .pbf")
       == CommandResult { exit_code: 1, stdout: expected }
   })
@@ -895,7 +891,7 @@ test "each part has its own table, and nothing joins one to the next" with scena
 
     """
   tiles = "14/16145/10258 14/16146/10258 14/16146/10259 14/16147/10259 14/16150/10258"
-  with_tiles("{tiles} 14/16150/10259 12/4036/2564", () => {
+  with_map(pbf_tiles("{tiles} 14/16150/10259 12/4036/2564"), () => {
     write_file("map/14/16147/10258.pbf", "")
     expect run_command("map - -z 14 -m 250.5m --suffix .pbf", input: "\u{feff}{bay}")
       == CommandResult { exit_code: 1, stdout: expected }
@@ -932,7 +928,7 @@ test "a point may be in an entity, and a track's name may follow its points" wit
       16/10603/23090.pbf  missing  blurry, from zoom 15
 
     """
-  with_tiles("16/10602/23090 15/5301/11545", () => {
+  with_map(pbf_tiles("16/10602/23090 15/5301/11545"), () => {
     expect run_command("map - -z 16 -m 20m --suffix .pbf", input: input)
       == CommandResult { exit_code: 1, stdout: expected }
   })
@@ -948,15 +944,15 @@ test "metres are as many tiles everywhere as they are nearest the pole" with sce
     10/318/699.pbf
 
     """
-  input = gpx_of(["-54,-68.3 -54.9,-68.3"])
-  with_tiles("10/317/695 10/317/696 10/317/697 10/317/698 10/317/699", () => {
+  input = track_file(["-54,-68.3 -54.9,-68.3"])
+  with_map(pbf_tiles("10/317/695 10/317/696 10/317/697 10/317/698 10/317/699"), () => {
     expect run_command("map - -z 10 -m 6200m --suffix .pbf --fetch-list", input: input)
       == CommandResult { exit_code: 1, stdout: expected }
   })
 }
 
 test "a GPX file that was cut short after a point is refused" with scenarios {
-  with_tiles(ridge_tiles, () => {
+  with_map(ridge_files(), () => {
     write_file("ridge.gpx", ridge.cut_bytes("   <trkpt lat=\"46.8512\"").0)
     result = run_command("map ridge.gpx -z 16 -m 50m --suffix .pbf")
     expect result.exit_code == 2 and result.stdout == ""
@@ -965,9 +961,9 @@ test "a GPX file that was cut short after a point is refused" with scenarios {
 }
 
 test "a part that crosses the date line is refused" with scenarios {
-  input = gpx_of(["-16.8,179.9", "-16.8,-179.99 -16.8,-179.999 -16.8,179.999"])
+  input = track_file(["-16.8,179.9", "-16.8,-179.99 -16.8,-179.999 -16.8,179.999"])
   message = "part 2, point 3: it's over 180 degrees of longitude from the point before it"
-  with_tiles("0/0/0", () => {
+  with_map(pbf_tiles("0/0/0"), () => {
     expect run_command("map - -z 12 -m 50m --suffix .pbf", input: input)
       == CommandResult { exit_code: 2, stderr: "trailtiles: -: {message}\n" }
   })
@@ -979,7 +975,7 @@ test "a margin in metres that's too wide is refused, with the limit" with scenar
     ("-z 0 -m 5000000m", "reaches a pole, and can come to 100 tiles at most"),
   )
 
-  with_tiles(ridge_tiles, () => {
+  with_map(ridge_files(), () => {
     expect run_command("map ridge.gpx {options} --suffix .pbf")
       == CommandResult { exit_code: 2, stderr: "trailtiles: --margin {message}\n" }
   })
@@ -988,7 +984,7 @@ test "a margin in metres that's too wide is refused, with the limit" with scenar
 test "every tile that's within the margin on the ground is checked" (seed: u64) with scenarios {
   hike = hikes.from_seed(seed)
   arguments = "map - -z {hike.zoom} -m {hike.metres}m --max-overzoom 0 --fetch-list"
-  with_tiles("", () => {
+  with_map([], () => {
     listed = run_command(arguments, input: hikes.gpx_of(hike.parts)).stdout.lines()
     for tile in hike.tiles_reached() { expect listed.has(tile) }
   })
@@ -997,7 +993,7 @@ test "every tile that's within the margin on the ground is checked" (seed: u64) 
 test "parts have the tiles and the tables that they'd have alone" (seed: u64) with scenarios {
   hike = hikes.from_seed(seed)
   arguments = "map - -z {hike.zoom} -m 0.3 --max-overzoom 1"
-  with_tiles("", () => {
+  with_map([], () => {
     whole = hikes.gpx_of(hike.parts)
     tiles =
       run_command("{arguments} --fetch-list", input: whole).stdout.lines().map(line => copy line)
@@ -1062,7 +1058,7 @@ test "a row takes in several slivers, and the first line counts the rows" with s
       3/5/0.pbf  missing  blurry, from zoom 2
 
     """
-  with_tiles(dashed_tiles, () => {
+  with_map(pbf_tiles(dashed_tiles), () => {
     expect run_folded(each("0.6", "0.500002", "9".repeat(400)), dashed_route)
       == CommandResult { exit_code: 1, stdout: expected }
   })
@@ -1090,7 +1086,7 @@ test "the rows that folding saved are given even if there are none" with scenari
       3/5/0.pbf  missing  blurry, from zoom 2
 
     """
-  with_tiles(dashed_tiles, () => {
+  with_map(pbf_tiles(dashed_tiles), () => {
     expect run_folded(each("0.5", "0.49", "0"), dashed_route)
       == CommandResult { exit_code: 1, stdout: expected }
   })
@@ -1117,7 +1113,7 @@ test "a stretch that's just as long as the length to fold keeps its row" with sc
       3/4/0.pbf  missing  blank
 
     """
-  with_tiles(two_gaps, () => {
+  with_map(pbf_tiles(two_gaps), () => {
     expect run_command("map - -z 3 -m 0 --suffix .pbf --fold 2", input: "0.5 0.5\n5.5 0.5\n")
       == CommandResult { exit_code: 1, stdout: expected }
   })
@@ -1125,7 +1121,7 @@ test "a stretch that's just as long as the length to fold keeps its row" with sc
 
 test "a sliver is shorter than the length by over a millionth of a tile" with scenarios {
   (length, blank_rows, saved_rows) = each(("1.5000009", 2, 0), ("1.5000011", 1, 2))
-  with_tiles(two_gaps, () => {
+  with_map(pbf_tiles(two_gaps), () => {
     lines = run_folded(length, "0.25 0.5\n6.5 0.5\n").stdout.lines()
     expect lines[0] == "Weak stretches: 0 blurry, {blank_rows} blank."
     expect lines[2] == "Folding saved {saved_rows} rows."
@@ -1152,7 +1148,7 @@ test "a short stretch between a blurry and a blank one isn't a sliver" with scen
       3/5/0.pbf  missing  blank
 
     """
-  with_tiles("3/0/0 3/2/0 3/4/0 3/6/0 2/0/0", () => {
+  with_map(pbf_tiles("3/0/0 3/2/0 3/4/0 3/6/0 2/0/0"), () => {
     expect run_folded("1", "0.5 0.5\n6.5 0.5\n") == CommandResult { exit_code: 1, stdout: expected }
   })
 }
@@ -1188,7 +1184,7 @@ test "each part is folded by itself, in metres, and the totals stay" with scenar
       16/10603/23090.pbf  missing  blurry, from zoom 15
 
     """
-  with_tiles(creek_tiles, () => {
+  with_map(pbf_tiles(creek_tiles), () => {
     expect run_command("{on_creek} --fold 100.5m", input: creek)
       == CommandResult { exit_code: 1, stdout: expected }
     expect run_command("{on_creek} --fold 100.5m --fetch-list", input: creek)
@@ -1202,7 +1198,7 @@ test "a length to fold is refused in the other kind of route's unit" with scenar
     ("50m", dashed_route, "tiles for grid coordinates, such as 0.5"),
   )
 
-  with_tiles(creek_tiles, () => {
+  with_map(pbf_tiles(creek_tiles), () => {
     expect run_command("map - -z 16 --fold {length} {each("", "--fetch-list")}", input: input)
       == CommandResult {
         exit_code: 2,
@@ -1227,7 +1223,7 @@ test "a gap between sharp stretches keeps its row, however long the length to fo
       3/2/0.pbf  missing  blank
 
     """
-  with_tiles("3/0/0 3/1/0 3/3/0 3/4/0", () => {
+  with_map(pbf_tiles("3/0/0 3/1/0 3/3/0 3/4/0"), () => {
     expect run_command("map - -z 3 -m 0 --suffix .pbf --fold 100", input: "0.5 0.5\n4.5 0.5\n")
       == CommandResult { exit_code: 1, stdout: expected }
   })
@@ -1241,7 +1237,7 @@ test "a short gap is never folded into sharp neighbours, or a blank one into blu
     ("3/3/0 2/0/0 2/2/0", "Weak stretches: 2 blurry, 1 blank."),
   )
 
-  with_tiles(tiles, () => {
+  with_map(pbf_tiles(tiles), () => {
     result = run_folded("100", "0.5 0.5\n4.5 0.5\n")
     expect result.exit_code == 1
     expect result.stdout.lines()[0] == verdict
@@ -1277,7 +1273,7 @@ test "folding changes the rows and their counts as in the model, and nothing els
 
   // Each part is walked there and back twice, so that it passes the same gaps again.
   input = hikes.gpx_of(hike.parts.map(part => part + part.reversed() + part + part.reversed()))
-  with_tiles("", () => {
+  with_map([], () => {
     var rng = random.new(seed)
     for name in run_command("{arguments} --fetch-list", input: input).stdout.lines() {
       [_, column, row] = name.trim_suffix(".png").split('/').filter_map(number => number.to_int())
