@@ -1,7 +1,7 @@
 import random
 import ./grid { Point, Tile, tile_width }
 import ./stretches { Place, trace_route }
-import ./survey { Quality, Survey }
+import ./survey { Quality, survey_of }
 import ./corridor
 
 fn place(distance: Int) -> Place { Place { distance, point: Point { x: distance, y: 0 } } }
@@ -127,12 +127,8 @@ test "a traced stretch is short only if its true length is over a millionth belo
   legs =
     route.legs_through(xs.map(x => Point { x: x * 1_000_000, y: x * 1_000_000 * south / east }))
 
-  survey = Survey.gather(
-    corridor.route_tiles(legs, margin, 5),
-    5,
-    tiles => tiles.map(tile => if 2 <= tile.column < 2 + columns { :usable } else { :missing }),
-  )
-
+  touched = corridor.route_tiles(legs, margin, 5)
+  survey = survey_of(touched, tile => 2 <= tile.column < 2 + columns, coarsest: 5)
   stretches = trace_route(legs, margin, 5, survey)
   expect stretches.map(stretch => stretch.quality) == [:blank, :sharp, :blank]
 

@@ -1,15 +1,12 @@
 import random
 import ./model { Gaps, Margin, Spot }
+import ./survey { survey_of }
 import ./trails
 
 fn stretches_of(spots: [Spot], margin: Margin, gaps: Gaps) -> List<Stretch> {
   legs = List.filled_by(spots.size - 1, at => model.leg(spots[at], spots[at + 1]))
-  survey = Survey.gather(
-    corridor.route_tiles(legs, margin * model.tenth, model.zoom),
-    0,
-    tiles => tiles.map(tile => if gaps.has(tile) { :usable } else { :missing }),
-  )
-
+  touched = corridor.route_tiles(legs, margin * model.tenth, model.zoom)
+  survey = survey_of(touched, tile => gaps.has(tile))
   trace_route(legs, margin * model.tenth, model.zoom, survey)
 }
 
@@ -139,12 +136,7 @@ test "a long leg's suspects grow with the usable tiles near it, and not with its
     Tile { zoom: zoom - depth, column: tile.column >> depth, row: tile.row >> depth }
   })
 
-  survey = Survey.gather(touched, zoom - 4, tiles => tiles.map(tile => if usable.has(tile) {
-    :usable
-  } else {
-    :missing
-  }))
-
+  survey = survey_of(touched, tile => usable.has(tile), coarsest: zoom - 4)
   suspects = suspects_at([leg], 0, margin, zoom, survey)
   expect suspects.blurry.size + suspects.blank.size <= 1 + 150 * usable.size
 }

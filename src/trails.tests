@@ -6,7 +6,7 @@ import big { Integer }
 import random { Rng }
 import ./grid { Point, Tile, Zoom }
 import ./route { Leg }
-import ./survey { Quality, Survey }
+import ./survey { Quality, Survey, survey_of }
 
 const width = 1_000_000_000
 
@@ -103,11 +103,7 @@ pub fn Trail.shown_zoom(self, tile: Tile) -> Zoom? {
 
 // Not part of the model: this gives the map to the program's own survey.
 pub fn Trail.survey(self) -> Survey {
-  Survey.gather(
-    @tiles_around(@points),
-    max(@zoom - @max_overzoom, 0),
-    tiles => tiles.map(tile => if @usable.has(tile) { :usable } else { :missing }),
-  )
+  survey_of(@tiles_around(@points), tile => @usable.has(tile), max(@zoom - @max_overzoom, 0))
 }
 
 pub fn Trail.worst_of(self, tiles: [Tile]) -> Quality {
