@@ -76,8 +76,7 @@ fn Folder.examine_file(self, file: io.File) -> Finding {
       (result == :usable)
         == (contents.size > 0
           and not @error_tiles.has(contents)
-          and not picture.is_cut_short(contents)
-          and not picture.is_damaged(contents)
+          and picture.fault_in(contents) is not some(:cut_short | :damaged)
           and (picture.has_signature(contents) or not picture.is_promised_by(@suffix)))
     }
   }
@@ -90,10 +89,12 @@ fn Folder.examine_file(self, file: io.File) -> Finding {
   }
 
   bytes = file.read_all(max_tile_bytes)
-  if bytes.is_empty() { return :empty }
   if @error_tiles.has(bytes) { return :error_tile }
-  if picture.is_cut_short(bytes) { return :cut_short }
-  if picture.is_damaged(bytes) { return :damaged }
-  if not picture.has_signature(bytes) and picture.is_promised_by(@suffix) { return :not_a_picture }
-  :usable
+  match picture.fault_in(bytes) {
+    some(:empty) => :empty
+    some(:cut_short) => :cut_short
+    some(:damaged) => :damaged
+    none if not picture.has_signature(bytes) and picture.is_promised_by(@suffix) => :not_a_picture
+    none => :usable
+  }
 }

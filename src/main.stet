@@ -88,16 +88,8 @@ fn read_error_tile(file: cli.File) -> List<u8> {
   contents = io.read(file.path())
 
   // An empty, partial or damaged sample is a failed copy, and would let the real error tile pass.
-  if contents.is_empty() {
-    fail BadInput { message: "{file.text()}: the error tile is empty" }
-  }
-
-  if picture.is_cut_short(contents) {
-    fail BadInput { message: "{file.text()}: the error tile is cut short" }
-  }
-
-  if picture.is_damaged(contents) {
-    fail BadInput { message: "{file.text()}: the error tile is damaged" }
+  if picture.fault_in(contents) is some(fault) {
+    fail BadInput { message: "{file.text()}: the error tile is {fault.text}" }
   }
 
   contents

@@ -5,7 +5,9 @@ import crc
 const png_start: [u8] = [0x89, 'P', 'N', 'G', '\r', '\n', 0x1a, '\n']
 const png_end: [u8] = [0, 0, 0, 0, 'I', 'E', 'N', 'D', 0xae, 0x42, 0x60, 0x82]
 const jpeg_start: [u8] = [0xff, 0xd8, 0xff]
-const webp_start: [u8] = ['R', 'I', 'F', 'F']
+
+// A WebP is one kind of RIFF file. Sounds and films are others.
+const riff_start: [u8] = ['R', 'I', 'F', 'F']
 
 // Whether a name that ends like this promises a PNG, a JPEG or a WebP. Servers mix the three, so it
 // doesn't say which.
@@ -16,48 +18,61 @@ pub fn is_promised_by(suffix: Str) -> Bool {
 
 // Whether the file begins as a PNG, a JPEG or a WebP.
 pub fn has_signature(file: [u8]) -> Bool {
-  // Sounds and films begin with RIFF too. The kind of file comes after its size.
-  if file.starts_with(webp_start) { return file.size >= 12 and file[8..].starts_with("WEBP") }
+  // A RIFF file's kind comes after its size.
+  if file.starts_with(riff_start) { return file.size >= 12 and file[8..].starts_with("WEBP") }
   file.starts_with(png_start) or file.starts_with(jpeg_start)
 }
 
-// Whether the file is the start of a PNG, a JPEG or a WebP, and lacks its end. Bytes after the end
-// do no harm, and a file in any other format is taken to be whole.
-pub fn is_cut_short(file: [u8]) -> Bool {
-  if file.starts_with(png_start) { return not png_ends(file) }
+// What a failed download can leave, and how to finish the words "the file is".
+pub table Fault | text: Str {
+  empty         | "empty"
+  cut_short     | "cut short"
+  damaged       | "damaged"
+}
+
+// Returns the first fault that fits. A PNG, a JPEG or a RIFF file is cut short if it lacks its end,
+// and only a PNG has checksums to show that it's damaged. Bytes after the end do no harm, and a
+// file in any other format is taken to be whole.
+pub fn fault_in(file: [u8]) -> Fault? {
+  claim (result == some(:empty)) == file.is_empty()
+
+  if file.is_empty() { return :empty }
+  if file.starts_with(png_start) { return png_fault(file) }
+  if is_non_png_cut_short(file) { :cut_short } else { none }
+}
+
+fn is_non_png_cut_short(file: [u8]) -> Bool {
   if file.starts_with(jpeg_start) { return not jpeg_ends(file) }
-  if file.starts_with(webp_start) { return not webp_ends(file) }
+  if file.starts_with(riff_start) { return not riff_ends(file) }
 
   // It may have stopped before it showed its format. Zeros are space that was only reserved.
   last = file.find_last_where(byte => byte != 0) else return true
-  [png_start, jpeg_start, webp_start].any(start => start.starts_with(file[..last + 1]))
+  [png_start, jpeg_start, riff_start].any(start => start.starts_with(file[..last + 1]))
 }
 
-// Whether the file is a PNG with a wrong checksum before its end. The other formats have none.
-pub fn is_damaged(file: [u8]) -> Bool {
-  if not file.starts_with(png_start) { return false }
-
-  var at = png_start.size
-  while file.be32(at) is some(length) and not file[at..].starts_with(png_end) {
-    // The checksum covers the chunk's type and its bytes, but not its length.
-    end = at + 8 + Int(length)
-    checksum = file.be32(end) else return false
-    if checksum != crc.crc32(0, file[at + 4..end]) { return true }
-    at = end + 4
-  }
-
-  false
+fn png_fault(file: [u8]) -> Fault? {
+  if not chunks_lead_to_end(file, _ => true) { return :cut_short }
+  if chunks_lead_to_end(file, chunk => has_right_checksum(chunk)) { none } else { :damaged }
 }
 
-// A chunk has a length, a type, that many bytes and a checksum.
-fn png_ends(file: [u8]) -> Bool {
-  var at = png_start.size
-  while file.be32(at) is some(length) {
-    if file[at..].starts_with(png_end) { return true }
-    at += 12 + Int(length)
+// Whether whole chunks that pass a test lead from a PNG's start to its end mark. A chunk has a
+// length, a type, that many bytes and a checksum.
+fn chunks_lead_to_end(file: [u8], passes: fn([u8]) -> Bool) -> Bool {
+  var rest = file[png_start.size..]
+  while not rest.starts_with(png_end) {
+    length = rest.be32(0) else return false
+    chunk = rest.slice(0, 12 + Int(length)) else return false
+    if not passes(chunk) { return false }
+    rest = rest[chunk.size..]
   }
 
-  false
+  true
+}
+
+// The checksum covers the chunk's type and its bytes, but not its length.
+fn has_right_checksum(chunk: [u8]) -> Bool {
+  end = chunk.size - 4
+  chunk.be32(end) == some(crc.crc32(0, chunk[4..end]))
 }
 
 // A marker is 0xff and a code. Segments are stepped over, since one may hold a whole thumbnail.
@@ -81,4 +96,4 @@ fn jpeg_ends(file: [u8]) -> Bool {
 }
 
 // The header gives the size of all that follows it.
-fn webp_ends(file: [u8]) -> Bool { file.le32(4) is some(size) and file.size >= 8 + Int(size) }
+fn riff_ends(file: [u8]) -> Bool { file.le32(4) is some(size) and file.size >= 8 + Int(size) }
