@@ -1,4 +1,9 @@
 // Divides a route into stretches. Each point is as bad as the worst tile within its margin.
+//
+// This file defines what makes a route's stretches right, and `trace_route` is proved to meet it:
+// - They run from the route's start to its end, by `spans_route` and `is_on_route`.
+// - Each step is in a stretch of just the quality that it has, by `describe`.
+// - Each warning has a cause and each gap has a warning, by `has_cause` and `warns_of`.
 part stretches/tracing, stretches/suspects, stretches/spans, proofs/stretches
 
 import ./corridor {
@@ -15,10 +20,6 @@ pub data Place { distance: Int, point: Point }
 // A stretch ends at the place where the next one starts.
 pub data Stretch { quality: Quality, from: Place, to: Place }
 
-pub spec fn warns_of(stretches: [Stretch], quality: Quality) -> Bool {
-  any stretch in stretches { is_as_bad(stretch.quality, quality) }
-}
-
 // Whether the stretches lead from one place to another, each going on from where the last ended,
 // with another quality.
 pub spec fn lead(stretches: [Stretch], from: Place, distance: Int, point: Point) -> Bool {
@@ -32,6 +33,17 @@ pub spec fn lead(stretches: [Stretch], from: Place, distance: Int, point: Point)
     and every i in 1..stretches.size {
       stretches[i].from == stretches[i - 1].to and stretches[i].quality != stretches[i - 1].quality
     }
+}
+
+// Whether the stretches lead from the route's first point to its last.
+pub spec fn spans_route(stretches: [Stretch], legs: [Leg]) -> Bool {
+  legs.size > 0
+    and lead(
+      stretches,
+      Place { distance: 0, point: legs[0].from },
+      length_of(legs),
+      legs[legs.size - 1].to,
+    )
 }
 
 // Whether a place's point is the one at its distance along the route.
@@ -88,6 +100,10 @@ pub spec fn describe(
   }
 }
 
+// The definitions from here on say less than `describe`, and are kept beside it for two reasons.
+// They don't speak of steps, so a slip in cutting a leg into steps couldn't lose a gap unnoticed.
+// They're also what ties the report's verdict to the tiles to fetch.
+
 // Whether the margin touches a tile of this quality anywhere on the leg.
 pub spec fn has_cause(quality: Quality, leg: Leg, margin: Int, zoom: Zoom, survey: Survey) -> Bool {
   any tile: Tile {
@@ -95,20 +111,16 @@ pub spec fn has_cause(quality: Quality, leg: Leg, margin: Int, zoom: Zoom, surve
   }
 }
 
-pub spec fn spans_route(stretches: [Stretch], legs: [Leg]) -> Bool {
-  legs.size > 0
-    and lead(
-      stretches,
-      Place { distance: 0, point: legs[0].from },
-      length_of(legs),
-      legs[legs.size - 1].to,
-    )
+// Whether some stretch is at least this bad.
+pub spec fn warns_of(stretches: [Stretch], quality: Quality) -> Bool {
+  any stretch in stretches { is_as_bad(stretch.quality, quality) }
 }
 
 pub spec fn is_all_sharp(stretches: [Stretch]) -> Bool {
   every stretch in stretches { stretch.quality == :sharp }
 }
 
+// Whether every tile that the margin touches is usable.
 pub spec fn has_no_gap(legs: [Leg], margin: Int, zoom: Zoom, survey: Survey) -> Bool {
   every leg in legs {
     every tile: Tile {

@@ -14,6 +14,11 @@ fn weak_spans(
 ) -> List<Span> {
   proved require suspects.suit(leg, margin, zoom, survey)
   claim every span in result { span.last < leg.length() }
+  claim every step in 0..leg.length() {
+    worst_at(result, step) == quality_of(leg, step, margin, zoom, survey)
+  }
+
+  // Each gap has a span and each span has a cause, for `trace_route`'s claims without steps.
   claim every tile: Tile {
     if is_touched(tile, leg, margin, zoom) and survey.quality(tile) != :sharp {
       any span in result { span.quality == survey.quality(tile) }
@@ -21,9 +26,6 @@ fn weak_spans(
   }
 
   claim every span in result { has_cause(span.quality, leg, margin, zoom, survey) }
-  claim every step in 0..leg.length() {
-    worst_at(result, step) == quality_of(leg, step, margin, zoom, survey)
-  }
 
   blurry = spans_on(suspects.blurry, :blurry, leg, margin)
   blank = spans_on(suspects.blank, :blank, leg, margin)
@@ -115,12 +117,13 @@ fn flatten(weak: [Span], length: Length) -> List<Span> {
   proved require every span in weak { span.last < length }
   claim fill_up_to(result, length)
   claim every span in result { span.last < length }
-  claim every span in weak {
-    any part in result { is_as_bad(part.quality, span.quality) }
-  }
-
   claim every span in result {
     every step in span.first..=span.last { span.quality == worst_at(weak, step) }
+  }
+
+  // No warning is lost, which `add_leg` needs for `warns_of`.
+  claim every span in weak {
+    any part in result { is_as_bad(part.quality, span.quality) }
   }
 
   var flat = List<Span>(), at = 0

@@ -45,13 +45,7 @@ pub fn trace_route(legs: [Leg], margin: Coordinate, zoom: Zoom, survey: Survey) 
   proved require is_route(legs)
 
   // The stretches cover the route from end to end, with no gap and no overlap.
-  claim lead(
-    result,
-    Place { distance: 0, point: legs[0].from },
-    length_of(legs),
-    legs[legs.size - 1].to,
-  )
-
+  claim spans_route(result, legs)
   claim every stretch in result { is_on_route(stretch.to, legs) }
 
   // Each step is in a stretch that's as bad as its worst tile, and no worse.
@@ -59,6 +53,7 @@ pub fn trace_route(legs: [Leg], margin: Coordinate, zoom: Zoom, survey: Survey) 
     describe(result, leg, length_of(legs[..i]), margin, zoom, survey)
   }
 
+  // The last two claims guard against harm, without relying on steps as `describe` does.
   // No warning is given without a tile to blame.
   claim every stretch in result {
     stretch.quality == :sharp
@@ -106,17 +101,6 @@ pub spec fn end_at(stretches: [Stretch], distance: Int) -> Bool {
 fn add_leg(edit stretches: List<Stretch>, leg: Leg, walked: Int, weak: [Span]) {
   proved require end_at(stretches, walked)
   proved require every span in weak { span.last < leg.length() }
-  claim every quality: Quality {
-    if warns_of(old stretches, quality) { warns_of(stretches, quality) }
-  }
-
-  claim every span in weak { warns_of(stretches, span.quality) }
-  claim every stretch in stretches {
-    stretch.quality == :sharp
-      or (any earlier in old stretches { earlier.quality == stretch.quality })
-      or any span in weak { span.quality == stretch.quality }
-  }
-
   claim end_at(stretches, walked + leg.length())
   claim every distance: Int {
     every quality: Quality {
@@ -138,6 +122,18 @@ fn add_leg(edit stretches: List<Stretch>, leg: Leg, walked: Int, weak: [Span]) {
   claim every stretch in stretches {
     (old stretches).has(stretch)
       or is_point_at(stretch.to.point, leg, stretch.to.distance - walked, leg.length())
+  }
+
+  // No warning is lost or made up, which `trace_route` needs for `warns_of` and `has_cause`.
+  claim every quality: Quality {
+    if warns_of(old stretches, quality) { warns_of(stretches, quality) }
+  }
+
+  claim every span in weak { warns_of(stretches, span.quality) }
+  claim every stretch in stretches {
+    stretch.quality == :sharp
+      or (any earlier in old stretches { earlier.quality == stretch.quality })
+      or any span in weak { span.quality == stretch.quality }
   }
 
   length = leg.length()
@@ -177,7 +173,6 @@ pub fn add_or_extend(edit stretches: List<Stretch>, stretch: Stretch) {
   proved require end_at(stretches, stretch.from.distance)
   proved require stretch.from.distance < stretch.to.distance
   claim end_at(stretches, stretch.to.distance)
-  claim every each in stretches { (old stretches).has(each) or each.quality == stretch.quality }
   claim every distance: Int {
     every quality: Quality {
       is_called(quality, distance, stretches)
@@ -189,19 +184,21 @@ pub fn add_or_extend(edit stretches: List<Stretch>, stretch: Stretch) {
     }
   }
 
-  claim every quality: Quality {
-    if warns_of(old stretches, quality) { warns_of(stretches, quality) }
-  }
-
-  claim warns_of(stretches, stretch.quality)
   claim every start: Place {
-    if lead(old stretches, start, stretch.from.distance, stretch.from.point)
-        and stretch.from.distance < stretch.to.distance {
+    if lead(old stretches, start, stretch.from.distance, stretch.from.point) {
       lead(stretches, start, stretch.to.distance, stretch.to.point)
     }
   }
 
   claim every each in stretches { (old stretches).has(each) or each.to == stretch.to }
+
+  // As in `add_leg`, no warning is lost or made up.
+  claim every quality: Quality {
+    if warns_of(old stretches, quality) { warns_of(stretches, quality) }
+  }
+
+  claim warns_of(stretches, stretch.quality)
+  claim every each in stretches { (old stretches).has(each) or each.quality == stretch.quality }
 
   if edit stretches.last() is some(previous) and previous.quality == stretch.quality {
     previous.to = stretch.to
