@@ -133,53 +133,79 @@ fn element_of(tag: Tag, parent: Element?) -> Element {
 // Returns the parts, in the file's order.
 pub fn parse(file: [u8]) -> List<Segment> {
   text = file.utf8() else fail Error.not_utf8
-  segments = read_segments(text) catch xml.Error(e) { fail Error.malformed(e) }
-  if segments.is_empty() { fail Error.no_parts }
-  segments
+  var reader = Reader { document: text }
+  xml.read(text, event => reader.handle(event)) catch xml.Error(e) { fail Error.malformed(e) }
+  if reader.segments.is_empty() { fail Error.no_parts }
+  reader.segments
 }
 
-fn read_segments(document: Str) -> List<Segment> {
-  var segments = List<Segment>(), open = List<Element>()
+type Reader {
+  document: Str,
+  open: List<Element> = [],  // the innermost is last
+  track: Track = Track {},
+  segments: List<Segment> = [],  // those of the tracks that have closed
+}
 
-  // These are of the `trk` or `rte` that's open. Its name may come after its points.
-  var name = "", name_text = "", first_segment = 0, points = List<Location>()
-  xml.read(document, event => match event {
-    :open(tag) => {
-      element = element_of(tag, open.last())
-      open.push(element)
-      if element == :stray_point {
-        fail Error.stray_point(scan.position(document, tag.offset).line)
-      }
+// What's been read of the `trk` or `rte` that's open. Its name may come after its points, so its
+// segments are made only when it closes.
+type Track {
+  name: Text = "",
+  name_text: Text = "",                          // what's in the open `name`
+  points: List<Location> = [],                   // those of the open `trkseg` or `rte`
+  points_by_segment: List<List<Location>> = [],  // those of the ones that have closed
+}
 
-      if element is :trkpt | :rtept | :rpt {
-        point = read_point(tag, points.last()) catch flaw {
-          fail Error.bad_point(segments.size + 1, points.size + 1, flaw)
-        }
+fn Reader.handle(edit self, event: xml.Event) {
+  match event {
+    :open(tag) => @open_element(tag)
+    :text(text) => if @open.last() == some(:name) { @track.add_to_name(text) }
+    :close => @close_element()
+  }
+}
 
-        points.push(point)
-      }
-    }
-    :text(text) => if open.last() == some(:name) and name.is_empty() { name_text.add(text) }
-    :close => {
-      element = open.pop() else panic("only an open element is closed")
-      if element == :name and name.is_empty() {
-        name = unicode.words(name_text).join(" ")
-        name_text.clear()
-      }
+fn Reader.open_element(edit self, tag: Tag) {
+  element = element_of(tag, @open.last())
+  @open.push(element)
+  if element == :stray_point {
+    fail Error.stray_point(scan.position(@document, tag.offset).line)
+  }
 
-      if element is :trkseg | :rte and not points.is_empty() {
-        segments.push(Segment { name: "", points: replace(edit points, []) })
-      }
+  if element is :trkpt | :rtept | :rpt { @add_point(tag) }
+}
 
-      if element is :trk | :rte {
-        for edit segment in segments[first_segment..] { segment.name = name }
-        name = ""
-        first_segment = segments.size
-      }
-    }
-  })
+fn Reader.add_point(edit self, tag: Tag) {
+  point = read_point(tag, @track.points.last()) catch flaw {
+    part = @segments.size + @track.points_by_segment.size + 1
+    fail Error.bad_point(part, @track.points.size + 1, flaw)
+  }
 
-  segments
+  @track.points.push(point)
+}
+
+fn Reader.close_element(edit self) {
+  element = @open.pop() else panic("only an open element is closed")
+  if element == :name { @track.end_name() }
+  if element is :trkseg | :rte { @track.end_segment() }
+  if element is :trk | :rte { @end_track() }
+}
+
+fn Reader.end_track(edit self) {
+  Track { name, points_by_segment, .. } = replace(edit @track, Track {})
+  for points in take points_by_segment { @segments.push(Segment { name, points }) }
+}
+
+// The first name that isn't empty counts.
+fn Track.add_to_name(edit self, text: Str) {
+  if @name.is_empty() { @name_text.add(text) }
+}
+
+fn Track.end_name(edit self) {
+  if @name.is_empty() { @name = unicode.words(@name_text).join(" ") }
+  @name_text.clear()
+}
+
+fn Track.end_segment(edit self) {
+  if not @points.is_empty() { @points_by_segment.push(replace(edit @points, [])) }
 }
 
 fn read_point(tag: Tag, previous: Location?) -> Location {
