@@ -1,11 +1,12 @@
 import ./grid { Index }
 import ./model { Margin, Spot }
+import ./numbers
 import ./trails
 
 // The column and row of each tile that is touched. A semicolon separates the route's points.
 fn touched(points: Str, margin: Str, zoom: Zoom = 3) -> List<(Int, Int)> {
   legs = route.parse(points.replace(";", "\n"), zoom)
-  width = grid.parse_coordinate(margin) else panic("the test's margin is a number")
+  width = numbers.parse_coordinate(margin) else panic("the test's margin is a number")
   route_tiles(legs, width, zoom).map(tile => (tile.column, tile.row))
 }
 
@@ -70,7 +71,7 @@ test "a route at a real zoom touches the same tiles as in the model" (seed: u64)
 // that only starts or ends on the tile counts.
 fn contact_of(points: Str, margin: Str, column: Index, row: Index) -> (F64, F64) {
   leg = route.parse(points.replace(";", "\n"), 3)[0]
-  width = grid.parse_coordinate(margin) else panic("the test's margin is a number")
+  width = numbers.parse_coordinate(margin) else panic("the test's margin is a number")
   (first, last) = contact(leg, width, Tile { zoom: 3, column, row }.block())
   (F64(first) / 1e9, F64(last + 1) / 1e9)
 }

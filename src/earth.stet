@@ -4,6 +4,7 @@
 // on the grid in wider arithmetic.
 import math { pi }
 import ./grid { Coordinate, Point, Zoom }
+import ./numbers
 import ./route { Leg }
 import ./wide { Fixed, fixed_one, fixed_product }
 
@@ -27,7 +28,7 @@ fn parse_degrees(text: Str) -> i128? {
   (mantissa, exponent_text) = if text.has('E') { text.cut('E') } else { text.cut('e') }
   exponent = try (exponent_text else "0").to_int()
   unsigned = mantissa.strip_prefix("-") else mantissa.trim_prefix("+")
-  (whole, fraction) = try grid.split_number(unsigned)
+  (whole, fraction) = try numbers.split_number(unsigned)
 
   digits = whole + fraction
   end = i128(exponent) + whole.size + degree_places

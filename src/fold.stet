@@ -1,6 +1,7 @@
 // Makes the rows of a table from a part's stretches, by folding slivers into their neighbours.
 import ./earth { Odometer }
 import ./grid { Zoom }
+import ./numbers
 import ./route { Kind, Leg, Part }
 import ./stretches { Stretch, add_or_extend, is_all_sharp, is_called, lead, spans_route }
 import ./survey { Quality, is_as_bad }
@@ -34,7 +35,7 @@ pub fn Limit.parse(text: Str, kind: Kind) -> Limit {
 }
 
 fn parse_length(text: Str) -> F64? {
-  if not grid.is_number(text) { return none }
+  if not numbers.is_number(text) { return none }
 
   // A number that isn't an F64 is longer than any route.
   text.to_float() else F64.infinity()

@@ -134,7 +134,7 @@ test "a traced stretch is short only if its true length is over a millionth belo
 
   // In billionths of a tile.
   for excess in [-1, 0, 1, 1000, 1001, tile_width] {
-    limit = Limit.parse(grid.TileWidths.units(true_length + excess).text(), :grid)
+    limit = Limit.parse(numbers.TileWidths.units(true_length + excess).text(), :grid)
     expect limit.find_short(stretches, legs, 5)[1] == (excess > 1000)
   }
 }

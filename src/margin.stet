@@ -1,6 +1,7 @@
 // How far to check on each side of a route, as it was asked for, and how wide that is on the grid.
 import ./earth
 import ./grid { Zoom }
+import ./numbers
 import ./route { Kind }
 
 // The work grows with the square of the margin, so one that was meant as metres would run away.
@@ -27,15 +28,15 @@ pub Error is Shown {
 }
 
 pub fn Margin.parse(text: Str) -> Margin {
-  if text.strip_suffix("m") is some(metres) and grid.is_number(metres) {
+  if text.strip_suffix("m") is some(metres) and numbers.is_number(metres) {
     // A number that isn't an F64 is longer than any meridian.
     return :metres(metres.to_float() else fail Error.reaches_pole)
   }
 
-  if not grid.is_number(text) { fail Error.not_a_number }
+  if not numbers.is_number(text) { fail Error.not_a_number }
 
   // A number that isn't a Coordinate is wider than any grid.
-  width = grid.parse_coordinate(text) else fail Error.too_many_tiles
+  width = numbers.parse_coordinate(text) else fail Error.too_many_tiles
   :tiles(Width.of(width) else fail Error.too_many_tiles)
 }
 

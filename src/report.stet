@@ -6,6 +6,7 @@ import ./folder { Folder }
 import ./grid { Point, Tile, Zoom }
 import ./inspection { Inspection, Request, Tables }
 import ./margin { Margin }
+import ./numbers
 import ./route { Kind, Part }
 import ./stretches { is_all_sharp }
 import ./survey { Quality }
@@ -80,7 +81,7 @@ fn margin_text(margin: Margin, kind: Kind) -> Text {
   match margin {
     :metres(metres) => "{metres.without_exponent()} m"
     :tiles(width) => {
-      number = grid.TileWidths.units(width).text().without_trailing_zeros()
+      number = numbers.TileWidths.units(width).text().without_trailing_zeros()
       match kind {
         :grid => "{number}"
         :gpx(_) => "{number} tiles"
@@ -151,7 +152,7 @@ fn rounded(number: F64, places: Int) -> Text { number.round_to(places).to_fixed(
 type Thousandths = Decimal(3)
 
 fn in_tiles(distance: Int) -> Text {
-  widths = Thousandths.from_decimal(grid.TileWidths.units(distance), :half_up)
+  widths = Thousandths.from_decimal(numbers.TileWidths.units(distance), :half_up)
     else panic("a number with fewer places fits")
   widths.text()
 }

@@ -1,6 +1,7 @@
 // A route, and the file that it's read from.
 import ./earth { Latitude }
 import ./grid { Area, Point, Zoom }
+import ./numbers
 
 // A straight part of a route.
 pub data Leg { from: Point, to: Point }
@@ -93,7 +94,7 @@ fn with_lf_endings(text: Str) -> Text { text.replace("\r\n", "\n").replace("\r",
 fn parse_point(text: Str) -> Point? {
   fields = if text.has(',') { text.split(',').list() } else { text.words().list() }
   [x, y] = fields else return none
-  Point { x: try grid.parse_coordinate(x.trim()), y: try grid.parse_coordinate(y.trim()) }
+  Point { x: try numbers.parse_coordinate(x.trim()), y: try numbers.parse_coordinate(y.trim()) }
 }
 
 // A distance along one leg. No leg is longer than the grid's diagonal.

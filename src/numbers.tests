@@ -1,3 +1,5 @@
+import ./grid { max_coordinate }
+
 test "coordinates are read exactly" {
   expect parse_coordinate("0") == 0
   expect parse_coordinate("12.5") == 12_500_000_000
