@@ -9,7 +9,8 @@ test "a number is in metres just if it ends with m" {
   expect Margin.parse(each("m", ".m", "-1m", "1e3m", "1 m", "1M", "1km", "1mm")) fails :not_a_number
 }
 
-// These were worked out from the ticket's formula, in Python.
+// These were worked out in Python. With R = 6,378,137 m and the latitude in radians, the width in
+// tiles is metres / (2πR × cos(|latitude| + metres / R) / 2^zoom).
 test "metres are rounded up to a billionth of the narrowest tile that they reach" {
   expect width_of("200m", "0", 16) == 327_066_614
   expect width_of("50m", "46.8561", 16) == 119_572_081

@@ -1,4 +1,5 @@
-// Exact products that don't fit in an i128. Unlike big integers, these don't allocate.
+// Exact products that don't fit in an i128, and fixed-point numbers that are multiplied with them.
+// Unlike big integers, neither allocates.
 
 const half_base = 1 << 61
 const base: i128 = 1 << 122
