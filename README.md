@@ -1,65 +1,35 @@
 # trailtiles
 
-Checks an offline map folder along a route. It tells which stretches will be sharp, blurry or blank,
-and which tiles to fetch. It only reads.
+An interrupted download can leave gaps in an offline map, and nobody notices until a hiker walks
+into one. Before you lend out a trail tablet, trailtiles checks its map folder along a route. It
+tells you which stretches of the route will be sharp, blurry or blank, and which tiles to fetch. It
+only reads, so it never changes the map or downloads anything.
 
-Build it with `stet release -o out/trailtiles`, and put out/ on your PATH.
+## Tiles, zooms and stretches
+A map is stored as small square pictures, which are called **tiles**. The **zoom** says how detailed
+they are. At zoom 0 one tile shows the whole world, and each tile splits into four at the next zoom.
+At zoom 16, which suits walking, a tile is about 600 m wide at the equator. Each tile is a file
+that's named by its zoom, its column and its row, such as `16/10602/23090.png`.
 
-    trailtiles MAP ROUTE --zoom ZOOM [--margin WIDTH] [--max-overzoom ZOOMS]
-               [--error-tile FILE]... [--suffix TEXT] [--fold LENGTH] [--fetch-list]
+You choose a zoom and a **margin**, which is how far to look on each side of the route. Every tile
+that the margin touches is checked. A tile is **absent** if its file is missing or of no use, as an
+empty or half-downloaded one is. So is a copy of the **error tile**, which a map server sends when
+it has no tile to give. The route is then divided into stretches of three qualities:
 
-- **MAP** holds tiles named `ZOOM/COLUMN/ROW.png`. For another ending, give `--suffix .jpg`.
-  If the suffix ends in `.png`, `.jpg`, `.jpeg` or `.webp`, in any mix of capitals, a tile has to
-  begin as a PNG, a JPEG or a WebP, and any of the three will do. Anything else, such as a web page,
-  is absent as `not a picture`.
-- **ROUTE** is a file, or `-` for standard input. It's GPX if it begins with `<`, after any byte
-  order mark and white space, and otherwise it's in grid coordinates.
-  - **GPX** is version 1.0 or 1.1, in UTF-8. Each `trkseg` or `rte` that has points is a part, with
-    a table of its own, and nothing joins one part to the next. Garmin's planners keep the path
-    after an `rtept` in its `extensions`, as `rpt` elements in a `RoutePointExtension`, and those
-    are points of the part too. Waypoints, heights, times and all other extensions are ignored.
-  - A GPX file is refused if it isn't well-formed or has no parts, or if a `trkpt` or `rtept`
-    outside `extensions` is out of place or in another namespace. It's also refused if a point lacks
-    a latitude within ±85.05 or a longitude within ±180, or is over 180 degrees of longitude from
-    the one before it in its part. So split a trail where it crosses the date line.
-  - **In grid coordinates,** each line has a column and a row at the checked zoom (0 to 30), with a
-    space or a comma between them, so `2.5 0.5` is the middle of the tile in column 2 and row 0.
-    Nine decimal places are read, and `#` starts a comment. The grid doesn't wrap, so a leg across
-    the date line goes the long way round.
-- **`--margin`** is how far to check on each side. A bare number is in tile widths, and the default
-  is 0.5. For GPX it may be in metres, as in `200m` or `12.5m`. Those become one width in tiles for
-  the whole file, taken where tiles are narrowest: at the parts' farthest latitude from the equator,
-  moved poleward by the margin. A margin that's over 100 tiles, or reaches a pole, is refused.
-- **`--max-overzoom`** is the limit on cover: how many zooms coarser a tile may be, and still make
-  an absent one blurry and not blank. It's from 0 to 30, and 4 by default. With 0 nothing is blurry,
-  and with 30 every zoom counts. The report names the coarsest zoom that counts, if that's above 0.
-- **`--error-tile`** names a copy of the server's error tile, and can be repeated. Files with the
-  same bytes count as absent, as do empty files, broken links, PNG, JPEG or WebP pictures that were
-  cut short, and PNGs that are `damaged`, with a wrong checksum in any chunk up to their end mark.
-  The error tile needn't be a picture.
-- **`--fold`** clears slivers out of the tables, such as those that a wobbling track leaves at the
-  edge of a gap. LENGTH is metres on the ground for GPX, as in `50m`, and a bare number of tiles for
-  grid coordinates. It may be 0 or have decimals.
-  - A sliver is a stretch that's shorter than LENGTH before rounding, and lies between two stretches
-    of the same quality in its own part. Folding makes one row of all three, with the neighbours'
-    quality. A row may take in several slivers, but isn't itself folded again.
-  - In grid coordinates, a sliver has to be shorter than LENGTH by more than a millionth of a tile.
-    So a stretch of exactly LENGTH keeps its row.
-  - **A sliver that's worse than its neighbours keeps its row.** So a gap is never shown as sharp,
-    or a blank stretch as blurry, however short it is.
-  - The first line counts the weak rows that are shown, and the third says how many rows were saved.
-    `In all:`, the tiles to fetch and the exit code stay the same, so the weak rows may add up to
-    more than `In all:` says.
-- **`--fetch-list`** prints only the paths of the tiles to fetch, one on each line.
+- A stretch is **sharp** if every tile within its margin is usable.
+- It's **blurry** if a tile is absent, but a usable one from a lower, coarser zoom **covers** the
+  same ground. The tablet can enlarge that one, with less detail.
+- It's **blank** if an absent tile has no such cover, so that the tablet has nothing to show there.
 
-Only `--error-tile` and `--fetch-list` may be repeated. A second use of any other option is refused,
-even with the same value, so check each zoom in a run of its own.
+Blank is worse than blurry, and each point is as bad as the worst tile within its margin.
 
-The exit code is 0 if the whole route is sharp, 1 if it isn't, and 2 if it couldn't be checked. A
-code above 2 also means that there's no verdict. For example, it's 102 if the system refuses the
-program memory or another resource.
+## Checking a trail
+Build the program with `stet release -o out/trailtiles`, and put out/ on your PATH.
 
-## An example with GPX
+It needs a map folder, and a trail in a GPX file such as GPS devices and route planners write. These
+commands make a tiny map with two gaps and a trail of four points. The last one checks the trail at
+zoom 16, with 50 m on each side. The map's tiles are only stand-ins for pictures, so they end in
+`.pbf`. For a real map of `.png` tiles, leave out `--suffix`.
 
 ```sh
 for tile in 16/10602/23090 16/10604/23088 16/10604/23089 16/10604/23090 15/5301/11545; do
@@ -98,15 +68,107 @@ Tiles to fetch: 2 of 6 checked
   16/10605/23089.pbf  missing  blank
 ```
 
-From and To are kilometres from the part's start, on a sphere of radius 6,378,137 m, along legs that
-are straight on the grid. Positions are `latitude,longitude`. A track of 200,000 points takes about
-a second.
+The trail is blurry from 0.264 km to 0.798 km, where a tile from zoom 15 stands in, and it's blank
+for its last 93 m. Each segment of a GPX file is a **part**, with a table of its own. From and To
+are kilometres from the part's start, and positions are `latitude,longitude`.
 
-A dropout to 0,0 is a point like any other, so the tiles on the way there and back are checked too.
-With 100 of them in a day's track, that's 300,000 tiles at zoom 16, and the report takes about 3 s,
-as `--fetch-list` does. It can take ten times that if usable tiles are scattered all along that way.
+To list just the tiles to fetch, for a program that downloads them, add `--fetch-list`:
 
-## An example in grid coordinates
+```sh
+trailtiles hills ridge.gpx --zoom 16 --margin 50m --suffix .pbf --fetch-list
+```
+
+```text
+16/10603/23090.pbf
+16/10605/23089.pbf
+```
+
+Once those tiles are in the folder, the report begins "The whole route is sharp."
+
+The exit code is 0 if the whole route is sharp, 1 if it isn't, and 2 if it couldn't be checked. A
+code above 2 also means that there's no verdict. For example, it's 102 if the system refuses the
+program memory or another resource.
+
+## How a map can pass and still fail a hiker
+"The whole route is sharp." says that every tile within the margin has a file that looks usable. The
+program gives that verdict in these cases too, although the tablet may show a gap.
+
+- **A link leads out of the map.** A link that works is judged by the file that it leads to,
+  wherever that is, and the report doesn't mention it. The tablet may lack that file.
+- **The margin stops at the date line.** For a trail that comes close to it, the tiles on the far
+  side aren't checked, even if they're only a few metres away.
+- **A grid route was cut short.** Such a file has no end mark. If the cut leaves a valid last line,
+  the rest of the route goes unchecked. A GPX file that was cut short is refused.
+- **A Garmin `rpt` is outside `extensions`.** It's ignored there, as in a GPX 1.0 file, which has no
+  `extensions`. Such a route is checked only along the straight lines between its `rtept` points.
+- **A picture is broken in a way that only decoding would show.** Pictures aren't decoded, and JPEGs
+  and WebPs have no checksums. So one of those that's damaged in the middle passes, and so does a
+  WebP that was cut short and filled out with zeros.
+- **The tiles aren't named as pictures.** Under a suffix such as `.pbf`, or none, other formats are
+  taken on trust, whole or not. Even a web page passes there.
+- **An error tile isn't recognized.** Only a file with the same bytes as one that `--error-tile`
+  names counts as a copy. So copies can pass if that option is left out, or if the server puts a
+  time stamp in each.
+
+## Options
+    trailtiles MAP ROUTE --zoom ZOOM [--margin WIDTH] [--max-overzoom ZOOMS]
+               [--error-tile FILE]... [--suffix TEXT] [--fold LENGTH] [--fetch-list]
+
+- **MAP** holds tiles named `ZOOM/COLUMN/ROW.png`. For another ending, give `--suffix .jpg`.
+  If the suffix ends in `.png`, `.jpg`, `.jpeg` or `.webp`, in any mix of capitals, a tile has to
+  begin as a PNG, a JPEG or a WebP, and any of the three will do. Anything else, such as a web page,
+  is absent as `not a picture`.
+- **ROUTE** is a file, or `-` for standard input. It's GPX if it begins with `<`, after any byte
+  order mark and white space, and otherwise it's in grid coordinates.
+  - **GPX** is version 1.0 or 1.1, in UTF-8. Each `trkseg` or `rte` that has points is a part, with
+    a table of its own, and nothing joins one part to the next. Garmin's planners keep the path
+    after an `rtept` in its `extensions`, as `rpt` elements in a `RoutePointExtension`, and those
+    are points of the part too. Waypoints, heights, times and all other extensions are ignored.
+  - A GPX file is refused if it isn't well-formed or has no parts, or if a `trkpt` or `rtept`
+    outside `extensions` is out of place or in another namespace. It's also refused if a point lacks
+    a latitude within ±85.05 or a longitude within ±180, or is over 180 degrees of longitude from
+    the one before it in its part. So split a trail where it crosses the date line.
+  - **In grid coordinates,** each line has a column and a row at the checked zoom, with a
+    space or a comma between them, so `2.5 0.5` is the middle of the tile in column 2 and row 0.
+    Nine decimal places are read, and `#` starts a comment. The grid doesn't wrap, so a leg across
+    the date line goes the long way round.
+- **`--zoom`** is the zoom to check, from 0 to 30.
+- **`--margin`** is how far to check on each side. A bare number is in tile widths at the checked
+  zoom, and the default is 0.5. For GPX it may be in metres, as in `200m` or `12.5m`. Those become
+  one width in tiles for the whole file, taken where tiles are narrowest: at the parts' farthest
+  latitude from the equator, moved poleward by the margin. A margin that's over 100 tiles, or
+  reaches a pole, is refused.
+- **`--max-overzoom`** is the limit on cover: how many zooms coarser a tile may be, and still make
+  an absent one blurry and not blank. It's from 0 to 30, and 4 by default. With 0 nothing is blurry,
+  and with 30 every zoom counts. The report names the coarsest zoom that counts, if that's above 0.
+- **`--error-tile`** names a copy of the server's error tile, and can be repeated. Files with the
+  same bytes count as absent, as do empty files, broken links, PNG, JPEG or WebP pictures that were
+  cut short, and PNGs that are `damaged`, with a wrong checksum in any chunk up to their end mark.
+  The error tile needn't be a picture.
+- **`--fold`** clears slivers out of the tables, such as those that a wobbling track leaves at the
+  edge of a gap. LENGTH is metres on the ground for GPX, as in `50m`, and a bare number of tiles for
+  grid coordinates. It may be 0 or have decimals.
+  - A sliver is a stretch that's shorter than LENGTH before rounding, and lies between two stretches
+    of the same quality in its own part. Folding makes one row of all three, with the neighbours'
+    quality. A row may take in several slivers, but isn't itself folded again.
+  - In grid coordinates, a sliver has to be shorter than LENGTH by more than a millionth of a tile.
+    So a stretch of exactly LENGTH keeps its row.
+  - **A sliver that's worse than its neighbours keeps its row.** So a gap is never shown as sharp,
+    or a blank stretch as blurry, however short it is.
+  - The first line counts the weak rows that are shown, and the third says how many rows were saved.
+    `In all:`, the tiles to fetch and the exit code stay the same, so the weak rows may add up to
+    more than `In all:` says.
+- **`--fetch-list`** prints only the paths of the tiles to fetch, one on each line.
+
+Only `--error-tile` and `--fetch-list` may be repeated. A second use of any other option is refused,
+even with the same value, so check each zoom in a run of its own.
+
+Distances for GPX are measured on a sphere of radius 6,378,137 m. They follow the **legs**, which
+are the lines from each point to the next, and are straight on the grid of tiles.
+
+## A route in grid coordinates
+A route can also be a list of columns and rows. This one runs east along the top row at zoom 3, on a
+map that has an empty file and a copy of the error tile.
 
 ```sh
 mkdir -p map/3/0 map/3/1 map/3/2 map/3/3 map/3/4 map/2/1
@@ -135,33 +197,26 @@ Tiles to fetch: 3 of 6 checked
   3/5/0.png  missing     blank
 ```
 
-From and To are distances along the route. Each tile along it is read in full, which sets the pace
-on a slow card. Apart from that, a track of a million points over 60,000 tiles takes a second or
-two, and so does a day's track with a margin of 50 tiles. A million absent tiles take about 7 s and
-400 MB.
+Here From and To are distances along the route in tile widths, and positions are `column,row`.
 
-## How a map can pass and still fail a hiker
-"The whole route is sharp." says that every tile within the margin has a file that looks usable. The
-program gives that verdict in these cases too, although the tablet may show a gap.
+## How long it takes
+Each tile along the route is read in full, which sets the pace on a slow card. Apart from that, a
+GPX track of 200,000 points takes about a second. A grid route of a million points over 60,000 tiles
+takes a second or two, and so does a day's track with a margin of 50 tiles. A million absent tiles
+take about 7 s and 400 MB.
 
-- **A link leads out of the map.** A link that works is judged by the file that it leads to,
-  wherever that is, and the report doesn't mention it. The tablet may lack that file.
-- **The margin stops at the date line.** For a trail that comes close to it, the tiles on the far
-  side aren't checked, even if they're only a few metres away.
-- **A grid route was cut short.** Such a file has no end mark. If the cut leaves a valid last line,
-  the rest of the route goes unchecked. A GPX file that was cut short is refused.
-- **A Garmin `rpt` is outside `extensions`.** It's ignored there, as in a GPX 1.0 file, which has no
-  `extensions`. Such a route is checked only along the straight lines between its `rtept` points.
-- **A picture is broken in a way that only decoding would show.** Pictures aren't decoded, and JPEGs
-  and WebPs have no checksums. So one of those that's damaged in the middle passes, and so does a
-  WebP that was cut short and filled out with zeros.
-- **The tiles aren't named as pictures.** Under a suffix such as `.pbf`, or none, other formats are
-  taken on trust, whole or not. Even a web page passes there.
-- **An error tile isn't recognized.** Only a file with the same bytes as one that `--error-tile`
-  names counts as a copy. So copies can pass if that option is left out, or if the server puts a
-  time stamp in each.
+Some GPS loggers write the point 0,0 when they lose their fix. Such a dropout is a point like any
+other, so the tiles on the way there and back are checked too. With 100 of them in a day's track,
+that's 300,000 tiles at zoom 16, and the report takes about 3 s, as `--fetch-list` does. It can take
+ten times that if usable tiles are scattered all along that way.
 
 ## What's proved
+The program is written in Stet, whose compiler proves that the claims in the code hold for every
+input. In short, it's proved that the right tiles are checked, that each stretch has the quality of
+its worst tile, and that the verdict agrees with the tiles to fetch. Reading the route, judging a
+picture and working out metres are only tested, which means that they're tried on many cases.
+`stet prove` checks the proofs, and `stet test --scripts` runs the tests and this page's examples.
+
 The proofs start from the route's points and the margin's width in tiles, once those have been read
 and put on the grid. They stop at the lists of stretches, rows and tiles, before those are printed.
 Reading and printing are only tested, except where it says otherwise here. The proofs cover runs
@@ -212,6 +267,7 @@ stretches count as short, are only tested.
 The program has no way to change a file.
 
 ## What's only tested
+These jobs have tests, and no proofs.
 - Finding a tile's file by its name and through links, and keeping the findings in order as several
   cores look. These are tested on a simulated disk, which also fails, and on a real one.
 - Judging whether a picture was cut short. Samples of each format are cut at every byte.

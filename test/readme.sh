@@ -12,7 +12,7 @@ block() {
 }
 
 ln -s "$PROGRAM" trailtiles
-for number in 1 2; do
+for number in 1 2 3; do
   block sh "$number" > example
   code=0
   PATH="$PWD:$PATH" sh -e example > out || code=$?
