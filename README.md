@@ -128,10 +128,10 @@ program gives that verdict in these cases too, although the tablet may show a ga
     outside `extensions` is out of place or in another namespace. It's also refused if a point lacks
     a latitude within ±85.05 or a longitude within ±180, or is over 180 degrees of longitude from
     the one before it in its part. So split a trail where it crosses the date line.
-  - **In grid coordinates,** each line has a column and a row at the checked zoom, with a
-    space or a comma between them, so `2.5 0.5` is the middle of the tile in column 2 and row 0.
-    Nine decimal places are read, and `#` starts a comment. The grid doesn't wrap, so a leg across
-    the date line goes the long way round.
+  - **In grid coordinates,** each line has a column and a row at the checked zoom, with a space or a
+    comma between them, so `2.5 0.5` is the middle of the tile in column 2 and row 0. Nine decimal
+    places are read, and `#` starts a comment. The grid doesn't wrap, so a leg across the date line
+    goes the long way round.
 - **`--zoom`** is the zoom to check, from 0 to 30.
 - **`--margin`** is how far to check on each side. A bare number is in tile widths at the checked
   zoom, and the default is 0.5. For GPX it may be in metres, as in `200m` or `12.5m`. Those become
