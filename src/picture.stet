@@ -51,22 +51,25 @@ fn is_non_png_cut_short(file: [u8]) -> Bool {
 }
 
 fn png_fault(file: [u8]) -> Fault? {
-  if not chunks_lead_to_end(file, _ => true) { return :cut_short }
-  if chunks_lead_to_end(file, chunk => has_right_checksum(chunk)) { none } else { :damaged }
+  if not chunks_lead_to_end(file, (_, _) => true) { return :cut_short }
+
+  is_sound = chunks_lead_to_end(file, (start, end) => has_right_checksum(file[start..end]))
+  if is_sound { none } else { :damaged }
 }
 
-// Whether whole chunks that pass a test lead from a PNG's start to its end mark. A chunk has a
-// length, a type, that many bytes and a checksum.
-fn chunks_lead_to_end(file: [u8], passes: fn([u8]) -> Bool) -> Bool {
-  var rest = file[png_start.size..]
-  while not rest.starts_with(png_end) {
-    length = rest.be32(0) else return false
-    chunk = rest.slice(0, 12 + Int(length)) else return false
-    if not passes(chunk) { return false }
-    rest = rest[chunk.size..]
+// Whether chunks that pass a test lead from a PNG's start to its end mark. A chunk has a length, a
+// type, that many bytes and a checksum. The test is given where one starts and where it says that
+// it ends, which in a file that was cut short may be past the last byte.
+fn chunks_lead_to_end(file: [u8], passes: fn(Int, Int) -> Bool) -> Bool {
+  var at = png_start.size
+  while file.be32(at) is some(length) {
+    if file[at..].starts_with(png_end) { return true }
+    end = at + 12 + Int(length)
+    if not passes(at, end) { return false }
+    at = end
   }
 
-  true
+  false
 }
 
 // The checksum covers the chunk's type and its bytes, but not its length.
